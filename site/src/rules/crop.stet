@@ -1,0 +1,41 @@
+// The crops, and the basketful of seeds and husks that threshing each one leaves.
+import random { Rng }
+import ./grain { Grain, Kind, Micrograms }
+import ./span { Span, span }
+
+pub const seed_count = 1400
+pub const husk_count = 1000
+
+// How one kind of grain varies, from the smallest to the largest. It settles in m/s.
+pub data Sizes { milligrams: Span, settling: Span }
+
+fn sizes(lightest: F64, heaviest: F64, slowest: F64, fastest: F64) -> Sizes {
+  Sizes { milligrams: span(lightest, heaviest), settling: span(slowest, fastest) }
+}
+
+pub table Crop | seeds: Sizes                   | husks: Sizes {
+  wheat        | sizes(20.0, 48.0, 2.9, 6.4)    | sizes(5.0, 18.0, 0.8, 2.6)
+  rice         | sizes(16.0, 32.0, 2.8, 5.8)    | sizes(4.0, 13.0, 0.8, 2.6)
+  millet       | sizes(3.5, 8.5, 2.1, 4.4)      | sizes(1.0, 3.2, 0.6, 1.9)
+  beans        | sizes(180.0, 420.0, 5.2, 12.0) | sizes(50.0, 160.0, 1.7, 4.7)
+  barley       | sizes(24.0, 52.0, 3.1, 6.8)    | sizes(6.0, 20.0, 0.9, 2.9)
+}
+
+// A basketful, well mixed.
+pub fn Crop.thresh(self, edit rng: Rng) -> List<Grain> {
+  var grains = List<Grain>()
+  for _ in 0..seed_count { grains.push(@seeds.draw(:seed, edit rng)) }
+  for _ in 0..husk_count { grains.push(@husks.draw(:husk, edit rng)) }
+  rng.shuffle(edit grains)
+  grains
+}
+
+// Most grains are of a middling size, and the larger ones settle faster.
+fn Sizes.draw(self, kind: Kind, edit rng: Rng) -> Grain {
+  size = (rng.float() + rng.float()) / 2.0
+  weight = @milligrams.at(size) * 1000.0
+  settling = @settling.at(size)
+  Grain { kind, weight: micrograms(weight), drag: micrograms(weight / (settling * settling)) }
+}
+
+fn micrograms(amount: F64) -> Micrograms { amount.round().to_int_clamped(1, 1_000_000) }
