@@ -14,7 +14,7 @@ fn sizes(lightest: F64, heaviest: F64, slowest: F64, fastest: F64) -> Sizes {
 }
 
 pub table Crop | seeds: Sizes                   | husks: Sizes {
-  wheat        | sizes(20.0, 48.0, 2.9, 6.4)    | sizes(5.0, 18.0, 0.8, 2.6)
+  wheat        | sizes(20.0, 48.0, 2.8, 5.6)    | sizes(5.0, 18.0, 1.1, 2.8)
   rice         | sizes(16.0, 32.0, 2.8, 5.8)    | sizes(4.0, 13.0, 0.8, 2.6)
   millet       | sizes(3.5, 8.5, 2.1, 4.4)      | sizes(1.0, 3.2, 0.6, 1.9)
   beans        | sizes(180.0, 420.0, 5.2, 12.0) | sizes(50.0, 160.0, 1.7, 4.7)
@@ -30,9 +30,9 @@ pub fn Crop.thresh(self, edit rng: Rng) -> List<Grain> {
   grains
 }
 
-// Most grains are of a middling size, and the larger ones settle faster.
+// The very smallest and largest grains are rare, and the larger ones settle faster.
 fn Sizes.draw(self, kind: Kind, edit rng: Rng) -> Grain {
-  size = (rng.float() + rng.float()) / 2.0
+  size = 0.75 * rng.float() + 0.25 * rng.float()
   weight = @milligrams.at(size) * 1000.0
   settling = @settling.at(size)
   Grain { kind, weight: micrograms(weight), drag: micrograms(weight / (settling * settling)) }

@@ -3,15 +3,15 @@
 import vectors { Vec2 }
 import ./flight { Flight }
 
-const square_meters = 0.2
+const square_meters = 0.1
 
 // The squares cover the air around the stream. Beyond them, grains are too scattered to matter.
 const left_edge = -0.5
-const columns = 16
-const rows = 13
+const columns = 30
+const rows = 24
 
 // This many neighbors halve a grain's exposure.
-const half_shelter = 22.0
+const half_shelter = 6.0
 
 pub type Shelter { crowds: List<Int> }
 

@@ -8,9 +8,9 @@ fn crowd(count: Int, at: Vec2<F64>) -> List<Flight> {
 
 const middle = vec2(0.0, 1.5)
 
-test "a lone grain feels all of the wind, and one with 22 neighbors feels half" {
+test "a lone grain feels all of the wind, and one with six neighbors feels half" {
   expect Shelter(crowd(1, middle)).exposure_at(middle) == 1.0
-  expect Shelter(crowd(23, middle)).exposure_at(middle) == 0.5
+  expect Shelter(crowd(7, middle)).exposure_at(middle) == 0.5
 }
 
 test "each neighbor adds shelter, but some wind always gets through" (neighbors: u8) {

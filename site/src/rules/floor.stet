@@ -1,0 +1,93 @@
+// The threshing floor, where each grain is in the basket, in the air, on the mat or in the grass.
+import random { Rng }
+import vectors { Vec2, vec2 }
+import ./flight { Flight }
+import ./grain { Grain, Tally }
+import ./shelter { Shelter }
+import ./span { span }
+import ./wind { Wind }
+
+// Where the grain leaves the basket, and the ground that the mat covers, in meters.
+pub const lip = vec2(0.0, 2.1)
+pub const mat_span = span(-0.4, 1.4)
+
+pub data Landed { grain: Grain, x: F64 }
+
+pub type Floor {
+  pub readonly harvest: List<Grain>,
+  pub readonly basket: List<Grain>,
+  pub readonly air: List<Flight> = [],
+  pub readonly mat: List<Landed> = [],
+  pub readonly grass: List<Landed> = [],
+}
+  // No grain is ever made, lost or changed. The four places hold just what was harvested.
+  claim is_permutation(
+    @basket + @air.map(it => it.grain) + grains_of(@mat) + grains_of(@grass),
+    @harvest,
+  )
+  // Where a grain came down is all that decides whether it's on the mat.
+  claim every landed in @mat { mat_span.has(landed.x) }
+  claim every landed in @grass { not mat_span.has(landed.x) }
+  claim every method { identical(@harvest, old @harvest) }
+  // What has blown into the grass stays there.
+  claim every method {
+    @grass.size >= old @grass.size and identical(@grass[..old @grass.size], old @grass[..])
+  }
+
+pub fn grains_of(landed: [Landed]) -> List<Grain> { landed.map(it => it.grain) }
+
+pub fn Floor.new(take harvest: List<Grain>) -> Floor {
+  claim result.harvest == harvest and result.basket == harvest
+
+  Floor { harvest, basket: harvest }
+}
+
+// Lets the top grain, if there is one, slide off the lip.
+pub fn Floor.spill(edit self, edit rng: Rng) {
+  claim identical(@mat, old @mat) and identical(@grass, old @grass)
+
+  grain = @basket.pop() else return
+  position = lip + vec2(span(-0.03, 0.03).at(rng.float()), span(-0.02, 0.02).at(rng.float()))
+  velocity = vec2(span(-0.05, 0.4).at(rng.float()), span(-0.5, -0.2).at(rng.float()))
+  @air.push(Flight { grain, position, velocity })
+}
+
+// Moves everything that's in the air on by a tick, and lays down what has reached the ground.
+pub fn Floor.blow(edit self, wind: Wind) {
+  claim identical(@basket, old @basket)
+
+  shelter = Shelter(@air)
+  flights = replace(edit @air, [])
+  for index, flight in flights {
+    invariant is_permutation(
+      @basket + (@air + flights[index..]).map(it => it.grain) + grains_of(@mat) + grains_of(@grass),
+      @harvest,
+    )
+    invariant every landed in @mat { mat_span.has(landed.x) }
+    invariant every landed in @grass { not mat_span.has(landed.x) }
+
+    position = flight.position
+    next = flight.after_tick(wind.speed_at(position.x), shelter.exposure_at(position))
+    landed = Landed { grain: next.grain, x: next.position.x }
+    if not next.has_landed() {
+      @air.push(next)
+    } else if mat_span.has(landed.x) {
+      @mat.push(landed)
+    } else {
+      @grass.push(landed)
+    }
+  }
+}
+
+// Whether everything has been poured, and has come down.
+pub fn Floor.is_settled(self) -> Bool { @basket.is_empty() and @air.is_empty() }
+
+// Scoops the heap into the basket for another pass.
+pub fn Floor.gather(edit self) {
+  proved require @is_settled()
+  claim @basket == grains_of(old @mat)
+  claim @mat.is_empty() and @air.is_empty() and identical(@grass, old @grass)
+
+  @basket = grains_of(@mat)
+  @mat.clear()
+}

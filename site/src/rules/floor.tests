@@ -1,0 +1,64 @@
+import random
+import ./crop { Crop }
+
+fn wheat_floor() -> Floor {
+  var rng = random.new(7)
+  Floor(Crop.wheat.thresh(edit rng))
+}
+
+// Empties the basket at so many grains a tick, and waits for them all to land.
+fn pour(edit floor: Floor, wind: Wind, per_tick: Int) {
+  var rng = random.new(7)
+  while not floor.is_settled() {
+    for _ in 0..per_tick { floor.spill(edit rng) }
+    floor.blow(wind)
+  }
+}
+
+fn heap_after(wind_speed: F64, per_tick: Int) -> Tally {
+  var floor = wheat_floor()
+  pour(edit floor, Wind.steady(wind_speed), per_tick)
+  Tally.of(grains_of(floor.mat))
+}
+
+test "in still air, everything lands on the mat" {
+  expect heap_after(0.0, 4) == Tally.of(wheat_floor().harvest)
+}
+
+test "a breeze takes the husks and leaves the seed" {
+  heap = heap_after(2.6, 1)
+  expect heap.seeds > 1350 and heap.husks < 100
+}
+
+test "a wild wind takes the seed too" { expect heap_after(5.0, 1).seeds < 400 }
+
+test "a thick stream shelters its own husks" {
+  (thin, middling, thick) = (heap_after(2.6, 1), heap_after(2.6, 3), heap_after(2.6, 5))
+  expect thin.husks < middling.husks < thick.husks and thick.husks > 10 * thin.husks
+}
+
+test "a second pass holds just what landed on the mat in the first" {
+  var floor = wheat_floor()
+  pour(edit floor, Wind.steady(2.4), 5)
+  heap = grains_of(floor.mat)
+  blown = copy floor.grass
+  floor.gather()
+  expect floor.basket == heap and floor.mat.is_empty() and floor.grass == blown
+  expect 0 < heap.size < 2400
+}
+
+test "a grain feels the wind where it is, and not the wind at the basket" {
+  var rng = random.new(3)
+  var wind = Wind(:stormy, edit rng)
+  var floor = Floor([Grain { kind: :husk, weight: 5000, drag: 8000 }])
+  wind.advance(F64(each(0..20)))
+  floor.spill(edit rng)
+  var expected = floor.air[0]
+  while not floor.is_settled() {
+    expected = expected.after_tick(wind.speed_at(expected.position.x), 1.0)
+    floor.blow(wind)
+    wind.advance(1.0 / 60.0)
+  }
+
+  expect (floor.mat + floor.grass).map(it => it.x) == [expected.position.x]
+}
