@@ -42,14 +42,23 @@ pub fn Floor.new(take harvest: List<Grain>) -> Floor {
   Floor { harvest, basket: harvest }
 }
 
-// Lets the top grain, if there is one, slide off the lip.
-pub fn Floor.spill(edit self, edit rng: Rng) {
+// Lets this many grains slide off the top of the basket, or as many as it has.
+pub fn Floor.spill(edit self, count: Size, edit rng: Rng) {
+  claim @basket.size == max(old @basket.size - count, 0)
   claim identical(@mat, old @mat) and identical(@grass, old @grass)
 
-  grain = @basket.pop() else return
+  for _ in 0..count {
+    grain = @basket.pop() else return
+    @air.push(leaving_lip(grain, edit rng))
+  }
+}
+
+fn leaving_lip(grain: Grain, edit rng: Rng) -> Flight {
+  claim result.grain == grain
+
   position = lip + vec2(span(-0.03, 0.03).at(rng.float()), span(-0.02, 0.02).at(rng.float()))
   velocity = vec2(span(-0.05, 0.4).at(rng.float()), span(-0.5, -0.2).at(rng.float()))
-  @air.push(Flight { grain, position, velocity })
+  Flight { grain, position, velocity }
 }
 
 // Moves everything that's in the air on by a tick, and lays down what has reached the ground.

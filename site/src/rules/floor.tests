@@ -10,7 +10,7 @@ fn wheat_floor() -> Floor {
 fn pour(edit floor: Floor, wind: Wind, per_tick: Int) {
   var rng = random.new(7)
   while not floor.is_settled() {
-    for _ in 0..per_tick { floor.spill(edit rng) }
+    floor.spill(per_tick, edit rng)
     floor.blow(wind)
   }
 }
@@ -52,7 +52,7 @@ test "a grain feels the wind where it is, and not the wind at the basket" {
   var wind = Wind(:stormy, edit rng)
   var floor = Floor([Grain { kind: :husk, weight: 5000, drag: 8000 }])
   wind.advance(F64(each(0..20)))
-  floor.spill(edit rng)
+  floor.spill(1, edit rng)
   var expected = floor.air[0]
   while not floor.is_settled() {
     expected = expected.after_tick(wind.speed_at(expected.position.x), 1.0)

@@ -18,11 +18,18 @@ pub fn Grain.weight_if(self, kind: Kind) -> Int {
 // What a pile holds. The weights are in micrograms.
 pub data Tally { seeds: Size = 0, husks: Size = 0, seed_weight: Size = 0, husk_weight: Size = 0 }
 
+// The number of seeds and of husks, and then the weight of each.
+pub spec fn census(grains: [Grain]) -> (Int, Int, Int, Int) {
+  (
+    grains.count(grain => grain.kind == :seed),
+    grains.count(grain => grain.kind == :husk),
+    grains.sum(grain => grain.weight_if(:seed)),
+    grains.sum(grain => grain.weight_if(:husk)),
+  )
+}
+
 pub fn Tally.of(grains: [Grain]) -> Tally {
-  claim result.seeds == grains.count(grain => grain.kind == :seed)
-  claim result.husks == grains.count(grain => grain.kind == :husk)
-  claim result.seed_weight == grains.sum(grain => grain.weight_if(:seed))
-  claim result.husk_weight == grains.sum(grain => grain.weight_if(:husk))
+  claim (result.seeds, result.husks, result.seed_weight, result.husk_weight) == census(grains)
 
   var tally = Tally {}
   for grain in grains {
@@ -41,11 +48,8 @@ pub fn Tally.of(grains: [Grain]) -> Tally {
   tally
 }
 
-pub fn Tally.plus(self, other: Tally) -> Tally {
-  Tally {
-    seeds: @seeds + other.seeds,
-    husks: @husks + other.husks,
-    seed_weight: @seed_weight + other.seed_weight,
-    husk_weight: @husk_weight + other.husk_weight,
-  }
+// Shuffling a pile doesn't change what's in it.
+pub proof fn census_ignores_order(one: [Grain], other: [Grain]) {
+  require is_permutation(one, other)
+  claim census(one) == census(other)
 }

@@ -8,8 +8,4 @@ test "a tally keeps seeds and husks apart" {
   expect Tally.of(grains) == Tally { seeds: 2, husks: 1, seed_weight: 75, husk_weight: 7 }
 }
 
-test "the tallies of two piles add up to the tally of both" (one: List<Grain>, other: List<Grain>) {
-  expect Tally.of(one).plus(Tally.of(other)) == Tally.of(one + other)
-}
-
 expect Grain { kind: :seed, weight: 36_000, drag: 1000 }.settling_speed() == 6.0

@@ -1,0 +1,128 @@
+// One evening's winnowing, from the first tip of the basket to the weighing.
+import random { Rng }
+import ./basket { Basket }
+import ./flight { tick_seconds, ticks_per_second }
+import ./floor { Floor, grains_of }
+import ./grain { Tally, census, census_ignores_order }
+import ./plan { Plan }
+import ./weighing { Weighing }
+import ./wind { Wind }
+
+pub const gathering_ticks = 2 * ticks_per_second
+
+// The sun waits until the first tip of the basket. At dusk, the last grains are still falling.
+pub type Phase = waiting | pouring | resting | gathering(ticks_done: Size) | dusk | weighed
+
+// The number picks the order of the gusts and the sizes of the grains.
+pub type WindNumber = Int where 1 <= it <= 999_999
+
+pub type Evening {
+  pub readonly plan: Plan,
+  pub readonly number: WindNumber,
+  pub readonly wind: Wind,
+  pub readonly floor: Floor,
+  pub readonly basket: Basket,
+  pub readonly phase: Phase = :waiting,
+  pub readonly ticks_left: Size,
+  // How things stood after each pass whose heap was gathered up again.
+  pub readonly earlier_passes: List<Weighing> = [],
+  rng: Rng,
+}
+  claim if @phase is :resting | :gathering(_) { @floor.is_settled() }
+  // Nothing is weighed while it's still in the air.
+  claim if @phase is :waiting | :weighed { @floor.air.is_empty() }
+  claim if @ticks_left == 0 { @phase is :dusk | :weighed }
+  claim every method { identical(@floor.harvest, old @floor.harvest) }
+  claim every method { @ticks_left <= old @ticks_left }
+
+pub fn Evening.new(plan: Plan, number: WindNumber) -> Evening {
+  var rng = random.new(number)
+  wind = Wind(plan.weather, edit rng)
+  floor = Floor(plan.crop.thresh(edit rng))
+  ticks_left = plan.seconds * ticks_per_second
+  Evening { plan, number, wind, floor, basket: Basket(), ticks_left, rng }
+}
+
+pub fn Evening.tick(edit self, is_held: Bool) {
+  // Grain leaves the basket only while it's held, and never after sunset.
+  claim if not is_held or old @ticks_left == 0 { @floor.basket.size >= old @floor.basket.size }
+
+  // The basket is only ever refilled with the heap, and with all of it.
+  claim if @floor.basket.size > old @floor.basket.size {
+    @floor.basket == grains_of(old @floor.mat) and @floor.mat.is_empty()
+  }
+
+  claim if old @phase == :weighed { @phase == :weighed and identical(@floor, old @floor) }
+
+  @wind.advance(tick_seconds)
+  if @phase == :waiting and is_held { @phase = :pouring }
+  due = @basket.tick(is_held and @phase == :pouring and not @floor.basket.is_empty())
+  match @phase {
+    :waiting | :weighed => return
+    :pouring => {
+      @floor.spill(due, edit @rng)
+      @floor.blow(@wind)
+      if @floor.is_settled() { @phase = :resting }
+    }
+    :resting => {}
+    :gathering(done) if done < gathering_ticks => @phase = :gathering(done + 1)
+    :gathering(_) => {
+      @earlier_passes.push(@weighing())
+      @floor.gather()
+      @phase = :pouring
+    }
+    :dusk => {
+      @floor.blow(@wind)
+      if @floor.air.is_empty() { @phase = :weighed }
+      return
+    }
+  }
+
+  @ticks_left -= 1
+  if @ticks_left == 0 { @phase = :dusk }
+}
+
+pub fn Evening.can_pour_again(self) -> Bool {
+  @phase == :resting
+    and not @floor.mat.is_empty()
+    and @ticks_left > gathering_ticks + ticks_per_second
+}
+
+pub fn Evening.pour_again(edit self) {
+  claim identical(@floor, old @floor)
+
+  if @can_pour_again() { @phase = :gathering(0) }
+}
+
+pub fn Evening.weigh(edit self) {
+  claim identical(@floor, old @floor)
+
+  if @phase == :resting { @phase = :weighed }
+}
+
+// Whatever is still in the basket at sunset goes into the sack as it is, along with the heap.
+pub fn Evening.weighing(self) -> Weighing {
+  claim result.kept == Tally.of(@floor.basket + grains_of(@floor.mat))
+  claim result.lost == Tally.of(grains_of(@floor.grass))
+  claim if @floor.air.is_empty() {
+    census(@floor.harvest)
+      == (
+        result.kept.seeds + result.lost.seeds,
+        result.kept.husks + result.lost.husks,
+        result.kept.seed_weight + result.lost.seed_weight,
+        result.kept.husk_weight + result.lost.husk_weight,
+      )
+  }
+
+  kept = @floor.basket + grains_of(@floor.mat)
+  lost = grains_of(@floor.grass)
+  proof if @floor.air.is_empty() { census_ignores_order(kept + lost, @floor.harvest) }
+  Weighing { kept: Tally.of(kept), lost: Tally.of(lost) }
+}
+
+pub fn Evening.seconds_left(self) -> Int { @ticks_left.ceil_div(ticks_per_second) }
+
+// This runs from 0 at the start to 1 at sunset.
+pub fn Evening.lateness(self) -> F64 {
+  1.0 - F64(@ticks_left) / F64(@plan.seconds * ticks_per_second)
+}
