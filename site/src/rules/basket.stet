@@ -7,7 +7,7 @@ const seconds_to_tip = 3.0
 const seconds_to_level = 0.7
 
 // From the first trickle to the thickest stream.
-const grains_per_tick = span(0.9, 5.5)
+const grains_per_tick = span(1.4, 5.5)
 
 pub type Basket {
   // This runs from 0 for level to 1 for as far as it goes.

@@ -16,5 +16,5 @@ test "letting go stops the stream at once, and the next one starts thin" {
   var basket = Basket()
   _ = poured(edit basket, true, 200)
   expect poured(edit basket, false, 45) == 0 and basket.tilt == 0.0
-  expect poured(edit basket, true, 10) <= 10
+  expect poured(edit basket, true, 10) == 14
 }

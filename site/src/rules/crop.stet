@@ -13,12 +13,12 @@ fn sizes(lightest: F64, heaviest: F64, slowest: F64, fastest: F64) -> Sizes {
   Sizes { milligrams: span(lightest, heaviest), settling: span(slowest, fastest) }
 }
 
-pub table Crop | seeds: Sizes                   | husks: Sizes {
-  wheat        | sizes(20.0, 48.0, 2.8, 5.6)    | sizes(5.0, 18.0, 1.1, 2.8)
-  rice         | sizes(16.0, 32.0, 2.8, 5.8)    | sizes(4.0, 13.0, 0.8, 2.6)
-  millet       | sizes(3.5, 8.5, 2.1, 4.4)      | sizes(1.0, 3.2, 0.6, 1.9)
-  beans        | sizes(180.0, 420.0, 5.2, 12.0) | sizes(50.0, 160.0, 1.7, 4.7)
-  barley       | sizes(24.0, 52.0, 3.1, 6.8)    | sizes(6.0, 20.0, 0.9, 2.9)
+pub table Crop | seeds: Sizes                  | husks: Sizes {
+  wheat        | sizes(20.0, 48.0, 2.8, 5.0)   | sizes(5.0, 18.0, 1.1, 2.8)
+  rice         | sizes(16.0, 32.0, 2.6, 4.6)   | sizes(4.0, 13.0, 1.1, 2.6)
+  millet       | sizes(3.5, 8.5, 1.9, 3.2)     | sizes(1.0, 3.2, 0.8, 1.9)
+  beans        | sizes(180.0, 420.0, 5.0, 8.0) | sizes(50.0, 160.0, 2.2, 5.0)
+  barley       | sizes(24.0, 52.0, 3.0, 5.6)   | sizes(6.0, 20.0, 1.1, 3.0)
 }
 
 // A basketful, well mixed.

@@ -8,7 +8,7 @@ import ./plan { Plan }
 import ./weighing { Weighing }
 import ./wind { Wind }
 
-pub const gathering_ticks = 2 * ticks_per_second
+pub const gathering_ticks = 3 * ticks_per_second
 
 // The sun waits until the first tip of the basket. At dusk, the last grains are still falling.
 pub type Phase = waiting | pouring | resting | gathering(ticks_done: Size) | dusk | weighed

@@ -1,5 +1,4 @@
 import ./grain { Grain }
-import ./plan { Verdict }
 
 fn run(edit evening: Evening, is_held: Bool, seconds: Int) {
   for _ in 0..seconds * 60 { evening.tick(is_held) }
@@ -14,10 +13,10 @@ fn after_one_pass() -> Evening {
 test "the wind blows from the start, but the sun waits for the first tip" {
   var evening = Evening(:wheat, 1)
   run(edit evening, false, 100)
-  expect evening.seconds_left() == 75 and evening.wind.seconds.is_near(100.0, 1e-6)
+  expect evening.seconds_left() == 80 and evening.wind.seconds.is_near(100.0, 1e-6)
   evening.tick(true)
   run(edit evening, false, 10)
-  expect evening.seconds_left() == 65
+  expect evening.seconds_left() == 70
 }
 
 test "the heap can't be gathered or weighed in the middle of a pass" {
@@ -35,14 +34,14 @@ test "gathering takes daylight, and asking twice doesn't start it over" {
   evening.pour_again()
   run(edit evening, true, 1)
   evening.pour_again()
-  run(edit evening, false, 2)
-  expect evening.phase == :pouring and evening.seconds_left() == seconds - 3
+  run(edit evening, false, 3)
+  expect evening.phase == :pouring and evening.seconds_left() == seconds - 4
   expect Tally.of(evening.floor.basket) == first.kept and evening.earlier_passes == [first]
 }
 
 test "there's no second pass if the sun would set before it began" {
   var evening = after_one_pass()
-  while evening.seconds_left() > 4 { evening.tick(false) }
+  while evening.seconds_left() > 5 { evening.tick(false) }
   expect evening.can_pour_again()
   run(edit evening, false, 1)
   expect not evening.can_pour_again()
@@ -51,7 +50,7 @@ test "there's no second pass if the sun would set before it began" {
 test "at sunset the pouring stops, the last grains land, and the basket goes in unwinnowed" {
   var evening = Evening(:wheat, 1)
   evening.tick(true)
-  run(edit evening, false, 73)
+  run(edit evening, false, 78)
   run(edit evening, true, 2)
   expect evening.phase == :dusk and not evening.floor.air.is_empty()
   unpoured = evening.floor.basket.size

@@ -15,33 +15,28 @@ pub data Gust { speed: F64, seconds: F64, surge: F64? }
 fn gust(speed: F64, seconds: F64, surge: F64? = none) -> Gust { Gust { speed, seconds, surge } }
 
 const gentle_gusts: List<Gust> = [
-  gust(2.3, 9.0), gust(2.5, 7.0), gust(2.2, 8.0, surge: 4.6), gust(2.6, 8.0, surge: 5.0),
-  gust(2.4, 7.0), gust(4.6, 4.0),
+  gust(2.7, 9.0), gust(2.9, 7.0), gust(2.6, 8.0, surge: 5.2), gust(2.8, 8.0, surge: 5.6),
+  gust(2.7, 7.0), gust(5.2, 4.0),
 ]
 
 const fitful_gusts: List<Gust> = [
-  gust(2.3, 6.0),
-  gust(2.4, 5.0),
-  gust(2.1, 7.0),
-  gust(2.5, 5.0, surge: 4.8),
-  gust(1.2, 4.0),
-  gust(2.3, 6.0),
+  gust(2.6, 6.0), gust(2.7, 5.0), gust(2.5, 7.0, surge: 4.8), gust(2.6, 5.0, surge: 5.2),
+  gust(1.4, 3.0), gust(2.7, 6.0),
 ]
 
 const light_gusts: List<Gust> = [
-  gust(1.6, 8.0), gust(1.7, 6.0, surge: 3.2), gust(1.5, 7.0, surge: 2.8), gust(2.9, 5.0),
-  gust(1.7, 6.0), gust(1.6, 5.0, surge: 4.2), gust(2.6, 3.0),
+  gust(1.7, 8.0), gust(1.8, 6.0, surge: 3.4), gust(1.7, 7.0, surge: 3.0), gust(3.1, 5.0),
+  gust(1.9, 6.0), gust(1.8, 5.0, surge: 4.4), gust(2.8, 3.0),
 ]
 
 const blustery_gusts: List<Gust> = [
-  gust(4.6, 7.0), gust(2.4, 4.0, surge: 4.6), gust(4.4, 7.0, surge: 7.6), gust(4.8, 6.0),
-  gust(2.6, 5.0), gust(4.5, 6.0, surge: 7.8), gust(4.7, 6.0),
+  gust(5.2, 7.0), gust(2.6, 3.0, surge: 5.4), gust(5.0, 7.0, surge: 8.4), gust(5.5, 6.0),
+  gust(8.2, 4.0), gust(5.3, 6.0, surge: 8.6), gust(5.3, 6.0, surge: 8.2),
 ]
 
 const stormy_gusts: List<Gust> = [
-  gust(2.7, 6.0, surge: 6.0), gust(2.5, 5.0, surge: 6.8), gust(6.4, 4.0), gust(2.8, 4.0),
-  gust(2.6, 6.0, surge: 5.4), gust(5.6, 3.0, surge: 7.4), gust(2.7, 4.5),
-  gust(2.6, 5.0, surge: 6.2),
+  gust(3.1, 7.0, surge: 6.0), gust(3.0, 6.0, surge: 6.8), gust(6.4, 3.0), gust(3.2, 5.0),
+  gust(3.0, 7.0, surge: 5.6), gust(3.1, 5.5), gust(3.2, 6.0, surge: 7.6),
 ]
 
 pub table Weather | lull_seconds: Span | gusts: List<Gust> {

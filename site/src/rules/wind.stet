@@ -9,10 +9,13 @@ import ./weather { Spell, Weather }
 // How fast the pattern travels. It's slower than the air, to give people time to see it coming.
 pub const gust_travel = 1.4
 
+// No weather blows this hard.
+pub const top_speed = 9.5
+
 const samples_per_second = 20.0
 
 // A change from one spell to the next takes about twice this many samples.
-const blend_samples = 14
+const blend_samples = 18
 
 // The speeds that pass the basket, one after another. The pattern repeats when it runs out.
 type Pattern = List<F64> where it.size > 0

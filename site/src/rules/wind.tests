@@ -17,7 +17,7 @@ test "a gust that's seen upwind arrives unchanged" (weather: Weather, seed: u16,
 
 test "the wind never jumps or blows backward, even as it repeats" (weather: Weather, seed: u16) {
   speeds = speeds_of(wind_for(weather, seed))
-  expect speeds.all(speed => 0.0 < speed < 9.0)
+  expect speeds.all(speed => 0.0 < speed < top_speed)
   for i in 1..speeds.size { expect (speeds[i] - speeds[i - 1]).abs() < 1.1 }
 }
 

@@ -1,0 +1,37 @@
+// Fits the field to the window. Everything is painted in meters, with y upward, and with the ground
+// under the basket's lip at (0, 0).
+
+// The height at which the ground would vanish, if the hills weren't in the way.
+const horizon = 1.7
+
+// At least this much of the world is always in view.
+const least_width = 4.9
+const least_height = 4.5
+
+pub data Camera { pixels_per_meter: F64, left: F64, right: F64, bottom: F64, top: F64 }
+
+// More of the view is upwind than downwind, since that's where the gusts come from.
+pub fn Camera.new(width: F64, height: F64) -> Camera {
+  scale = min(width / least_width, height / least_height)
+  (wide, tall) = (width / scale, height / scale)
+  Camera {
+    pixels_per_meter: scale,
+    left: -0.6 * wide,
+    right: 0.4 * wide,
+    bottom: -0.27 * tall,
+    top: 0.73 * tall,
+  }
+}
+
+pub fn Camera.width(self) -> F64 { @right - @left }
+
+pub fn Camera.height(self) -> F64 { @top - @bottom }
+
+// Depth is given as nearness, which is how much larger a thing looks than it would by the basket.
+// This is the height in the picture of the ground at that nearness.
+pub fn ground_at(nearness: F64) -> F64 { horizon * (1.0 - nearness) }
+
+test "the basket, the mat and some of the field upwind fit any window" {
+  camera = Camera(each(320.0, 800.0, 2560.0), each(320.0, 900.0))
+  expect camera.left < -2.9 and camera.right > 1.9 and camera.top > 3.2 and camera.bottom < -1.2
+}
