@@ -1,6 +1,7 @@
 // Waiting for the Breeze, a game of winnowing.
 import browser
 import ./game
+import ./grip
 import ./paint/scene { Scene }
 
 fn animate(canvas: HTMLCanvasElement) {
@@ -15,11 +16,20 @@ fn animate(canvas: HTMLCanvasElement) {
 }
 
 view Page() {
-  <main>
+  <main
+    on.keydown={if event.key == " " { grip.hold(:key(event.code)) }}
+    on.keyup={grip.release(:key(event.code))}
+  >
     <canvas
       role="img"
-      aria-label="A field of grass at evening"
+      aria-label="A woman holds a basket of grain above a mat, in a field of windblown grass."
       on.mount={await animate(element)}
+      on.pointerdown={if event.button == 0 { grip.hold(:pointer(event.id)) }}
+      // With this handler, the canvas follows a pointer that strays off it, and hears it lift.
+      on.pointermove={}
+      on.pointerup={grip.release(:pointer(event.id))}
+      on.pointercancel={grip.release(:pointer(event.id))}
+      on.contextmenu={event.prevent_default()}
     ></canvas>
   </main>
 }

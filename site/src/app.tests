@@ -1,9 +1,82 @@
-import test_tabs { css, open_tab, wait }
+// These tests read pixels back from the canvas. In a window of 800 by 600, a meter is 133 pixels,
+// and the ground under the basket's lip is at (480, 438).
+import test_tabs { BrowserTab, TestColor, css, open_tab, wait }
+import ./rules/evening { Evening }
 
-test "the sky is painted" with test_tabs {
+with test_tabs
+
+fn open_field() -> BrowserTab {
   tab = open_tab("/")
   tab.resize(800, 600)
-  wait(100ms)
-  sky = tab.color_at(css("canvas"), 700.0, 5.0)
-  expect sky.b > sky.r
+  tab.set_frame_rate(4)
+  tab
+}
+
+// The average of a small patch, since one pixel may fall between two blades.
+fn color_near(tab: BrowserTab, x: F64, y: F64) -> TestColor {
+  colors = List.filled_by(
+    9,
+    i => tab.color_at(css("canvas"), x + F64(i % 3 - 1) * 7.0, y + F64(i / 3 - 1) * 5.0),
+  )
+  TestColor {
+    r: colors.sum(it => it.r) / 9,
+    g: colors.sum(it => it.g) / 9,
+    b: colors.sum(it => it.b) / 9,
+  }
+}
+
+type Sheen = green | gold | silver
+
+fn sheen_of(color: TestColor) -> Sheen {
+  if color.b * 10 > color.r * 8 and color.r > 90 {
+    :silver
+  } else if color.r > color.g {
+    :gold
+  } else {
+    :green
+  }
+}
+
+// This is none where the wind is changing, or is between two colors.
+fn expected_sheen(speeds: [F64]) -> Sheen? {
+  if speeds.all(speed => speed < 1.0) { return :green }
+  if speeds.all(speed => 2.3 < speed < 3.2) { return :gold }
+  if speeds.all(speed => speed > 4.5) { return :silver }
+  none
+}
+
+test "the grass shows the wind that the grain flies in" {
+  set_time_limit(120s)
+  tab = open_field()
+  var wind = Evening(:wheat, 1).wind, seen = Set<Sheen>()
+  for _ in 0..14 {
+    wait(2s)
+    wind.advance(2.0)
+
+    // The grass at this height in the picture looks about 1.75 times as large as it is.
+    for pixel in [40.0, 400.0, 760.0] {
+      x = (pixel - 480.0) / 133.3 / 1.75
+      expected =
+        expected_sheen([-0.7, 0.0, 0.7].map(offset => wind.speed_at(x + offset))) else continue
+      expect sheen_of(color_near(tab, pixel, 570.0)) == expected
+      seen.add(expected)
+    }
+  }
+
+  expect seen.size == 3
+}
+
+test "grain that's poured in a lull heaps up under the basket" {
+  set_time_limit(120s)
+  tab = open_field()
+  wait(250ms)
+  bare = color_near(tab, 505.0, 435.0)
+  expect bare.b > bare.r
+  tab.key_down("space")
+  wait(2s)
+  tab.key_up("space")
+  wait(1s)
+  heaped = color_near(tab, 505.0, 435.0)
+  expect heaped.r > heaped.b
+  expect color_near(tab, 450.0, 438.0).b > color_near(tab, 450.0, 438.0).r
 }

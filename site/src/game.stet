@@ -1,4 +1,5 @@
 // The evening that's on the screen, and the passing of its time.
+import ./grip
 import ./rules/evening { Evening }
 import ./rules/flight { tick_seconds }
 
@@ -14,6 +15,6 @@ pub fn pass_time(seconds: F64) {
   @spare_seconds += min(seconds, longest_frame_seconds)
   while @spare_seconds > tick_seconds / 2.0 {
     @spare_seconds -= tick_seconds
-    @evening.tick(false)
+    @evening.tick(grip.is_held)
   }
 }

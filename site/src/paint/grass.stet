@@ -3,8 +3,8 @@ import ./color { Color, along, stop }
 
 // Grass is green when it stands, and shows more of its pale underside the harder it's pressed.
 const sheen = [
-  stop(0.4, 0x3f7a45), stop(1.1, 0x5c9440), stop(1.75, 0xb2cc4a), stop(2.35, 0xf0c446),
-  stop(3.2, 0xf7b544), stop(3.8, 0xeed7b0), stop(4.5, 0xdfe8ea), stop(6.0, 0xd2deea),
+  stop(0.4, 0x3f7a45), stop(1.1, 0x5c9440), stop(1.75, 0xb2cc4a), stop(2.35, 0xdcb045),
+  stop(3.2, 0xffcb66), stop(3.8, 0xeed7b0), stop(4.5, 0xdfe8ea), stop(6.0, 0xd2deea),
   stop(7.0, 0x9d94cf), stop(9.0, 0x7a62b4),
 ]
 

@@ -8,7 +8,7 @@ import ./camera { Camera, ground_at }
 import ./color { hex }
 import ./tufts { Tufts }
 
-const farthest = 0.3
+pub const farthest = 0.3
 
 // Each row is this much nearer than the one behind it.
 const row_ratio = 1.062
@@ -16,6 +16,9 @@ const row_ratio = 1.062
 // The threshing floor is an oval of bare earth, in meters across and in nearness.
 pub const clearing_across = span(-1.65, 2.75)
 pub const clearing_depth = span(0.66, 1.4)
+
+// Behind it, the field has been reaped from here on, so that the grain falls against dark ground.
+pub const reaped_from = -0.75
 
 // `x` is the tuft's place in the field, and not in the picture.
 data Tuft { x: F64, nearness: F64, size: F64, shape: Int }
@@ -56,7 +59,7 @@ fn sow_row(camera: Camera, nearness: F64, first_id: Int) -> List<Tuft> {
 fn is_cleared(tuft: Tuft) -> Bool {
   across = clearing_across.share(tuft.x * tuft.nearness) - 0.5
   deep = clearing_depth.share(tuft.nearness) - 0.5
-  across.hypot(deep) < 0.5
+  across.hypot(deep) < 0.5 or (tuft.x > reaped_from and tuft.nearness < 1.25)
 }
 
 pub fn paint_soil(pen: Pen, camera: Camera) {

@@ -1,26 +1,35 @@
 // Paints the whole picture of an evening, from the back to the front.
 import browser
-import ../rules/evening { Evening }
+import vectors { vec2 }
+import ../rules/evening { Evening, gathering_ticks }
+import ../rules/floor { grains_of, lip }
+import ../rules/span { span }
 import ./brush { Pen }
 import ./camera { Camera }
 import ./color { hex }
+import ./grains
+import ./kernels { Kernels }
 import ./meadow { Meadow }
 import ./sky
 import ./tufts { Tufts }
+import ./wicker { Pose }
+import ./winnower
+import ./yard
 
 // Past this, more pixels cost more than they show.
 const most_pixels = 3_200_000.0
 
 // What's kept from one frame to the next.
-pub type Scene { pen: Pen, tufts: Tufts, camera: Camera, meadow: Meadow }
+pub type Scene { pen: Pen, tufts: Tufts, kernels: Kernels, camera: Camera, meadow: Meadow }
 
 pub fn Scene.new(pen: Pen) -> Scene {
   camera = Camera(1.0, 1.0)
-  Scene { pen, tufts: Tufts(), camera, meadow: Meadow(camera) }
+  Scene { pen, tufts: Tufts(), kernels: Kernels(:wheat), camera, meadow: Meadow(camera) }
 }
 
 pub fn Scene.paint(edit self, evening: Evening) {
   @fit_window()
+  if @kernels.crop != evening.plan.crop { @kernels = Kernels(evening.plan.crop) }
   (pen, camera, wind) = (@pen, @camera, evening.wind)
   scale = camera.pixels_per_meter
   pen.set_transform(scale, 0, 0, -scale, -camera.left * scale, camera.top * scale)
@@ -29,9 +38,33 @@ pub fn Scene.paint(edit self, evening: Evening) {
 
   sky.paint(pen, camera, evening.lateness(), wind.seconds)
   meadow.paint_soil(pen, camera)
+  yard.paint_stubble(pen, camera)
+  yard.paint_earth(pen)
+  grains.paint_strays(pen, @kernels, evening.floor.grass)
   @meadow.paint_behind(pen, @tufts, wind)
+  yard.paint_sheaves(pen)
+  yard.paint_mat(pen)
+  paint_winnowing(pen, @kernels, evening)
   @meadow.paint_in_front(pen, @tufts, wind)
   paint_twilight(pen, camera, evening.lateness())
+}
+
+fn paint_winnowing(pen: Pen, kernels: Kernels, evening: Evening) {
+  (floor, wind) = (evening.floor, evening.wind)
+  progress = if evening.phase is :gathering(done) { F64(done) / F64(gathering_ticks) } else { 0.0 }
+
+  // She lowers the basket to take in the heap, and then lifts it again.
+  lowered = span(0.0, 0.2).ease(progress) - span(0.8, 1.0).ease(progress)
+  gathered = span(0.1, 0.82).share(progress)
+  pose = Pose { lip: lip + vec2(0.12, -0.8) * lowered, angle: 0.55 * evening.basket.tilt.sqrt() }
+  load = if progress > 0.0 { grains_of(floor.mat) } else { floor.basket }
+  arrived = if progress > 0.0 { span(0.3, 1.0).share(gathered) } else { 1.0 }
+
+  winnower.paint(pen, pose.place(-0.25, -0.1), wind.speed_at(-0.7), wind.seconds)
+  grains.paint_heap(pen, kernels, floor.mat, gathered, pose.place(-0.3, 0.0))
+  grains.paint_air(pen, kernels, floor.air)
+  wicker.paint(pen, pose, kernels, load, arrived * F64(load.size) / F64(floor.harvest.size))
+  winnower.paint_near_arm(pen, pose.place(-0.36, -0.13))
 }
 
 fn Scene.fit_window(edit self) {

@@ -62,16 +62,13 @@ fn paint_clouds(pen: Pen, camera: Camera, lateness: F64, seconds: F64) {
 // The hills are low where the sun sets, and high behind the basket, so that the pale grain falls
 // against something dark.
 fn far_ridge(x: F64) -> F64 {
-  1.5
-    + 0.95 * span(-2.4, 1.4).ease(x)
-    - 0.45 * span(1.6, 4.5).ease(x)
-    + 0.06 * (x * 1.9).sin()
-    + 0.025 * (x * 5.3 + 1.0).sin()
-    + 0.008 * (x * 13.0).sin()
+  mountain = 1.0 * span(-2.4, 1.2).ease(x) - 0.45 * span(1.6, 4.5).ease(x)
+  crags = 0.06 * (x * 1.9).sin() + 0.025 * (x * 5.3 + 1.0).sin() + 0.008 * (x * 13.0).sin()
+  1.58 + mountain + crags
 }
 
 fn near_ridge(x: F64) -> F64 {
-  1.32 + 0.62 * span(-1.9, 2.4).ease(x) + 0.05 * (x * 1.3 + 2.0).sin() + 0.015 * (x * 4.1).sin()
+  1.4 + 0.62 * span(-1.9, 2.4).ease(x) + 0.05 * (x * 1.3 + 2.0).sin() + 0.015 * (x * 4.1).sin()
 }
 
 fn paint_hills(pen: Pen, camera: Camera, lateness: F64) {
@@ -103,7 +100,9 @@ fn paint_woods(pen: Pen, camera: Camera, color: Color) {
   first = (camera.left / spacing).to_int_clamped(-999, 0) - 1
   for tree in first..=(camera.right / spacing).to_int_clamped(0, 999) + 1 {
     size = span(0.06, 0.12).at(scatter(tree, 7))
-    oval(pen, F64(tree) * spacing, 1.2, size * 1.1, size)
-    if scatter(tree, 8) > 0.87 { oval(pen, F64(tree) * spacing, 1.3, size * 0.42, size * 2.3) }
+    oval(pen, F64(tree) * spacing, 1.28, size * 1.1, size)
+    if scatter(tree, 8) > 0.87 {
+      oval(pen, F64(tree) * spacing, 1.38, size * 0.42, size * 2.3)
+    }
   }
 }

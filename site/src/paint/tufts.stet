@@ -13,9 +13,9 @@ const cells_across = 16
 const blades = 13
 
 // A cell's size in pixels, and where the middle of its tuft is, in meters from its left edge.
-const cell_width = 160
-const cell_height = 100
-const pixels_per_meter = 240.0
+const cell_width = 200
+const cell_height = 124
+const pixels_per_meter = 300.0
 const root = 0.19
 
 pub type Tufts { sheet: HTMLCanvasElement }
