@@ -3,6 +3,7 @@ import browser
 import ./game
 import ./grip
 import ./paint/scene { Scene }
+import ./views/hud { Hud }
 
 fn animate(canvas: HTMLCanvasElement) {
   var scene = Scene(canvas.get_context("2d") else return)
@@ -17,6 +18,7 @@ fn animate(canvas: HTMLCanvasElement) {
 
 view Page() {
   <main
+    class="dark"
     on.keydown={if event.key == " " { grip.hold(:key(event.code)) }}
     on.keyup={grip.release(:key(event.code))}
   >
@@ -31,5 +33,6 @@ view Page() {
       on.pointercancel={grip.release(:pointer(event.id))}
       on.contextmenu={event.prevent_default()}
     ></canvas>
+    <Hud/>
   </main>
 }

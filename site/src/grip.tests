@@ -1,0 +1,44 @@
+import test_tabs { BrowserTab, css, open_blank_tab, wait }
+import ./player { in_basket, open_page, set_up }
+
+with test_tabs
+
+fn is_pouring(tab: BrowserTab) -> Bool {
+  before = in_basket(tab)
+  wait(500ms)
+  in_basket(tab) < before
+}
+
+test "the basket pours for as long as Space is held" {
+  tab = open_page()
+  expect not is_pouring(tab)
+  tab.key_down("space")
+  tab.key_repeat("space")
+  expect is_pouring(tab)
+  tab.key_up("space")
+  expect not is_pouring(tab)
+}
+
+test "a press on the gauge pours too, and it stops when both the mouse and the key let go" {
+  tab = open_page()
+  tab.point_at(css("canvas"), 240.0, 30.0)
+  tab.pointer_down()
+  expect is_pouring(tab)
+  tab.key_down("space")
+  tab.pointer_up()
+  expect is_pouring(tab)
+  tab.key_up("space")
+  expect not is_pouring(tab)
+}
+
+test "it pours until the last finger lifts, or the browser takes the touch away" {
+  blank = open_blank_tab()
+  blank.add_touch_screen()
+  tab = set_up(blank, "/", 480, 320)
+  tab.finger_down(css("canvas"), 100.0, 150.0)
+  tab.finger_down(css("canvas"), 200.0, 150.0, finger: 2)
+  tab.finger_up()
+  expect is_pouring(tab)
+  tab.cancel_touch()
+  expect not is_pouring(tab)
+}

@@ -1,0 +1,48 @@
+// Helpers for the page tests.
+import test_tabs { BrowserTab, css, open_blank_tab, wait }
+import ./rules/evening { Evening }
+import ./rules/grain { Grain }
+import ./rules/floor { grains_of }
+
+// Few frames and a small window make an evening quick to play. A frame is then 15 ticks.
+pub fn open_page(address: Str = "/", width: Int = 480, height: Int = 320) -> BrowserTab {
+  set_up(open_blank_tab(), address, width, height)
+}
+
+pub fn set_up(tab: BrowserTab, address: Str, width: Int, height: Int) -> BrowserTab {
+  tab.resize(width, height)
+  tab.set_frame_rate(4)
+  tab.visit(address)
+  tab
+}
+
+// Spends some seconds with Space up or down, on the page and in a twin of its evening.
+pub fn spend(tab: BrowserTab, edit twin: Evening, seconds: Int, is_held: Bool = false) {
+  if is_held { tab.key_down("space") }
+  wait(1s * seconds)
+  if is_held { tab.key_up("space") }
+  for _ in 0..seconds * 60 { twin.tick(is_held) }
+}
+
+// The seeds and the husks in the basket, in the air, on the mat and blown away.
+pub fn shown_counts(tab: BrowserTab) -> List<Int> {
+  tab.texts(css(".ledger dd")).map(text => {
+    text.cut(' ').0.replace(",", "").to_int() else panic("a count begins with a number")
+  })
+}
+
+pub fn true_counts(twin: Evening) -> List<Int> {
+  floor = twin.floor
+  counts_in(floor.basket)
+    + counts_in(floor.air.map(it => it.grain))
+    + counts_in(grains_of(floor.mat))
+    + counts_in(grains_of(floor.grass))
+}
+
+fn counts_in(grains: [Grain]) -> List<Int> {
+  [grains.count(it => it.kind == :seed), grains.count(it => it.kind == :husk)]
+}
+
+pub fn in_basket(tab: BrowserTab) -> Int { shown_counts(tab)[..2].sum() }
+
+pub fn text_of(tab: BrowserTab, selector: Str) -> Text { tab.texts(css(selector)).join("|") }

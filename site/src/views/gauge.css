@@ -1,0 +1,37 @@
+.gauge { display: grid; gap: 0.5rem }
+
+p { display: flex; justify-content: space-between; align-items: baseline; margin: 0 }
+
+.verdict { font: 600 1.2rem/1.2 var(--font-heading) }
+.verdict.good { color: var(--gold) }
+.verdict.wild { color: var(--ember) }
+
+.speed, label { color: var(--faded); font-size: 0.8rem; font-weight: 400 }
+
+.scale { position: relative; height: 0.7rem; margin-block: 0.1rem 0.2rem }
+
+svg { display: block; width: 100%; height: 100%; border-radius: 1rem }
+
+.bracket {
+  position: absolute;
+  inset-block: -4px;
+  border: 2px solid var(--cream);
+  border-radius: 5px;
+}
+
+.needle {
+  position: absolute;
+  inset-block: -7px;
+  width: 7px;
+  translate: -50%;
+  border: 2px solid var(--night);
+  border-radius: 4px;
+  background: white;
+}
+
+label { display: flex; align-items: center; gap: 0.6rem }
+
+meter { flex: 1; height: 0.35rem; --fill: var(--gold) }
+meter.thick { --fill: var(--ember) }
+meter::-webkit-meter-optimum-value { background: var(--fill); transition: none }
+meter::-moz-meter-bar { background: var(--fill) }

@@ -1,0 +1,64 @@
+// The figures and advice that lie over the picture while an evening is being played.
+import icons { Icon }
+import ../game
+import ../grip
+import ../rules/grain { Tally }
+import ../rules/ledger { Ledger }
+import ../words
+import ./gauge { Gauge }
+
+pub view Hud() {
+  live ledger = Ledger.of(game.evening.floor)
+  live advice = words.advice(game.evening, grip.is_held)
+
+  <div class="hud">
+    <Daylight/>
+    <Gauge
+      plan={game.evening.plan}
+      wind_speed={game.evening.wind.speed_at(0.0)}
+      tilt={game.evening.basket.tilt}
+    />
+    <dl class="figures panel">
+      <div>
+        <dt>"Heap purity"</dt>
+        <dd>
+          if @ledger.heap_purity() is some(purity) { {words.percent(purity)} } else { "–" }
+        </dd>
+      </div>
+      <div><dt>"Seed lost"</dt><dd>{words.percent(@ledger.loss_so_far())}</dd></div>
+    </dl>
+    if not @advice.is_empty() { <p class="advice panel">{@advice}</p> }
+    <dl class="ledger panel">
+      <Place name="In the basket" tally={@ledger.basket}/>
+      <Place name="In the air" tally={@ledger.air}/>
+      <Place name="On the mat" tally={@ledger.mat}/>
+      <Place name="Blown away" tally={@ledger.grass}/>
+    </dl>
+  </div>
+}
+
+view Daylight() {
+  seconds = game.evening.seconds_left()
+
+  <section class="daylight panel">
+    <h1>{words.story_of(game.evening.plan).title}</h1>
+    <p class="pass">"Pass {game.evening.earlier_passes.size + 1}"</p>
+    <p
+      class="clock"
+      class.late={seconds <= words.last_light_seconds}
+      role="timer"
+      aria-label="Time to sunset"
+    >
+      <Icon name={icons.sunset}/>
+      "{seconds / 60}:{(seconds % 60).zero_pad(2)}"
+    </p>
+  </section>
+}
+
+view Place(name: Str, tally: Tally) {
+  <div>
+    <dt>{name}</dt>
+    <dd class="seeds">{tally.seeds.with_noun("seed", "seeds")}</dd>
+    <dd class="husks">{tally.husks.with_noun("husk", "husks")}</dd>
+  </div>
+}

@@ -1,0 +1,57 @@
+import test_tabs { css }
+import ../player { open_page, shown_counts, spend, text_of, true_counts }
+import ../rules/evening { Evening }
+import ../rules/floor { grains_of }
+import ../rules/grain { Grain, Kind }
+
+with test_tabs
+
+fn weight_of(grains: [Grain], kind: Kind) -> Int {
+  grains.filter(it => it.kind == kind).sum(it => it.weight)
+}
+
+test "before the first tip, everything is in the basket and the sun waits" {
+  tab = open_page()
+  var twin = Evening(:wheat, 1)
+  spend(tab, edit twin, 2)
+  expect shown_counts(tab) == [1400, 1000, 0, 0, 0, 0, 0, 0]
+  expect text_of(tab, ".figures dd") == "–|0.0%" and text_of(tab, ".clock") == "1:20"
+}
+
+test "the counts, the figures and the clock follow the grain" {
+  set_time_limit(120s)
+  tab = open_page()
+  var twin = Evening(:wheat, 1)
+  for (seconds, is_held) in [(3, true), (8, false), (3, true), (3, false), (3, true)] {
+    spend(tab, edit twin, seconds, is_held: is_held)
+    expect shown_counts(tab) == true_counts(twin)
+  }
+
+  (heap, blown) = (grains_of(twin.floor.mat), grains_of(twin.floor.grass))
+  purity = 1000 * weight_of(heap, :seed) / heap.sum(it => it.weight)
+  loss = 1000 * weight_of(blown, :seed) / weight_of(twin.floor.harvest, :seed) + 1
+  expect true_counts(twin).all(count => count > 0)
+  expect tab.texts(css(".figures dd"))
+    == [purity, loss].map(it => "{(F64(it) / 10.0).to_fixed(1)}%")
+  expect text_of(tab, ".clock") == "1:00"
+}
+
+test "the gauge and the advice follow the wind at the basket" {
+  set_time_limit(120s)
+  tab = open_page()
+  var twin = Evening(:wheat, 1), seen = Set<Text>()
+  spend(tab, edit twin, 1, is_held: true)
+  for _ in 0..28 {
+    spend(tab, edit twin, 1)
+    speed = twin.wind.speed_at(0.0)
+    verdict = if speed < 2.3 { "Too weak" } else if speed > 3.3 { "Too wild" } else { "Just right" }
+    advice = if verdict == "Just right" { "Now! Hold to pour." } else { "Wait for gold grass." }
+    needle = min(speed / 5.6 * 100.0, 100.0).round_to(1)
+    expect text_of(tab, ".verdict, .speed, .advice") == "{verdict}|{speed.to_fixed(1)} m/s|{advice}"
+    expect tab.attribute(css(".needle"), "style") == "left: {needle}%;"
+    seen.add(verdict)
+  }
+
+  expect seen.size == 3
+  expect tab.attribute(css(".bracket"), "style") == "left: 41.1%; width: 17.8%;"
+}

@@ -1,0 +1,59 @@
+// What the page calls things, and the advice that it gives.
+import ./rules/evening { Evening }
+import ./rules/plan { Plan, Verdict }
+import ./rules/weighing { Permille }
+
+// `sheen` is the color of the grass in the wind that suits the crop.
+pub data Story { title: Text, sheen: Text, blurb: Text }
+
+pub table story_of(plan: Plan) -> Story {
+  :wheat  => Story { title: "Wheat", sheen: "gold", blurb: "Long, kind gusts. Start here." }
+  :rice   => Story { title: "Rice", sheen: "gold", blurb: "A still evening. Waste no breeze." }
+  :millet => Story { title: "Millet", sheen: "lime", blurb: "Tiny seed, for the lightest air." }
+  :beans  => Story { title: "Beans", sheen: "silver", blurb: "Heavy pods need a hard wind." }
+  :barley => Story { title: "Barley", sheen: "gold", blurb: "Be quick. A storm is coming." }
+}
+
+pub table name_of(verdict: Verdict) -> Str {
+  :weak => "Too weak"
+  :good => "Just right"
+  :wild => "Too wild"
+}
+
+// From this tilt on, the stream is thick enough to hide many of its husks.
+pub const thick_tilt = 0.8
+
+pub const last_light_seconds = 12
+
+pub fn percent(share: Permille) -> Text { "{share / 10}.{share % 10}%" }
+
+pub fn grams(micrograms: Int) -> Text { "{(F64(micrograms) / 1e6).to_fixed(1)} g" }
+
+pub fn advice(evening: Evening, is_held: Bool) -> Text {
+  match evening.phase {
+    :waiting => "When the {story_of(evening.plan).sheen} grass reaches you, hold Space or press and hold anywhere."
+    :pouring => pouring_advice(evening, is_held)
+    :gathering(_) => "Gathering the heap…"
+    :dusk => "The sun has set."
+    :resting | :weighed => ""
+  }
+}
+
+fn pouring_advice(evening: Evening, is_held: Bool) -> Text {
+  if evening.floor.basket.is_empty() { return "The basket is empty." }
+  if evening.seconds_left() <= last_light_seconds {
+    return "Last light! What's left in the basket gets weighed, husks and all."
+  }
+
+  match evening.plan.judge(evening.wind.speed_at(0.0)) {
+    :weak if is_held => "Let go. The husks are falling with the seed."
+    :wild if is_held => "Let go! The seed is blowing away."
+    :weak | :wild => "Wait for {story_of(evening.plan).sheen} grass."
+    :good if not is_held => "Now! Hold to pour."
+    :good if evening.basket.tilt >= thick_tilt => "A thick stream hides husks. Ease off to thin it."
+    :good => "That's it. Watch for what's coming."
+  }
+}
+
+expect [0, 7, 965, 1000].map(share => percent(share)) == ["0.0%", "0.7%", "96.5%", "100.0%"]
+expect grams(47_766_373) == "47.8 g"
