@@ -8,6 +8,7 @@
   --faded: #d6c9c4;
   --gold: #ffcb66;
   --ember: #ff9c80;
+  --hairline: rgb(255 244 222 / 0.16);
   --edge: clamp(0.5rem, 1.6vmin, 1.2rem);
   --radius: 0.7rem;
   --font-heading: "Iowan Old Style", "Palatino Linotype", Palatino, Georgia, serif;
@@ -34,3 +35,30 @@ main {
 canvas { position: absolute; inset: 0; width: 100%; height: 100%; touch-action: none; cursor: pointer }
 
 .panel { padding: 0.55rem 0.9rem; border-radius: 0.9rem; background: rgb(31 26 46 / 0.8) }
+
+dialog {
+  display: flex;
+  flex-direction: column;
+  width: min(32rem, 100vw - 1rem);
+  max-width: none;
+  max-height: calc(100dvh - 1rem);
+  gap: 0.9rem;
+  padding: clamp(0.8rem, 3.5vw, 1.5rem);
+  border: 1px solid var(--hairline);
+  background: var(--night);
+  color: var(--cream);
+}
+
+dialog::backdrop { background: none; backdrop-filter: none }
+dialog > * { flex: none; margin: 0 }
+dialog h2 { font: 600 clamp(1.25rem, 4.5vw, 1.5rem)/1.25 var(--font-heading) }
+dialog footer { display: flex; flex-wrap: wrap; gap: 0.5rem; justify-content: end }
+
+button { min-height: 2.6rem }
+button:not(.primary) { border: 1px solid var(--hairline); background: #39324d; color: var(--cream) }
+button:not(.primary):hover:enabled { background: #4a4263 }
+button kbd { border: 1px solid; color: inherit; background: none; opacity: 0.7 }
+
+@keyframes rise {
+  from { opacity: 0; translate: 0 0.6rem }
+}

@@ -2,8 +2,10 @@
 import browser
 import ./game
 import ./grip
+import ./keys
 import ./paint/scene { Scene }
 import ./views/hud { Hud }
+import ./views/outcome { Outcome }
 
 fn animate(canvas: HTMLCanvasElement) {
   var scene = Scene(canvas.get_context("2d") else return)
@@ -17,11 +19,7 @@ fn animate(canvas: HTMLCanvasElement) {
 }
 
 view Page() {
-  <main
-    class="dark"
-    on.keydown={if event.key == " " { grip.hold(:key(event.code)) }}
-    on.keyup={grip.release(:key(event.code))}
-  >
+  <main class="dark" on.keydown={keys.press(event)} on.keyup={keys.lift(event)}>
     <canvas
       role="img"
       aria-label="A woman holds a basket of grain above a mat, in a field of windblown grass."
@@ -29,10 +27,10 @@ view Page() {
       on.pointerdown={if event.button == 0 { grip.hold(:pointer(event.id)) }}
       // With this handler, the canvas follows a pointer that strays off it, and hears it lift.
       on.pointermove={}
-      on.pointerup={grip.release(:pointer(event.id))}
-      on.pointercancel={grip.release(:pointer(event.id))}
+      on.pointerup={_ = grip.release(:pointer(event.id))}
+      on.pointercancel={_ = grip.release(:pointer(event.id))}
       on.contextmenu={event.prevent_default()}
     ></canvas>
-    <Hud/>
+    if game.evening.phase == :weighed { <Outcome/> } else { <Hud/> }
   </main>
 }

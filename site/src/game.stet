@@ -18,3 +18,12 @@ pub fn pass_time(seconds: F64) {
     @evening.tick(grip.is_held)
   }
 }
+
+pub fn pour_again() { @evening.pour_again() }
+
+pub fn weigh() { @evening.weigh() }
+
+pub fn play_again() {
+  grip.release_all()
+  @evening = Evening(@evening.plan, 1 + Random.below(999_999))
+}

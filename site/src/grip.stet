@@ -1,6 +1,6 @@
 // What's holding the basket. It stays tipped until every key and finger has let go.
 
-pub type Holder = key(code: Text) | pointer(id: Int)
+pub type Holder = space | pointer(id: Int)
 
 var holders = Set<Holder>()
 
@@ -8,7 +8,8 @@ pub live is_held = not @holders.is_empty()
 
 pub fn hold(holder: Holder) { @holders.add(holder) }
 
-pub fn release(holder: Holder) { _ = @holders.swap_remove(holder) }
+// Returns whether it was holding the basket.
+pub fn release(holder: Holder) -> Bool { @holders.swap_remove(holder) }
 
 pub fn release_all() { @holders = Set() }
 

@@ -46,3 +46,8 @@ fn counts_in(grains: [Grain]) -> List<Int> {
 pub fn in_basket(tab: BrowserTab) -> Int { shown_counts(tab)[..2].sum() }
 
 pub fn text_of(tab: BrowserTab, selector: Str) -> Text { tab.texts(css(selector)).join("|") }
+
+// Holds Space until the basket is empty and everything has landed.
+pub fn pour_out(tab: BrowserTab, edit twin: Evening) {
+  while twin.phase != :resting { spend(tab, edit twin, 1, is_held: true) }
+}

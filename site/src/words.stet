@@ -1,7 +1,7 @@
 // What the page calls things, and the advice that it gives.
 import ./rules/evening { Evening }
 import ./rules/plan { Plan, Verdict }
-import ./rules/weighing { Permille }
+import ./rules/weighing { Permille, Stars }
 
 // `sheen` is the color of the grass in the wind that suits the crop.
 pub data Story { title: Text, sheen: Text, blurb: Text }
@@ -27,7 +27,22 @@ pub const last_light_seconds = 12
 
 pub fn percent(share: Permille) -> Text { "{share / 10}.{share % 10}%" }
 
-pub fn grams(micrograms: Int) -> Text { "{(F64(micrograms) / 1e6).to_fixed(1)} g" }
+// A few husks would round to nothing in grams.
+pub fn weight(micrograms: Int) -> Text {
+  milligrams = (micrograms + 500) / 1000
+  if milligrams < 1000 { "{milligrams} mg" } else { "{(F64(micrograms) / 1e6).to_fixed(1)} g" }
+}
+
+pub fn cost(tenths: Int) -> Text {
+  if tenths == 0 { "No points lost" } else { "−{tenths / 10}.{tenths % 10} points" }
+}
+
+pub table praise(stars: Stars) -> Str {
+  0 => "One for the chickens"
+  1 => "Rough, but it's supper"
+  2 => "A good clean sack"
+  3 => "Fit for the harvest feast"
+}
 
 pub fn advice(evening: Evening, is_held: Bool) -> Text {
   match evening.phase {
@@ -56,4 +71,4 @@ fn pouring_advice(evening: Evening, is_held: Bool) -> Text {
 }
 
 expect [0, 7, 965, 1000].map(share => percent(share)) == ["0.0%", "0.7%", "96.5%", "100.0%"]
-expect grams(47_766_373) == "47.8 g"
+expect [0, 12_600, 47_766_373].map(amount => weight(amount)) == ["0 mg", "13 mg", "47.8 g"]

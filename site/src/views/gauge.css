@@ -31,7 +31,8 @@ svg { display: block; width: 100%; height: 100%; border-radius: 1rem }
 
 label { display: flex; align-items: center; gap: 0.6rem }
 
-meter { flex: 1; height: 0.35rem; --fill: var(--gold) }
+meter { flex: 1; height: 0.35rem; --fill: var(--gold); background: var(--hairline) }
+meter::-webkit-meter-bar { background: none }
 meter.thick { --fill: var(--ember) }
 meter::-webkit-meter-optimum-value { background: var(--fill); transition: none }
 meter::-moz-meter-bar { background: var(--fill) }

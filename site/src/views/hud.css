@@ -39,6 +39,8 @@ h1 { font-size: 1.4rem; line-height: 1.3 }
 
 .advice { grid-area: advice; place-self: end center; font: 1.1rem/1.35 var(--font-heading); text-align: center }
 
+.hud > :global(.choice) { grid-area: advice; align-self: end }
+
 .ledger {
   grid-area: ledger;
   place-self: end;
@@ -66,6 +68,7 @@ h1 { font-size: 1.4rem; line-height: 1.3 }
   .figures { gap: 0.6rem }
   .figures dd { min-width: 3.6rem }
   .advice { place-self: start center; font-size: 1rem }
+  .hud > :global(.choice) { align-self: start }
   .ledger { justify-self: stretch; grid-template-columns: repeat(4, 1fr); font-size: 0.75rem }
   dt, .pass { font-size: 0.75rem }
 }

@@ -5,6 +5,7 @@ import ../grip
 import ../rules/grain { Tally }
 import ../rules/ledger { Ledger }
 import ../words
+import ./choice { Choice }
 import ./gauge { Gauge }
 
 pub view Hud() {
@@ -27,7 +28,7 @@ pub view Hud() {
       </div>
       <div><dt>"Seed lost"</dt><dd>{words.percent(@ledger.loss_so_far())}</dd></div>
     </dl>
-    if not @advice.is_empty() { <p class="advice panel">{@advice}</p> }
+    if game.evening.phase == :resting { <Choice/> } else { <p class="advice panel">{@advice}</p> }
     <dl class="ledger panel">
       <Place name="In the basket" tally={@ledger.basket}/>
       <Place name="In the air" tally={@ledger.air}/>

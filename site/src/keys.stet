@@ -1,0 +1,33 @@
+// The keyboard. Space is held to pour, and the other keys are ordinary shortcuts.
+import widgets/shortcuts { Command }
+import ./game
+import ./grip
+
+pub type Shortcut = pour_again | weigh
+
+pub const commands: List<Command<Shortcut>> = [
+  Command { id: :pour_again, label: "Pour the heap again", keys: "a" },
+  Command { id: :weigh, label: "Weigh the heap", keys: "w" },
+]
+
+var listener = shortcuts.Listener()
+
+pub fn press(event: KeyEvent) {
+  if event.key == " " {
+    // Otherwise, Space would also press whichever button was used last.
+    event.prevent_default()
+    grip.hold(:space)
+    return
+  }
+
+  shortcut = @listener.press(event, commands) else return
+  match shortcut {
+    :pour_again => game.pour_again()
+    :weigh => game.weigh()
+  }
+}
+
+pub fn lift(event: KeyEvent) {
+  // Some browsers press a button as Space comes up.
+  if event.key == " " and grip.release(:space) { event.prevent_default() }
+}

@@ -1,0 +1,13 @@
+.choice { display: grid; gap: 0.7rem; padding: 0.9rem; pointer-events: auto; animation: rise 0.3s ease-out }
+
+p { margin: 0; font: 1.05rem/1.35 var(--font-heading); text-align: center }
+
+strong { color: var(--gold) }
+
+.buttons { display: grid; grid-template-columns: 1fr 1fr; gap: 0.5rem }
+
+button { min-height: 2.8rem; padding-inline: 0.5rem }
+
+@media (hover: none) {
+  kbd { display: none }
+}

@@ -1,0 +1,33 @@
+// The choice that comes when the basket is empty. Nothing here takes the focus by itself, since
+// the player may still be tapping Space.
+import icons { Icon }
+import ../game
+
+pub view Choice() {
+  can_pour_again = game.evening.can_pour_again()
+
+  <section
+    class="choice panel"
+    aria-label="The basket is empty"
+    on.keydown.space={event.stop_propagation()}
+  >
+    <p role="status">
+      "This heap would score " <strong>"{game.evening.weighing().score()}"</strong> ". "
+      if can_pour_again {
+        "Another pass can clean it, but may lose more seed."
+      } else if game.evening.floor.mat.is_empty() {
+        "There's nothing left to pour."
+      } else {
+        "There's no light left for another pass."
+      }
+    </p>
+    <div class="buttons">
+      <button aria-label="Pour again" disabled={not can_pour_again} on.click={game.pour_again()}>
+        <Icon name={icons.rotate_ccw}/> "Pour again" <kbd>"A"</kbd>
+      </button>
+      <button aria-label="Weigh it" class="primary" on.click={game.weigh()}>
+        <Icon name={icons.scale}/> "Weigh it" <kbd>"W"</kbd>
+      </button>
+    </div>
+  </section>
+}

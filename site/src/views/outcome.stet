@@ -1,0 +1,105 @@
+// The weighing at the end of an evening.
+import fields
+import extra/data_table
+import widgets/dialog
+import ../game
+import ../rules/evening { Evening }
+import ../rules/grandmother
+import ../rules/weighing { Permille, Score, Weighing, husk_penalty, star_scores, stars_for }
+import ../words
+import ./stars { Stars }
+
+pub view Outcome() {
+  // The wind goes on blowing behind the dialog, so this keeps the evening as it was when weighed.
+  var evening = game.evening
+  live weighing = @evening.weighing()
+  live score = @weighing.score()
+
+  <dialog.AlertDialog class="outcome" aria-label="The weighing" on.close={game.play_again()}>
+    <header>
+      <p class="score">"{@score}"</p>
+      <div>
+        <Stars score={@score}/>
+        <h2 tabindex="-1" autofocus>{words.praise(stars_for(@score))}</h2>
+        <Rival
+          score={@score}
+          hers={grandmother.play_through(@evening.plan, @evening.number).score()}
+        />
+      </div>
+    </header>
+    <Scales weighing={@weighing}/>
+    if not @evening.floor.basket.is_empty() {
+      <p class="unpoured">
+        "The sun set with {@evening.floor.basket.size.with_commas()} still in the basket, "
+        "and they went into the sack as they were."
+      </p>
+    }
+    if not @evening.earlier_passes.is_empty() {
+      <Passes passes={@evening.earlier_passes + [@weighing]}/>
+    }
+    <footer>
+      <button class="primary" on.click={game.play_again()}>"Play again"</button>
+    </footer>
+  </dialog.AlertDialog>
+}
+
+view Rival(score: Score, hers: Score) {
+  <p class="rival">
+    if score > hers {
+      "You beat Grandmother, who scored {hers} in this wind."
+    } else if score == hers {
+      "Grandmother scored {hers} in this wind too."
+    } else {
+      "Grandmother scored {hers} in this wind."
+    }
+    if star_scores.first_where(needed => needed > score) is some(needed) {
+      " The next star is at {needed}."
+    }
+  </p>
+}
+
+view Scales(weighing: Weighing) {
+  (kept, lost) = (weighing.kept, weighing.lost)
+
+  <dl class="scales">
+    <div class="purity">
+      <dt>"Purity"</dt>
+      <dd class="figure">{words.percent(weighing.purity())}</dd>
+      <dd>"{kept.seeds.with_noun("seed", "seeds")} kept, {words.weight(kept.seed_weight)}"</dd>
+      <dd>"{kept.husks.with_noun("husk", "husks")} kept, {words.weight(kept.husk_weight)}"</dd>
+      <dd class="cost">{words.cost(husk_penalty * (1000 - weighing.purity()))}</dd>
+    </div>
+    <div class="loss">
+      <dt>"Loss"</dt>
+      <dd class="figure">{words.percent(weighing.loss())}</dd>
+      <dd>"{lost.seeds.with_noun("seed", "seeds")} gone, {words.weight(lost.seed_weight)}"</dd>
+      <dd>"{lost.husks.with_noun("husk", "husks")} gone, {words.weight(lost.husk_weight)}"</dd>
+      <dd class="cost">{words.cost(weighing.loss())}</dd>
+    </div>
+  </dl>
+}
+
+data PassRow { pass: Int, seeds: Int, husks: Int, purity: Text, loss: Text, score: Int }
+PassRow is fields.Fields
+
+view Passes(passes: List<Weighing>) {
+  live rows = List.filled_by(passes.size, index => row_for(index + 1, passes[index]))
+  live columns = [
+    ("pass", "Pass"), ("seeds", "Seeds"), ("husks", "Husks"),
+    ("purity", "Purity"), ("loss", "Loss"), ("score", "Score"),
+  ].map(((field, label)) => data_table.column(field, label, sortable: false, numeric: true))
+  live table = data_table.table(@rows, row => "{row.pass}", @columns)
+
+  <data_table.Table class="passes" table={@table} label="The heap after each pass" cards={false}/>
+}
+
+fn row_for(pass: Int, weighing: Weighing) -> PassRow {
+  PassRow {
+    pass,
+    seeds: weighing.kept.seeds,
+    husks: weighing.kept.husks,
+    purity: words.percent(weighing.purity()),
+    loss: words.percent(weighing.loss()),
+    score: weighing.score(),
+  }
+}

@@ -1,0 +1,71 @@
+import test_tabs { css, wait }
+import ../player { in_basket, open_page, pour_out, shown_counts, spend, text_of, true_counts }
+
+with test_tabs
+
+// In wheat's wind number 1, a pass that starts after three seconds leaves 1,396 seeds of 47.8 g and
+// 256 husks of 3.5 g on the mat. That's 93.1% pure, and 100 - 4 × 6.9 - 0.2 comes to 72.
+test "a heap is weighed for purity and loss, and the next evening starts afresh" {
+  set_time_limit(120s)
+  tab = open_page()
+  var twin = Evening(:wheat, 1)
+  spend(tab, edit twin, 3)
+  pour_out(tab, edit twin)
+  expect shown_counts(tab) == [0, 0, 0, 0, 1396, 256, 4, 744]
+  expect text_of(tab, ".choice strong") == "72"
+  tab.click("Weigh it")
+  expect text_of(tab, ".score") == "72" and tab.is_visible("Rough, but it's supper")
+  expect tab.attribute(css("dialog .stars"), "aria-label") == "1 of 3 stars"
+  expect tab.count(css("dialog .earned")) == 1
+  expect text_of(tab, ".purity dd")
+    == "93.1%|1,396 seeds kept, 47.8 g|256 husks kept, 3.5 g|−27.6 points"
+  expect text_of(tab, ".loss dd") == "0.2%|4 seeds gone, 91 mg|744 husks gone, 8.1 g|−0.2 points"
+  hers = grandmother.play_through(:wheat, 1).score()
+  expect text_of(tab, ".rival") == "Grandmother scored {hers} in this wind. The next star is at 80."
+  expect tab.count(css(".unpoured, table")) == 0
+
+  // Someone who's still tapping Space mustn't dismiss their result.
+  tab.press("space")
+  tab.click("Play again")
+  wait(1s)
+  expect shown_counts(tab) == [1400, 1000, 0, 0, 0, 0, 0, 0]
+}
+
+test "a second pass starts with just what was on the mat, and both passes are listed" {
+  set_time_limit(120s)
+  tab = open_page()
+  var twin = Evening(:wheat, 1)
+  spend(tab, edit twin, 3)
+  pour_out(tab, edit twin)
+  tab.press("a")
+  tab.press("a")
+  tab.press("w")
+  twin.pour_again()
+  spend(tab, edit twin, 4)
+  expect shown_counts(tab) == [1396, 256, 0, 0, 0, 0, 4, 744] and text_of(tab, ".pass") == "Pass 2"
+  pour_out(tab, edit twin)
+  tab.press("w")
+  (last, counts) = (twin.weighing(), true_counts(twin))
+  expect counts[4] < 1396 and counts[5] < 256
+  expect tab.texts(css("tbody td")) == [
+    "1", "1396", "256", "93.1%", "0.2%", "72",
+    "2", "{counts[4]}", "{counts[5]}", words.percent(last.purity()), words.percent(last.loss()),
+    "{last.score()}",
+  ]
+}
+
+test "at sunset, the basket is weighed as it is" {
+  set_time_limit(180s)
+  tab = open_page(width: 320, height: 240)
+  tab.key_down("space")
+  wait(250ms)
+  tab.key_up("space")
+  tab.press("w")
+  tab.press("a")
+  wait(70s)
+  expect tab.has_text(css(".advice"), "Last light!") and text_of(tab, ".clock") == "0:10"
+  unpoured = in_basket(tab)
+  wait(11s)
+  expect tab.has_text(css(".unpoured"), "with {unpoured.with_commas()} still in the basket")
+  expect tab.has_text(css(".purity"), "1,400 seeds kept") and tab.is_visible("One for the chickens")
+}
