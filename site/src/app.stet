@@ -6,6 +6,7 @@ import ./keys
 import ./paint/scene { Scene }
 import ./views/hud { Hud }
 import ./views/outcome { Outcome }
+import ./views/title { Title }
 
 fn animate(canvas: HTMLCanvasElement) {
   var scene = Scene(canvas.get_context("2d") else return)
@@ -14,7 +15,7 @@ fn animate(canvas: HTMLCanvasElement) {
     now = await Window.next_frame()
     game.pass_time((now - last_frame) / 1000.0)
     last_frame = now
-    scene.paint(game.evening)
+    scene.paint(game.evening, game.screen == :title)
   }
 }
 
@@ -31,6 +32,10 @@ view Page() {
       on.pointercancel={_ = grip.release(:pointer(event.id))}
       on.contextmenu={event.prevent_default()}
     ></canvas>
-    if game.evening.phase == :weighed { <Outcome/> } else { <Hud/> }
+    match game.screen {
+      :title => <Title/>
+      :playing => <Hud/>
+      :scales(is_best) => <Outcome is_best={is_best}/>
+    }
   </main>
 }

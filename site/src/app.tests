@@ -1,16 +1,12 @@
 // These tests read pixels back from the canvas. In a window of 800 by 600, a meter is 133 pixels,
 // and the ground under the basket's lip is at (480, 438).
-import test_tabs { BrowserTab, TestColor, css, open_tab, wait }
+import test_tabs { BrowserTab, TestColor, css, wait }
+import ./player
 import ./rules/evening { Evening }
 
 with test_tabs
 
-fn open_field() -> BrowserTab {
-  tab = open_tab("/")
-  tab.resize(800, 600)
-  tab.set_frame_rate(4)
-  tab
-}
+fn open_field() -> BrowserTab { player.open_page(width: 800, height: 600) }
 
 // The average of a small patch, since one pixel may fall between two blades.
 fn color_near(tab: BrowserTab, x: F64, y: F64) -> TestColor {

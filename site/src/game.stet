@@ -1,29 +1,73 @@
-// The evening that's on the screen, and the passing of its time.
+// The evening that's on the screen, who's playing it, and the passing of its time.
+import router
 import ./grip
-import ./rules/evening { Evening }
+import ./records
+import ./rules/evening { Evening, WindNumber }
 import ./rules/flight { tick_seconds }
+import ./rules/grandmother
+import ./rules/plan { Plan }
 
 // A hidden tab gets no frames, so a longer gap than this counts as this long.
 const longest_frame_seconds = 0.25
 
-pub var evening = Evening(:wheat, 1)
+pub type Screen = title | playing | scales(is_best: Bool)
+
+pub var screen: Screen = if linked_evening() is none { :title } else { :playing }
+pub var evening = linked_evening() else grandmother.at_work(:wheat, any_wind())
+
+// The crop that was played last, if any has been.
+pub var last_plan: Plan? = none
 
 // Time that has passed, and doesn't yet make up a whole tick.
 var spare_seconds = 0.0
+
+// An address such as ?crop=rice&wind=123 goes straight to that evening.
+fn linked_evening() -> Evening? {
+  plan = try Plan.from_name(try router.query("crop"))
+  number = try WindNumber.of(try (try router.query("wind")).to_int())
+  Evening(plan, number)
+}
+
+fn any_wind() -> WindNumber { 1 + Random.below(999_999) }
 
 pub fn pass_time(seconds: F64) {
   @spare_seconds += min(seconds, longest_frame_seconds)
   while @spare_seconds > tick_seconds / 2.0 {
     @spare_seconds -= tick_seconds
-    @evening.tick(grip.is_held)
+    if @screen == :title {
+      grandmother.take_turn(edit @evening)
+    } else {
+      @evening.tick(grip.is_held)
+    }
   }
+
+  follow_weighing()
+}
+
+fn follow_weighing() {
+  if @evening.phase != :weighed { return }
+  match @screen {
+    :title => @evening = Evening(@evening.plan.next() else :wheat, any_wind())
+    :playing => @screen = :scales(records.add(@evening.plan, @evening.weighing().score()))
+    :scales(_) => {}
+  }
+}
+
+pub fn begin(plan: Plan) {
+  grip.release_all()
+  @evening = Evening(plan, any_wind())
+  @screen = :playing
+}
+
+pub fn show_title() {
+  @last_plan = @evening.plan
+  @evening = grandmother.at_work(@evening.plan, any_wind())
+  @screen = :title
 }
 
 pub fn pour_again() { @evening.pour_again() }
 
-pub fn weigh() { @evening.weigh() }
-
-pub fn play_again() {
-  grip.release_all()
-  @evening = Evening(@evening.plan, 1 + Random.below(999_999))
+pub fn weigh() {
+  @evening.weigh()
+  follow_weighing()
 }

@@ -13,6 +13,7 @@ pub const commands: List<Command<Shortcut>> = [
 var listener = shortcuts.Listener()
 
 pub fn press(event: KeyEvent) {
+  if game.screen != :playing { return }
   if event.key == " " {
     // Otherwise, Space would also press whichever button was used last.
     event.prevent_default()

@@ -4,8 +4,10 @@ import ./rules/evening { Evening }
 import ./rules/grain { Grain }
 import ./rules/floor { grains_of }
 
+pub const first_wind = "/?crop=wheat&wind=1"
+
 // Few frames and a small window make an evening quick to play. A frame is then 15 ticks.
-pub fn open_page(address: Str = "/", width: Int = 480, height: Int = 320) -> BrowserTab {
+pub fn open_page(address: Str = first_wind, width: Int = 480, height: Int = 320) -> BrowserTab {
   set_up(open_blank_tab(), address, width, height)
 }
 

@@ -13,7 +13,7 @@ import ./meadow { Meadow }
 import ./sky
 import ./tufts { Tufts }
 import ./wicker { Pose }
-import ./winnower
+import ./winnower { Outfit }
 import ./yard
 
 // Past this, more pixels cost more than they show.
@@ -27,16 +27,19 @@ pub fn Scene.new(pen: Pen) -> Scene {
   Scene { pen, tufts: Tufts(), kernels: Kernels(:wheat), camera, meadow: Meadow(camera) }
 }
 
-pub fn Scene.paint(edit self, evening: Evening) {
+// Behind the title, Grandmother has the basket, and the sky stays bright enough to read against.
+pub fn Scene.paint(edit self, evening: Evening, is_title: Bool) {
   @fit_window()
   if @kernels.crop != evening.plan.crop { @kernels = Kernels(evening.plan.crop) }
   (pen, camera, wind) = (@pen, @camera, evening.wind)
+  lateness = if is_title { 0.0 } else { evening.lateness() }
+  outfit = if is_title { winnower.grandmother } else { winnower.player }
   scale = camera.pixels_per_meter
   pen.set_transform(scale, 0, 0, -scale, -camera.left * scale, camera.top * scale)
   pen.line_cap = :round
   pen.line_join = :round
 
-  sky.paint(pen, camera, evening.lateness(), wind.seconds)
+  sky.paint(pen, camera, lateness, wind.seconds)
   meadow.paint_soil(pen, camera)
   yard.paint_stubble(pen, camera)
   yard.paint_earth(pen)
@@ -44,12 +47,12 @@ pub fn Scene.paint(edit self, evening: Evening) {
   @meadow.paint_behind(pen, @tufts, wind)
   yard.paint_sheaves(pen)
   yard.paint_mat(pen)
-  paint_winnowing(pen, @kernels, evening)
+  paint_winnowing(pen, @kernels, evening, outfit)
   @meadow.paint_in_front(pen, @tufts, wind)
-  paint_twilight(pen, camera, evening.lateness())
+  paint_twilight(pen, camera, lateness)
 }
 
-fn paint_winnowing(pen: Pen, kernels: Kernels, evening: Evening) {
+fn paint_winnowing(pen: Pen, kernels: Kernels, evening: Evening, outfit: Outfit) {
   (floor, wind) = (evening.floor, evening.wind)
   progress = if evening.phase is :gathering(done) { F64(done) / F64(gathering_ticks) } else { 0.0 }
 
@@ -60,7 +63,7 @@ fn paint_winnowing(pen: Pen, kernels: Kernels, evening: Evening) {
   load = if progress > 0.0 { grains_of(floor.mat) } else { floor.basket }
   arrived = if progress > 0.0 { span(0.3, 1.0).share(gathered) } else { 1.0 }
 
-  winnower.paint(pen, pose.place(-0.25, -0.1), wind.speed_at(-0.7), wind.seconds)
+  winnower.paint(pen, outfit, pose.place(-0.25, -0.1), wind.speed_at(-0.7), wind.seconds)
   grains.paint_heap(pen, kernels, floor.mat, gathered, pose.place(-0.3, 0.0))
   grains.paint_air(pen, kernels, floor.air)
   wicker.paint(pen, pose, kernels, load, arrived * F64(load.size) / F64(floor.harvest.size))

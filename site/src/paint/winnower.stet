@@ -14,17 +14,21 @@ const skin = "#b9744a"
 const shaded_skin = "#925738"
 const blouse = "#f4e6cf"
 const shaded_blouse = "#cdb9a4"
-const scarf = "#c8402e"
+
+pub data Outfit { hair: Text, scarf: Text, skirt: Text }
+
+pub const player = Outfit { hair: "#2b1a16", scarf: "#c8402e", skirt: "#1f5560" }
+pub const grandmother = Outfit { hair: "#e8e4e0", scarf: "#3b4f94", skirt: "#7a2c3a" }
 
 // This is all of her but the near arm, which goes in front of the basket.
-pub fn paint(pen: Pen, far_hand: Vec2<F64>, wind_speed: F64, seconds: F64) {
+pub fn paint(pen: Pen, outfit: Outfit, far_hand: Vec2<F64>, wind_speed: F64, seconds: F64) {
   lean = grass.lean_in(wind_speed)
   paint_stool(pen)
   paint_arm(pen, far_hand, shaded_skin, shaded_blouse)
-  paint_skirt(pen, lean, seconds)
-  paint_blouse(pen)
-  paint_head(pen)
-  pen.stroke_style = scarf
+  paint_skirt(pen, outfit, lean, seconds)
+  paint_blouse(pen, outfit)
+  paint_head(pen, outfit)
+  pen.stroke_style = outfit.scarf
   paint_ribbon(pen, vec2(middle + 0.1, 1.27), 0.5, lean, seconds)
   paint_ribbon(pen, vec2(middle + 0.1, 1.26), 0.36, lean * 0.85, seconds + 1.7)
 }
@@ -54,11 +58,11 @@ fn paint_stool(pen: Pen) {
   }
 }
 
-fn paint_skirt(pen: Pen, lean: F64, seconds: F64) {
+fn paint_skirt(pen: Pen, outfit: Outfit, lean: F64, seconds: F64) {
   blown = lean * (0.13 + 0.018 * (seconds * 7.0).sin())
   (back, front) =
     (vec2(middle - 0.24 + blown * 0.7, 0.52), vec2(middle + 0.22 + blown, 0.52 + blown * 0.4))
-  pen.fill_style = "#1f5560"
+  pen.fill_style = outfit.skirt
   pen.begin_path()
   pen.move_to(middle - 0.09, 1.3)
   pen.quadratic_curve_to(middle - 0.22, 1.08, back.x, back.y)
@@ -83,7 +87,7 @@ fn paint_skirt(pen: Pen, lean: F64, seconds: F64) {
   pen.restore()
 }
 
-fn paint_blouse(pen: Pen) {
+fn paint_blouse(pen: Pen, outfit: Outfit) {
   pen.stroke_style = shaded_skin
   line(pen, 0.06, [(middle, 1.68), (middle - 0.02, 1.8)])
   pen.fill_style = blouse
@@ -93,7 +97,7 @@ fn paint_blouse(pen: Pen) {
   pen.line_to(middle + 0.05, 1.71)
   pen.bezier_curve_to(middle + 0.17, 1.55, middle + 0.14, 1.48, middle + 0.1, 1.28)
   pen.fill()
-  pen.fill_style = scarf
+  pen.fill_style = outfit.scarf
   polygon(pen, [
     (middle - 0.1, 1.32),
     (middle + 0.11, 1.32),
@@ -102,15 +106,16 @@ fn paint_blouse(pen: Pen) {
   ])
 }
 
-fn paint_head(pen: Pen) {
+fn paint_head(pen: Pen, outfit: Outfit) {
   (x, y) = (middle - 0.025, 1.85)
   pen.fill_style = skin
   oval(pen, x + 0.005, y, 0.082, 0.098)
   polygon(pen, [(x + 0.08, y + 0.02), (x + 0.105, y - 0.02), (x + 0.07, y - 0.035)])
   pen.fill_style = "#2b1a16"
   oval(pen, x + 0.052, y + 0.012, 0.008, 0.009)
+  pen.fill_style = outfit.hair
   oval(pen, x - 0.1, y - 0.045, 0.045, 0.048)
-  pen.fill_style = scarf
+  pen.fill_style = outfit.scarf
   pen.begin_path()
   pen.move_to(x + 0.075, y + 0.055)
   pen.bezier_curve_to(x + 0.02, y + 0.16, x - 0.17, y + 0.1, x - 0.085, y - 0.06)

@@ -21,6 +21,13 @@ pub fn take_turn(edit evening: Evening) {
   evening.tick(is_wind_good and evening.basket.tilt < usual_tilt)
 }
 
+// An evening in which she has just got going.
+pub fn at_work(plan: Plan, number: WindNumber) -> Evening {
+  var evening = Evening(plan, number)
+  while evening.floor.mat.size < 150 and evening.phase != :weighed { take_turn(edit evening) }
+  evening
+}
+
 pub fn play_through(plan: Plan, number: WindNumber) -> Weighing {
   var evening = Evening(plan, number)
   while evening.phase != :weighed { take_turn(edit evening) }

@@ -17,3 +17,5 @@ pub type Verdict = weak | good | wild
 pub fn Plan.judge(self, wind_speed: F64) -> Verdict {
   if wind_speed < @breeze.low { :weak } else if wind_speed > @breeze.high { :wild } else { :good }
 }
+
+pub fn Plan.next(self) -> Plan? { Plan.all.get(Int(self) + 1) }

@@ -4,7 +4,8 @@ h2, p, dl, dd { margin: 0 }
 
 h2 { outline: none }
 
-header :global(.stars) { font-size: 1.3rem }
+.rank { display: flex; gap: 0.7rem; align-items: center; font-size: 1.3rem }
+.record { color: var(--gold); font-size: 0.85rem }
 
 .score { color: var(--gold); font: 4.6rem/1 var(--font-heading); font-variant-numeric: lining-nums }
 

@@ -5,21 +5,25 @@ import widgets/dialog
 import ../game
 import ../rules/evening { Evening }
 import ../rules/grandmother
+import ../rules/plan { Plan }
 import ../rules/weighing { Permille, Score, Weighing, husk_penalty, star_scores, stars_for }
 import ../words
 import ./stars { Stars }
 
-pub view Outcome() {
+pub view Outcome(is_best: Bool) {
   // The wind goes on blowing behind the dialog, so this keeps the evening as it was when weighed.
   var evening = game.evening
   live weighing = @evening.weighing()
   live score = @weighing.score()
 
-  <dialog.AlertDialog class="outcome" aria-label="The weighing" on.close={game.play_again()}>
+  <dialog.AlertDialog class="outcome" aria-label="The weighing" on.close={game.show_title()}>
     <header>
       <p class="score">"{@score}"</p>
       <div>
-        <Stars score={@score}/>
+        <p class="rank">
+          <Stars score={@score}/>
+          if is_best { <span class="record">"Your best yet"</span> }
+        </p>
         <h2 tabindex="-1" autofocus>{words.praise(stars_for(@score))}</h2>
         <Rival
           score={@score}
@@ -38,9 +42,20 @@ pub view Outcome() {
       <Passes passes={@evening.earlier_passes + [@weighing]}/>
     }
     <footer>
-      <button class="primary" on.click={game.play_again()}>"Play again"</button>
+      <button on.click={game.show_title()}>"All crops"</button>
+      <Onward plan={@evening.plan} score={@score}/>
     </footer>
   </dialog.AlertDialog>
+}
+
+// Once there's a star for this crop, the next one is the obvious way on.
+view Onward(plan: Plan, score: Score) {
+  next = if stars_for(score) > 0 { plan.next() } else { none }
+
+  <button class.primary={next is none} on.click={game.begin(plan)}>"Play again"</button>
+  if next is some(onward) {
+    <button class="primary" on.click={game.begin(onward)}>"On to {onward.name}"</button>
+  }
 }
 
 view Rival(score: Score, hers: Score) {

@@ -26,6 +26,7 @@ test "a heap is weighed for purity and loss, and the next evening starts afresh"
 
   // Someone who's still tapping Space mustn't dismiss their result.
   tab.press("space")
+  expect tab.count(css(".record")) == 0
   tab.click("Play again")
   wait(1s)
   expect shown_counts(tab) == [1400, 1000, 0, 0, 0, 0, 0, 0]

@@ -1,0 +1,48 @@
+// The first screen, where a crop is chosen while Grandmother works behind it.
+import icons { Icon }
+import ../game
+import ../paint/grass
+import ../records
+import ../rules/plan { Plan }
+import ../words
+import ./stars { Stars }
+
+pub view Title() {
+  <div class="title">
+    <hgroup>
+      <h1>"Waiting for " <br/> "the Breeze"</h1>
+      <p>
+        "Pour your grain when the wind is just right. The husks blow away, and the seed falls on your mat."
+      </p>
+    </hgroup>
+    <section aria-label="Choose a crop">
+      for plan in Plan.all { <CropCard plan={plan}/> }
+    </section>
+  </div>
+}
+
+view CropCard(plan: Plan) {
+  story = words.story_of(plan)
+  best = records.best_for(plan)
+  sheen = grass.color_in(plan.breeze.at(0.4))
+
+  <button
+    class="crop plain"
+    aria-label="Winnow {plan.name}"
+    autofocus={plan == (game.last_plan else :wheat)}
+    on.click={game.begin(plan)}
+  >
+    <strong><Icon name={icons.play}/>{story.title}</strong>
+    <span class="best">
+      if best is some(score) { <span class="score">"{score}"</span> }
+      <Stars score={best}/>
+    </span>
+    <span class="blurb">{story.blurb}</span>
+    <span class="sheen">
+      <svg viewBox="0 0 2 2" aria-hidden="true">
+        <circle cx="1" cy="1" r="1" fill="rgb({sheen.red} {sheen.green} {sheen.blue})"/>
+      </svg>
+      "Pour in {story.sheen} grass"
+    </span>
+  </button>
+}
