@@ -1,11 +1,13 @@
 // Waiting for the Breeze, a game of winnowing.
 import browser
+import widgets/tooltips
 import ./game
 import ./grip
 import ./keys
 import ./paint/scene { Scene }
 import ./views/hud { Hud }
 import ./views/outcome { Outcome }
+import ./views/pause { Pause }
 import ./views/title { Title }
 
 fn animate(canvas: HTMLCanvasElement) {
@@ -34,8 +36,10 @@ view Page() {
     ></canvas>
     match game.screen {
       :title => <Title/>
-      :playing => <Hud/>
+      :playing | :paused => <Hud/>
       :scales(is_best) => <Outcome is_best={is_best}/>
     }
+    if game.screen == :paused { <Pause/> }
+    <tooltips.Tooltips/>
   </main>
 }

@@ -10,7 +10,7 @@ import ./rules/plan { Plan }
 // A hidden tab gets no frames, so a longer gap than this counts as this long.
 const longest_frame_seconds = 0.25
 
-pub type Screen = title | playing | scales(is_best: Bool)
+pub type Screen = title | playing | paused | scales(is_best: Bool)
 
 pub var screen: Screen = if linked_evening() is none { :title } else { :playing }
 pub var evening = linked_evening() else grandmother.at_work(:wheat, any_wind())
@@ -31,6 +31,7 @@ fn linked_evening() -> Evening? {
 fn any_wind() -> WindNumber { 1 + Random.below(999_999) }
 
 pub fn pass_time(seconds: F64) {
+  if @screen == :paused { return }
   @spare_seconds += min(seconds, longest_frame_seconds)
   while @spare_seconds > tick_seconds / 2.0 {
     @spare_seconds -= tick_seconds
@@ -49,7 +50,7 @@ fn follow_weighing() {
   match @screen {
     :title => @evening = Evening(@evening.plan.next() else :wheat, any_wind())
     :playing => @screen = :scales(records.add(@evening.plan, @evening.weighing().score()))
-    :scales(_) => {}
+    :paused | :scales(_) => {}
   }
 }
 
@@ -63,6 +64,23 @@ pub fn show_title() {
   @last_plan = @evening.plan
   @evening = grandmother.at_work(@evening.plan, any_wind())
   @screen = :title
+}
+
+pub fn pause() {
+  grip.release_all()
+  if @screen == :playing { @screen = :paused }
+}
+
+pub fn resume() {
+  if @screen == :paused { @screen = :playing }
+}
+
+// A key that's let go in another window is never reported, and daylight shouldn't be wasted there.
+task pause_when_away {
+  loop {
+    await Window.wait_for(["blur", "visibilitychange"])
+    if @evening.phase == :waiting { grip.release_all() } else { pause() }
+  }
 }
 
 pub fn pour_again() { @evening.pour_again() }

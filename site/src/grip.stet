@@ -12,11 +12,3 @@ pub fn hold(holder: Holder) { @holders.add(holder) }
 pub fn release(holder: Holder) -> Bool { @holders.swap_remove(holder) }
 
 pub fn release_all() { @holders = Set() }
-
-// A key that's let go in another window is never reported.
-task release_on_blur {
-  loop {
-    await Window.wait_for(["blur"])
-    release_all()
-  }
-}

@@ -3,11 +3,12 @@ import widgets/shortcuts { Command }
 import ./game
 import ./grip
 
-pub type Shortcut = pour_again | weigh
+pub type Shortcut = pour_again | weigh | pause
 
 pub const commands: List<Command<Shortcut>> = [
   Command { id: :pour_again, label: "Pour the heap again", keys: "a" },
   Command { id: :weigh, label: "Weigh the heap", keys: "w" },
+  Command { id: :pause, label: "Pause", keys: "p" },
 ]
 
 var listener = shortcuts.Listener()
@@ -21,10 +22,19 @@ pub fn press(event: KeyEvent) {
     return
   }
 
+  if event.repeat { return }
+  if event.key == "Escape" {
+    // Otherwise, the same press would close the menu that it opens.
+    event.prevent_default()
+    game.pause()
+    return
+  }
+
   shortcut = @listener.press(event, commands) else return
   match shortcut {
     :pour_again => game.pour_again()
     :weigh => game.weigh()
+    :pause => game.pause()
   }
 }
 

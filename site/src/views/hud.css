@@ -41,6 +41,9 @@ h1 { font-size: 1.4rem; line-height: 1.3 }
 
 .hud > :global(.choice) { grid-area: advice; align-self: end }
 
+.controls { grid-area: controls; place-self: end start; display: flex; gap: 0.4rem; pointer-events: auto }
+.controls button { width: 44px; height: 44px; padding: 0; border-radius: 50% }
+
 .ledger {
   grid-area: ledger;
   place-self: end;
@@ -59,6 +62,7 @@ h1 { font-size: 1.4rem; line-height: 1.3 }
       "daylight figures" auto
       "gauge gauge" auto
       "advice advice" 1fr
+      "controls controls" auto
       "ledger ledger" auto / 1fr auto;
   }
 

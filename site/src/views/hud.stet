@@ -29,6 +29,7 @@ pub view Hud() {
       <div><dt>"Seed lost"</dt><dd>{words.percent(@ledger.loss_so_far())}</dd></div>
     </dl>
     if game.evening.phase == :resting { <Choice/> } else { <p class="advice panel">{@advice}</p> }
+    <Controls/>
     <dl class="ledger panel">
       <Place name="In the basket" tally={@ledger.basket}/>
       <Place name="In the air" tally={@ledger.air}/>
@@ -54,6 +55,14 @@ view Daylight() {
       "{seconds / 60}:{(seconds % 60).zero_pad(2)}"
     </p>
   </section>
+}
+
+view Controls() {
+  <div class="controls">
+    <button aria-label="Pause and help" data-tip="Pause and help" data-tip-keys="P" on.click={game.pause()}>
+      <Icon name={icons.pause}/>
+    </button>
+  </div>
 }
 
 view Place(name: Str, tally: Tally) {

@@ -1,0 +1,10 @@
+ul { display: grid; gap: 0.6rem; padding: 0; list-style: none; color: var(--faded); font-size: 0.95rem }
+li { margin: 0 }
+
+strong { color: var(--gold) }
+
+.keys { padding-top: 0.7rem; border-top: 1px solid var(--hairline); font-size: 0.85rem }
+
+@media (hover: none), (max-height: 500px) {
+  .keys { display: none }
+}

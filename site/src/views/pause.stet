@@ -1,0 +1,46 @@
+// The pause menu, which is also where the game is explained.
+import widgets/dialog
+import widgets/shortcuts
+import ../game
+import ../keys
+import ../rules/weighing { husk_penalty }
+import ../words
+
+pub view Pause() {
+  plan = game.evening.plan
+
+  <dialog.Dialog
+    aria-label="Paused"
+    on.close={game.resume()}
+    on.keydown={if event.key == "p" and not event.repeat { game.resume() }}
+  >
+    <h2>"Paused. The sun will wait."</h2>
+    <ul>
+      <li>
+        <strong>"Hold to pour. "</strong>
+        "Use Space, the mouse or a finger. The stream thickens as you hold, and a thick one "
+        "shelters its husks, so let go now and then."
+      </li>
+      <li>
+        <strong>"Read the grass. "</strong>
+        "Gusts come from the left. As the wind rises, the grass leans and turns from green to "
+        "lime, gold, silver and violet. Pour {plan.name} in {words.story_of(plan).sheen}."
+      </li>
+      <li>
+        <strong>"Pour again, or weigh. "</strong>
+        "Whatever lands on the mat can have another pass before sunset. The rest is gone."
+      </li>
+      <li>
+        <strong>"Aim for 100. "</strong>
+        "Each percent of your seed that's lost costs 1 point, and each percent of husk in the "
+        "sack costs {husk_penalty}."
+      </li>
+    </ul>
+    <shortcuts.Sheet class="keys" commands={keys.commands}/>
+    <footer>
+      <button on.click={game.show_title()}>"All crops"</button>
+      <button on.click={game.begin(plan)}>"Start over"</button>
+      <button class="primary" autofocus on.click={game.resume()}>"Carry on"</button>
+    </footer>
+  </dialog.Dialog>
+}

@@ -1,0 +1,54 @@
+import test_tabs { css, wait }
+import ../player { in_basket, open_page, shown_counts, text_of }
+
+with test_tabs
+
+test "a pause stops the sun and the grain, and lets go of the basket" {
+  tab = open_page()
+  tab.key_down("space")
+  wait(2s)
+  tab.press("p")
+  counts = shown_counts(tab)
+  wait(3s)
+  expect tab.is_visible("Carry on") and shown_counts(tab) == counts and counts[2] > 0
+  expect text_of(tab, ".clock") == "1:18"
+  tab.press(each("p", "escape", "enter"))
+  wait(2s)
+  expect text_of(tab, ".clock") == "1:16" and in_basket(tab) == counts[0] + counts[1]
+}
+
+test "Space pours after the pause button has been used, and doesn't press it again" {
+  tab = open_page()
+  tab.click("Pause and help")
+  tab.click("Carry on")
+  tab.key_down("space")
+  wait(1s)
+  tab.key_up("space")
+  expect in_basket(tab) < 2400 and not tab.is_visible("Carry on")
+}
+
+test "leaving the tab in the middle of a pour pauses it" {
+  tab = open_page()
+  tab.key_down("space")
+  wait(1s)
+  tab.hide()
+  wait(30s)
+  tab.show()
+  left = in_basket(tab)
+  tab.click("Carry on")
+  wait(1s)
+  expect text_of(tab, ".clock") == "1:18" and in_basket(tab) == left
+}
+
+test "an evening can be started over, or given up without a score" {
+  tab = open_page()
+  tab.key_down("space")
+  wait(1s)
+  tab.key_up("space")
+  tab.press("escape")
+  tab.click("Start over")
+  expect in_basket(tab) == 2400 and text_of(tab, ".clock") == "1:20"
+  tab.press("p")
+  tab.click("All crops")
+  expect tab.count(css(".crop")) == 5 and tab.count(css(".crop .score")) == 0
+}
