@@ -5,6 +5,7 @@ import ./game
 import ./grip
 import ./keys
 import ./paint/scene { Scene }
+import ./sound
 import ./views/hud { Hud }
 import ./views/outcome { Outcome }
 import ./views/pause { Pause }
@@ -18,11 +19,20 @@ fn animate(canvas: HTMLCanvasElement) {
     game.pass_time((now - last_frame) / 1000.0)
     last_frame = now
     scene.paint(game.evening, game.screen == :title)
+    if game.screen == :playing { sound.follow(game.evening) }
   }
 }
 
 view Page() {
-  <main class="dark" on.keydown={keys.press(event)} on.keyup={keys.lift(event)}>
+  <main
+    class="dark"
+    on.click={sound.wake()}
+    on.keydown={
+      sound.wake()
+      keys.press(event)
+    }
+    on.keyup={keys.lift(event)}
+  >
     <canvas
       role="img"
       aria-label="A woman holds a basket of grain above a mat, in a field of windblown grass."

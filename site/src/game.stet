@@ -6,6 +6,8 @@ import ./rules/evening { Evening, WindNumber }
 import ./rules/flight { tick_seconds }
 import ./rules/grandmother
 import ./rules/plan { Plan }
+import ./rules/weighing { stars_for }
+import ./sound
 
 // A hidden tab gets no frames, so a longer gap than this counts as this long.
 const longest_frame_seconds = 0.25
@@ -49,7 +51,11 @@ fn follow_weighing() {
   if @evening.phase != :weighed { return }
   match @screen {
     :title => @evening = Evening(@evening.plan.next() else :wheat, any_wind())
-    :playing => @screen = :scales(records.add(@evening.plan, @evening.weighing().score()))
+    :playing => {
+      score = @evening.weighing().score()
+      @screen = :scales(records.add(@evening.plan, score))
+      sound.chime(stars_for(score))
+    }
     :paused | :scales(_) => {}
   }
 }

@@ -2,13 +2,15 @@
 import widgets/shortcuts { Command }
 import ./game
 import ./grip
+import ./sound
 
-pub type Shortcut = pour_again | weigh | pause
+pub type Shortcut = pour_again | weigh | pause | sound
 
 pub const commands: List<Command<Shortcut>> = [
   Command { id: :pour_again, label: "Pour the heap again", keys: "a" },
   Command { id: :weigh, label: "Weigh the heap", keys: "w" },
   Command { id: :pause, label: "Pause", keys: "p" },
+  Command { id: :sound, label: "Sound on or off", keys: "m" },
 ]
 
 var listener = shortcuts.Listener()
@@ -35,6 +37,7 @@ pub fn press(event: KeyEvent) {
     :pour_again => game.pour_again()
     :weigh => game.weigh()
     :pause => game.pause()
+    :sound => sound.toggle()
   }
 }
 

@@ -5,7 +5,7 @@ import ./color { Color, along, stop }
 const sheen = [
   stop(0.4, 0x3f7a45), stop(1.1, 0x5c9440), stop(1.75, 0xb2cc4a), stop(2.35, 0xdcb045),
   stop(3.2, 0xffcb66), stop(3.8, 0xeed7b0), stop(4.5, 0xdfe8ea), stop(6.0, 0xd2deea),
-  stop(7.0, 0x9d94cf), stop(9.0, 0x7a62b4),
+  stop(7.0, 0x9a94c0), stop(9.0, 0x70659c),
 ]
 
 pub fn color_in(wind_speed: F64) -> Color { along(sheen, wind_speed) }

@@ -4,6 +4,7 @@ import ../game
 import ../grip
 import ../rules/grain { Tally }
 import ../rules/ledger { Ledger }
+import ../sound
 import ../words
 import ./choice { Choice }
 import ./gauge { Gauge }
@@ -59,8 +60,22 @@ view Daylight() {
 
 view Controls() {
   <div class="controls">
-    <button aria-label="Pause and help" data-tip="Pause and help" data-tip-keys="P" on.click={game.pause()}>
+    <button
+      aria-label="Pause and help"
+      data-tip="Pause and help"
+      data-tip-keys="P"
+      on.click={game.pause()}
+    >
       <Icon name={icons.pause}/>
+    </button>
+    <button
+      aria-label="Sound"
+      aria-pressed={sound.is_on}
+      data-tip="Sound"
+      data-tip-keys="M"
+      on.click={sound.toggle()}
+    >
+      <Icon name={if sound.is_on { icons.volume_2 } else { icons.volume_x }}/>
     </button>
   </div>
 }

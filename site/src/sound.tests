@@ -1,0 +1,14 @@
+import test_tabs { wait }
+import ./player { open_page }
+
+test "sound is switched by its button or by M, and the choice is remembered" with test_tabs {
+  tab = open_page()
+  expect tab.attribute("Sound", "aria-pressed") == "true"
+  tab.click("Sound")
+  tab.reload()
+  expect tab.attribute("Sound", "aria-pressed") == "false"
+  tab.press("m")
+  tab.key_down("space")
+  wait(2s)
+  expect tab.attribute("Sound", "aria-pressed") == "true" and tab.browser_messages().is_empty()
+}
