@@ -8,6 +8,7 @@ import ../rules/grandmother
 import ../rules/plan { Plan }
 import ../rules/weighing { Permille, Score, Weighing, husk_penalty, star_scores, stars_for }
 import ../words
+import ./landing { Landing }
 import ./stars { Stars }
 
 pub view Outcome(is_best: Bool) {
@@ -32,6 +33,7 @@ pub view Outcome(is_best: Bool) {
       </div>
     </header>
     <Scales weighing={@weighing}/>
+    <Landing landed={@evening.floor.mat + @evening.floor.grass}/>
     if not @evening.floor.basket.is_empty() {
       <p class="unpoured">
         "The sun set with {@evening.floor.basket.size.with_commas()} still in the basket, "
