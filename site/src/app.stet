@@ -26,7 +26,7 @@ fn animate(canvas: HTMLCanvasElement) {
 view Page() {
   <main
     class="dark"
-    on.click={sound.wake()}
+    on.pointerup={sound.wake()}
     on.keydown={
       sound.wake()
       keys.press(event)
