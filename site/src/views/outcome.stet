@@ -8,6 +8,7 @@ import ../rules/grandmother
 import ../rules/plan { Plan }
 import ../rules/weighing { Permille, Score, Weighing, husk_penalty, star_scores, stars_for }
 import ../words
+import ./challenge { Challenge }
 import ./landing { Landing }
 import ./stars { Stars }
 
@@ -43,6 +44,7 @@ pub view Outcome(is_best: Bool) {
     if not @evening.earlier_passes.is_empty() {
       <Passes passes={@evening.earlier_passes + [@weighing]}/>
     }
+    <Challenge plan={@evening.plan} number={@evening.number}/>
     <footer>
       <button on.click={game.show_title()}>"All crops"</button>
       <Onward plan={@evening.plan} score={@score}/>

@@ -1,0 +1,10 @@
+.challenge { display: flex; flex-wrap: wrap; gap: 0 0.6rem; align-items: center; color: var(--faded); font-size: 0.85rem }
+
+.challenge button, .challenge button:not(.primary):hover:enabled {
+  min-height: 0;
+  padding: 0;
+  border: 0;
+  background: none;
+  box-shadow: none;
+  color: var(--gold);
+}

@@ -1,0 +1,27 @@
+// A link that gives a friend the same crop in the same wind.
+import browser
+import icons { Icon }
+import ../rules/evening { WindNumber }
+import ../rules/plan { Plan }
+
+pub view Challenge(plan: Plan, number: WindNumber) {
+  var was_copied: Bool? = none
+
+  fn copy_link() {
+    page = "{window.location.origin}{window.location.pathname}"
+    @was_copied = await Clipboard.write("{page}?crop={plan.name}&wind={number}")
+  }
+
+  <p class="challenge">
+    <button type="button" on.click={await copy_link()}>
+      <Icon name={icons.link}/>"Challenge a friend"
+    </button>
+    <span role="status">
+      if @was_copied == true {
+        "Copied a link to this very wind."
+      } else if @was_copied == false {
+        "Couldn't copy. Send them " <a href="?crop={plan.name}&wind={number}">"this link"</a> "."
+      }
+    </span>
+  </p>
+}
