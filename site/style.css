@@ -15,8 +15,12 @@
   background: var(--night);
 }
 
+@media (max-width: 359px) {
+  :root { font-size: 14px; --font-size: 1rem }
+}
+
 /* A phone on its side has little height to spare. */
-@media (max-height: 500px) {
+@media (max-height: 500px), (max-width: 700px) and (orientation: landscape) {
   :root { font-size: 12px; --font-size: 1rem }
 }
 

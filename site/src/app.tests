@@ -76,3 +76,13 @@ test "grain that's poured in a lull heaps up under the basket" {
   expect heaped.r > heaped.b
   expect color_near(tab, 450.0, 438.0).b > color_near(tab, 450.0, 438.0).r
 }
+
+test "for someone who prefers less motion, the field behind the title keeps still" {
+  tab = player.open_page(address: "/", width: 800, height: 600)
+  is_reduced = each(true, false)
+  tab.set_reduced_motion(is_reduced)
+  wait(250ms)
+  before = color_near(tab, 150.0, 400.0)
+  wait(1s)
+  expect (color_near(tab, 150.0, 400.0) == before) == is_reduced
+}

@@ -33,7 +33,7 @@ fn linked_evening() -> Evening? {
 fn any_wind() -> WindNumber { 1 + Random.below(999_999) }
 
 pub fn pass_time(seconds: F64) {
-  if @screen == :paused { return }
+  if is_still() { return }
   @spare_seconds += min(seconds, longest_frame_seconds)
   while @spare_seconds > tick_seconds / 2.0 {
     @spare_seconds -= tick_seconds
@@ -45,6 +45,11 @@ pub fn pass_time(seconds: F64) {
   }
 
   follow_weighing()
+}
+
+fn is_still() -> Bool {
+  @screen == :paused
+    or (@screen != :playing and Window.matches_media("(prefers-reduced-motion: reduce)"))
 }
 
 fn follow_weighing() {

@@ -12,6 +12,10 @@ import ./yard { on_ground }
 // The heap is built up in this many columns across the mat.
 const columns = 36
 
+// Each grain raises its column by this much, unless that would put it too far above the next.
+const rise = 0.003
+const steepest_step = 0.042
+
 pub fn paint_air(pen: Pen, kernels: Kernels, air: [Flight]) {
   for flight in air {
     (x, y) = (flight.position.x, flight.position.y)
@@ -33,12 +37,13 @@ pub fn paint_strays(pen: Pen, kernels: Kernels, strays: [Landed]) {
 // Each grain rests on those that landed before it. As `gathered` goes from 0 to 1, they're swept up
 // into the basket, from the top of the heap down.
 pub fn paint_heap(pen: Pen, kernels: Kernels, heap: [Landed], gathered: F64, basket: Vec2<F64>) {
-  var depths = List.filled(columns + 2, 0.0)
+  var heights = List.filled(columns + 2, 0.0)
   for index, landed in heap {
     column = 1 + (mat_span.share(landed.x) * F64(columns)).to_int_clamped(0, columns - 1)
-    depths[column] += 1.0
-    height = 0.008 * (depths[column - 1] + depths[column] + depths[column + 1]).sqrt()
-    (x, y) = on_ground(landed.x, 1.0 + 0.075 * (scatter(index, 1) - scatter(index, 2)))
+    height =
+      min(heights[column] + rise, min(heights[column - 1], heights[column + 1]) + steepest_step)
+    heights[column] = height
+    (x, y) = on_ground(landed.x, 1.0 + 0.06 * (scatter(index, 1) - scatter(index, 2)))
     rest = vec2(x, y + height * scatter(index, 3).sqrt())
 
     leaves_at = 0.7 * (1.0 - F64(index) / F64(heap.size))

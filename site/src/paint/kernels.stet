@@ -6,13 +6,14 @@ import ../rules/grain { Grain, Kind }
 import ./brush { Pen, blank_sheet, oval }
 import ./color { Color, hex }
 
+// Seeds are always warm and husks are always pale, as they are in the counts and the chart.
 // Grains are drawn several times their real size. `size` is a seed's length in meters, and
 // `plumpness` is its width as a share of that.
 pub data Look { seed: Color, husk: Color, size: F64, plumpness: F64 }
 
 pub table look_of(crop: Crop) -> Look {
   :wheat  => Look { seed: hex(0xf0a232), husk: hex(0xfff4d8), size: 0.04, plumpness: 0.55 }
-  :rice   => Look { seed: hex(0xfffaf0), husk: hex(0xd9953f), size: 0.042, plumpness: 0.4 }
+  :rice   => Look { seed: hex(0xe8935c), husk: hex(0xfffaf0), size: 0.042, plumpness: 0.4 }
   :millet => Look { seed: hex(0xffd23e), husk: hex(0xf3d9cf), size: 0.026, plumpness: 0.92 }
   :beans  => Look { seed: hex(0xdb5540), husk: hex(0xe9e0b4), size: 0.052, plumpness: 0.62 }
   :barley => Look { seed: hex(0xe6b15c), husk: hex(0xf6f3e6), size: 0.046, plumpness: 0.46 }

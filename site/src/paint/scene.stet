@@ -39,7 +39,7 @@ pub fn Scene.paint(edit self, evening: Evening, is_title: Bool) {
   pen.line_cap = :round
   pen.line_join = :round
 
-  sky.paint(pen, camera, lateness, wind.seconds)
+  sky.paint(pen, camera, lateness, wind.seconds, evening.plan.weather == :stormy and not is_title)
   meadow.paint_soil(pen, camera)
   yard.paint_stubble(pen, camera)
   yard.paint_earth(pen)
@@ -84,8 +84,11 @@ fn Scene.fit_window(edit self) {
   @camera = camera
 }
 
-// The light fails only a little, since the grass has to stay readable to the end.
+// The land darkens only a little, since the grass has to stay readable to the end.
 fn paint_twilight(pen: Pen, camera: Camera, lateness: F64) {
-  pen.fill_style = hex(0x2a1840).css(alpha: 0.3 * lateness * lateness)
+  shade = pen.create_linear_gradient(0, 1.2, 0, 1.55)
+  shade.add_color_stop(0, hex(0x2a1840).css(alpha: 0.3 * lateness * lateness))
+  shade.add_color_stop(1, hex(0x2a1840).css(alpha: 0.0))
+  pen.fill_style = shade
   pen.fill_rect(camera.left, camera.bottom, camera.width(), camera.height())
 }

@@ -13,15 +13,18 @@ const sunlight = [stop(0.0, 0xfffbe6), stop(0.6, 0xffecb0), stop(1.0, 0xffb070)]
 const far_hill = [stop(0.0, 0x7d8fa3), stop(0.6, 0x7a6c92), stop(1.0, 0x4a3865)]
 const near_hill = [stop(0.0, 0x3c5c60), stop(0.6, 0x3b4660), stop(1.0, 0x262745)]
 
+const storm_cloud = hex(0x353350)
+
 const sun_radius = 0.2
 
-pub fn paint(pen: Pen, camera: Camera, lateness: F64, seconds: F64) {
+pub fn paint(pen: Pen, camera: Camera, lateness: F64, seconds: F64, is_stormy: Bool) {
   colors = [along(skyline, lateness), along(midsky, lateness), along(zenith, lateness)]
   pen.fill_style = upright_gradient(pen, 1.4, camera.top + 0.1, colors)
   pen.fill_rect(camera.left, 1.0, camera.width(), camera.top)
   paint_stars(pen, camera, span(0.75, 1.0).ease(lateness), seconds)
   paint_sun(pen, camera, lateness)
   paint_clouds(pen, camera, lateness, seconds)
+  if is_stormy { paint_storm(pen, camera, lateness, seconds) }
   paint_hills(pen, camera, lateness)
 }
 
@@ -56,6 +59,23 @@ fn paint_clouds(pen: Pen, camera: Camera, lateness: F64, seconds: F64) {
     length = span(0.7, 1.5).at(scatter(cloud, 6))
     glow(pen, x, y, length, 0.075, color, 0.6)
     glow(pen, x + length * 0.35, y + 0.06, length * 0.55, 0.08, color, 0.45)
+  }
+}
+
+// A bank of dark cloud races overhead, and sinks as the evening goes on.
+fn paint_storm(pen: Pen, camera: Camera, lateness: F64, seconds: F64) {
+  base = span(2.85, 2.2).at(lateness)
+  gloom = pen.create_linear_gradient(0, base - 0.3, 0, camera.top)
+  gloom.add_color_stop(0, storm_cloud.css(alpha: 0.0))
+  gloom.add_color_stop(1, storm_cloud.css(alpha: 0.9))
+  pen.fill_style = gloom
+  pen.fill_rect(camera.left, 1.0, camera.width(), camera.top)
+  for cloud in 0..22 {
+    drift = scatter(cloud, 9) + seconds * span(0.008, 0.016).at(scatter(cloud, 10))
+    x = span(camera.left - 2.5, camera.right + 2.5).at(drift.floor_mod(1.0))
+    height = F64(cloud) / 21.0
+    thickness = span(0.2, 0.3 + (camera.top - base) * 0.4).at(height)
+    glow(pen, x, span(base, camera.top).at(height), 2.4, thickness, storm_cloud, 0.7)
   }
 }
 

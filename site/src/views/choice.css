@@ -4,9 +4,9 @@ p { margin: 0; font: 1.05rem/1.35 var(--font-heading); text-align: center }
 
 strong { color: var(--gold) }
 
-.buttons { display: grid; grid-template-columns: 1fr 1fr; gap: 0.5rem }
+.buttons { display: flex; flex-wrap: wrap; gap: 0.5rem }
 
-button { min-height: 2.8rem; padding-inline: 0.5rem }
+button { flex: 1; min-height: 2.8rem; padding-inline: 0.5rem }
 
 @media (hover: none) {
   kbd { display: none }

@@ -56,6 +56,18 @@ h1 { font-size: 1.4rem; line-height: 1.3 }
 
 .seeds { color: var(--gold) }
 
+@media (max-width: 1150px) {
+  .hud {
+    grid-template:
+      "daylight gauge gauge figures" auto
+      "controls . . ." 1fr
+      "advice advice ledger ledger" auto / auto 1fr 11.6rem auto;
+  }
+
+  .hud > :global(.gauge), .hud > :global(.choice) { justify-self: center; width: min(100%, 22rem) }
+  .controls { align-self: start }
+}
+
 @media (max-width: 700px) and (orientation: portrait) {
   .hud {
     grid-template:
@@ -72,6 +84,7 @@ h1 { font-size: 1.4rem; line-height: 1.3 }
   .figures { gap: 0.6rem }
   .figures dd { min-width: 3.6rem }
   .advice { place-self: start center; font-size: 1rem }
+  .hud > :global(.gauge) { width: 100% }
   .hud > :global(.choice) { align-self: start }
   .ledger { justify-self: stretch; grid-template-columns: repeat(4, 1fr); font-size: 0.75rem }
   dt, .pass { font-size: 0.75rem }

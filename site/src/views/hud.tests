@@ -1,5 +1,5 @@
-import test_tabs { css }
-import ../player { open_page, shown_counts, spend, text_of, true_counts }
+import test_tabs { BrowserTab, css }
+import ../player { open_page, pour_out, shown_counts, spend, text_of, true_counts }
 import ../rules/evening { Evening }
 import ../rules/floor { grains_of }
 import ../rules/grain { Grain, Kind }
@@ -54,4 +54,26 @@ test "the gauge and the advice follow the wind at the basket" {
 
   expect seen.size == 3
   expect tab.attribute(css(".bracket"), "style") == "left: 41.1%; width: 17.8%;"
+}
+
+test "nothing overlaps or runs off the screen, on a phone or a desktop" {
+  set_time_limit(120s)
+  tab = open_page()
+  var twin = Evening(:wheat, 1)
+  expect_tidy(tab)
+  pour_out(tab, edit twin)
+  expect_tidy(tab)
+}
+
+fn expect_tidy(tab: BrowserTab) {
+  for (width, height) in [
+    (320, 568), (390, 844), (568, 320), (720, 1024), (720, 560), (1280, 720), (480, 320),
+  ] {
+    tab.resize(width, height)
+    boxes = tab.bounding_boxes(css(".hud > *"))
+    for index, box in boxes {
+      expect box.x >= 0.0 and box.x + box.width <= F64(width) and box.y + box.height <= F64(height)
+      expect not boxes[..index].any(other => other.overlaps(box))
+    }
+  }
 }
