@@ -38,7 +38,7 @@ pub fn true_counts(twin: Evening) -> List<Int> {
   counts_in(floor.basket)
     + counts_in(floor.air.map(it => it.grain))
     + counts_in(grains_of(floor.mat))
-    + counts_in(grains_of(floor.grass))
+    + counts_in(grains_of(floor.blown))
 }
 
 fn counts_in(grains: [Grain]) -> List<Int> {

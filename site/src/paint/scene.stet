@@ -43,7 +43,7 @@ pub fn Scene.paint(edit self, evening: Evening, is_title: Bool) {
   meadow.paint_soil(pen, camera)
   yard.paint_stubble(pen, camera)
   yard.paint_earth(pen)
-  grains.paint_strays(pen, @kernels, evening.floor.grass)
+  grains.paint_strays(pen, @kernels, evening.floor.blown)
   @meadow.paint_behind(pen, @tufts, wind)
   yard.paint_sheaves(pen)
   yard.paint_mat(pen)

@@ -103,7 +103,7 @@ pub fn Evening.weigh(edit self) {
 // Whatever is still in the basket at sunset goes into the sack as it is, along with the heap.
 pub fn Evening.weighing(self) -> Weighing {
   claim result.kept == Tally.of(@floor.basket + grains_of(@floor.mat))
-  claim result.lost == Tally.of(grains_of(@floor.grass))
+  claim result.lost == Tally.of(grains_of(@floor.blown))
   claim if @floor.air.is_empty() {
     census(@floor.harvest)
       == (
@@ -115,7 +115,7 @@ pub fn Evening.weighing(self) -> Weighing {
   }
 
   kept = @floor.basket + grains_of(@floor.mat)
-  lost = grains_of(@floor.grass)
+  lost = grains_of(@floor.blown)
   proof if @floor.air.is_empty() { census_ignores_order(kept + lost, @floor.harvest) }
   Weighing { kept: Tally.of(kept), lost: Tally.of(lost) }
 }

@@ -89,5 +89,5 @@ test "however it's played, an evening ends with every grain accounted for" (
   run(edit evening, false, plan.seconds + 6)
   floor = evening.floor
   expect evening.phase == :weighed
-  expect in_order(floor.basket + grains_of(floor.mat + floor.grass)) == harvest
+  expect in_order(floor.basket + grains_of(floor.mat + floor.blown)) == harvest
 }

@@ -1,4 +1,4 @@
-// The threshing floor, where each grain is in the basket, in the air, on the mat or in the grass.
+// The threshing floor, where each grain is in the basket, in the air, on the mat or blown away.
 import random { Rng }
 import vectors { Vec2, vec2 }
 import ./flight { Flight }
@@ -18,20 +18,20 @@ pub type Floor {
   pub readonly basket: List<Grain>,
   pub readonly air: List<Flight> = [],
   pub readonly mat: List<Landed> = [],
-  pub readonly grass: List<Landed> = [],
+  pub readonly blown: List<Landed> = [],
 }
   // No grain is ever made, lost or changed. The four places hold just what was harvested.
   claim is_permutation(
-    @basket + @air.map(it => it.grain) + grains_of(@mat) + grains_of(@grass),
+    @basket + @air.map(it => it.grain) + grains_of(@mat) + grains_of(@blown),
     @harvest,
   )
   // Where a grain came down is all that decides whether it's on the mat.
   claim every landed in @mat { mat_span.has(landed.x) }
-  claim every landed in @grass { not mat_span.has(landed.x) }
+  claim every landed in @blown { not mat_span.has(landed.x) }
   claim every method { identical(@harvest, old @harvest) }
-  // What has blown into the grass stays there.
+  // What has blown away stays where it fell.
   claim every method {
-    @grass.size >= old @grass.size and identical(@grass[..old @grass.size], old @grass[..])
+    @blown.size >= old @blown.size and identical(@blown[..old @blown.size], old @blown[..])
   }
 
 pub fn grains_of(landed: [Landed]) -> List<Grain> { landed.map(it => it.grain) }
@@ -45,7 +45,7 @@ pub fn Floor.new(take harvest: List<Grain>) -> Floor {
 // Lets this many grains slide off the top of the basket, or as many as it has.
 pub fn Floor.spill(edit self, count: Size, edit rng: Rng) {
   claim @basket.size == max(old @basket.size - count, 0)
-  claim identical(@mat, old @mat) and identical(@grass, old @grass)
+  claim identical(@mat, old @mat) and identical(@blown, old @blown)
 
   for _ in 0..count {
     grain = @basket.pop() else return
@@ -69,11 +69,11 @@ pub fn Floor.blow(edit self, wind: Wind) {
   flights = replace(edit @air, [])
   for index, flight in flights {
     invariant is_permutation(
-      @basket + (@air + flights[index..]).map(it => it.grain) + grains_of(@mat) + grains_of(@grass),
+      @basket + (@air + flights[index..]).map(it => it.grain) + grains_of(@mat) + grains_of(@blown),
       @harvest,
     )
     invariant every landed in @mat { mat_span.has(landed.x) }
-    invariant every landed in @grass { not mat_span.has(landed.x) }
+    invariant every landed in @blown { not mat_span.has(landed.x) }
 
     position = flight.position
     next = flight.after_tick(wind.speed_at(position.x), shelter.exposure_at(position))
@@ -83,7 +83,7 @@ pub fn Floor.blow(edit self, wind: Wind) {
     } else if mat_span.has(landed.x) {
       @mat.push(landed)
     } else {
-      @grass.push(landed)
+      @blown.push(landed)
     }
   }
 }
@@ -95,7 +95,7 @@ pub fn Floor.is_settled(self) -> Bool { @basket.is_empty() and @air.is_empty() }
 pub fn Floor.gather(edit self) {
   proved require @is_settled()
   claim @basket == grains_of(old @mat)
-  claim @mat.is_empty() and @air.is_empty() and identical(@grass, old @grass)
+  claim @mat.is_empty() and @air.is_empty() and identical(@blown, old @blown)
 
   @basket = grains_of(@mat)
   @mat.clear()

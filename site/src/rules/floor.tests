@@ -41,9 +41,9 @@ test "a second pass holds just what landed on the mat in the first" {
   var floor = wheat_floor()
   pour(edit floor, Wind.steady(2.4), 5)
   heap = grains_of(floor.mat)
-  blown = copy floor.grass
+  blown = copy floor.blown
   floor.gather()
-  expect floor.basket == heap and floor.mat.is_empty() and floor.grass == blown
+  expect floor.basket == heap and floor.mat.is_empty() and floor.blown == blown
   expect 0 < heap.size < 2400
 }
 
@@ -60,5 +60,5 @@ test "a grain feels the wind where it is, and not the wind at the basket" {
     wind.advance(1.0 / 60.0)
   }
 
-  expect (floor.mat + floor.grass).map(it => it.x) == [expected.position.x]
+  expect (floor.mat + floor.blown).map(it => it.x) == [expected.position.x]
 }

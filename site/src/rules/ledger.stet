@@ -3,35 +3,35 @@ import ./floor { Floor, grains_of }
 import ./grain { Tally, census, census_ignores_order }
 import ./weighing { Permille, Weighing }
 
-pub data Ledger { basket: Tally, air: Tally, mat: Tally, grass: Tally }
+pub data Ledger { basket: Tally, air: Tally, mat: Tally, blown: Tally }
 
 pub fn Ledger.of(floor: Floor) -> Ledger {
   // The counts on the screen always add up to the harvest.
-  claim result.basket.seeds + result.air.seeds + result.mat.seeds + result.grass.seeds
+  claim result.basket.seeds + result.air.seeds + result.mat.seeds + result.blown.seeds
     == census(floor.harvest).0
-  claim result.basket.husks + result.air.husks + result.mat.husks + result.grass.husks
+  claim result.basket.husks + result.air.husks + result.mat.husks + result.blown.husks
     == census(floor.harvest).1
 
-  (air, mat, grass) = (floor.air.map(it => it.grain), grains_of(floor.mat), grains_of(floor.grass))
-  proof census_ignores_order(floor.basket + air + mat + grass, floor.harvest)
+  (air, mat, blown) = (floor.air.map(it => it.grain), grains_of(floor.mat), grains_of(floor.blown))
+  proof census_ignores_order(floor.basket + air + mat + blown, floor.harvest)
   Ledger {
     basket: Tally.of(floor.basket),
     air: Tally.of(air),
     mat: Tally.of(mat),
-    grass: Tally.of(grass),
+    blown: Tally.of(blown),
   }
 }
 
 // This is none while the mat is bare.
 pub fn Ledger.heap_purity(self) -> Permille? {
   if @mat.seeds + @mat.husks == 0 { return none }
-  Weighing { kept: @mat, lost: @grass }.purity()
+  Weighing { kept: @mat, lost: @blown }.purity()
 }
 
 // Seed that's in the basket or in the air hasn't been lost yet.
 pub fn Ledger.loss_so_far(self) -> Permille {
   seed_weight = @basket.seed_weight + @air.seed_weight + @mat.seed_weight
-  Weighing { kept: Tally { seed_weight }, lost: @grass }.loss()
+  Weighing { kept: Tally { seed_weight }, lost: @blown }.loss()
 }
 
 test "purity is the heap's alone, and loss is out of all the seed" {
@@ -39,7 +39,7 @@ test "purity is the heap's alone, and loss is out of all the seed" {
     basket: Tally { seeds: 5, husks: 9, seed_weight: 500, husk_weight: 400 },
     air: Tally { seeds: 2, seed_weight: 210 },
     mat: Tally { seeds: 2, husks: 1, seed_weight: 190, husk_weight: 10 },
-    grass: Tally { seeds: 1, husks: 7, seed_weight: 100, husk_weight: 70 },
+    blown: Tally { seeds: 1, husks: 7, seed_weight: 100, husk_weight: 70 },
   }
 
   expect ledger.heap_purity() == 950 and ledger.loss_so_far() == 100

@@ -35,7 +35,7 @@ pub view Hud() {
       <Place name="In the basket" tally={@ledger.basket}/>
       <Place name="In the air" tally={@ledger.air}/>
       <Place name="On the mat" tally={@ledger.mat}/>
-      <Place name="Blown away" tally={@ledger.grass}/>
+      <Place name="Blown away" tally={@ledger.blown}/>
     </dl>
   </div>
 }

@@ -27,7 +27,7 @@ test "the counts, the figures and the clock follow the grain" {
     expect shown_counts(tab) == true_counts(twin)
   }
 
-  (heap, blown) = (grains_of(twin.floor.mat), grains_of(twin.floor.grass))
+  (heap, blown) = (grains_of(twin.floor.mat), grains_of(twin.floor.blown))
   purity = 1000 * weight_of(heap, :seed) / heap.sum(it => it.weight)
   loss = 1000 * weight_of(blown, :seed) / weight_of(twin.floor.harvest, :seed) + 1
   expect true_counts(twin).all(count => count > 0)

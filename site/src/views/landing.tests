@@ -10,7 +10,7 @@ test "the bars show where the seeds and husks lie, on the mat and off it" with t
   pour_out(tab, edit twin)
   tab.press("w")
 
-  landed = twin.floor.mat + twin.floor.grass
+  landed = twin.floor.mat + twin.floor.blown
   seeds = landed.count(it => it.grain.kind == :seed and 0.6 <= it.x < 0.7)
   husks = landed.count(it => it.grain.kind == :husk and 1.6 <= it.x < 1.7)
   seed_bar = tab.bounding_boxes(css("rect.seed"))[10]

@@ -34,7 +34,7 @@ pub view Outcome(is_best: Bool) {
       </div>
     </header>
     <Scales weighing={@weighing}/>
-    <Landing landed={@evening.floor.mat + @evening.floor.grass}/>
+    <Landing landed={@evening.floor.mat + @evening.floor.blown}/>
     if not @evening.floor.basket.is_empty() {
       <p class="unpoured">
         "The sun set with {@evening.floor.basket.size.with_commas()} still in the basket, "
