@@ -23,9 +23,19 @@ pub table Crop | seeds: Sizes                  | husks: Sizes {
 
 // A basketful, well mixed.
 pub fn Crop.thresh(self, edit rng: Rng) -> List<Grain> {
+  claim result.count(grain => grain.kind == :seed) == seed_count
+  claim result.count(grain => grain.kind == :husk) == husk_count
+
   var grains = List<Grain>()
-  for _ in 0..seed_count { grains.push(@seeds.draw(:seed, edit rng)) }
-  for _ in 0..husk_count { grains.push(@husks.draw(:husk, edit rng)) }
+  for index in 0..seed_count + husk_count {
+    invariant grains.count(grain => grain.kind == :seed) == min(index, seed_count)
+    invariant grains.count(grain => grain.kind == :husk) == max(index - seed_count, 0)
+
+    grains.push(
+      if index < seed_count { @seeds.draw(:seed, edit rng) } else { @husks.draw(:husk, edit rng) }
+    )
+  }
+
   rng.shuffle(edit grains)
   grains
 }

@@ -1,6 +1,7 @@
 // One evening's winnowing, from the first tip of the basket to the weighing.
 import random { Rng }
 import ./basket { Basket }
+import ./crop { husk_count, seed_count }
 import ./flight { tick_seconds, ticks_per_second }
 import ./floor { Floor, grains_of }
 import ./grain { Tally, census, census_ignores_order }
@@ -36,6 +37,9 @@ pub type Evening {
   claim every method { @ticks_left <= old @ticks_left }
 
 pub fn Evening.new(plan: Plan, number: WindNumber) -> Evening {
+  claim census(result.floor.harvest).0 == seed_count
+    and census(result.floor.harvest).1 == husk_count
+
   var rng = random.new(number)
   wind = Wind(plan.weather, edit rng)
   floor = Floor(plan.crop.thresh(edit rng))
