@@ -11,13 +11,23 @@ import ./views/outcome { Outcome }
 import ./views/pause { Pause }
 import ./views/title { Title }
 
+// A browser that runs short of memory may wipe every canvas, including those off the screen.
+var was_wiped = false
+
 fn animate(canvas: HTMLCanvasElement) {
-  var scene = Scene(canvas.get_context("2d") else return)
+  pen = canvas.get_context("2d") else return
+  canvas.on_contextrestored(_ => @was_wiped = true)
+  var scene = Scene(pen)
   var last_frame = await Window.next_frame()
   loop {
     now = await Window.next_frame()
     game.pass_time((now - last_frame) / 1000.0)
     last_frame = now
+    if @was_wiped {
+      @was_wiped = false
+      scene = Scene(pen)
+    }
+
     scene.paint(game.evening, game.screen == :title)
     if game.screen == :playing { sound.follow(game.evening) }
   }

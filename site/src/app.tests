@@ -86,3 +86,11 @@ test "for someone who prefers less motion, the field behind the title keeps stil
   wait(1s)
   expect (color_near(tab, 150.0, 400.0) == before) == is_reduced
 }
+
+test "painting goes on after the browser says that it has restored the canvas" {
+  tab = open_field()
+  tab.fire_event(css("canvas"), "contextrestored")
+  wait(500ms)
+  mat = color_near(tab, 505.0, 435.0)
+  expect mat.b > mat.r
+}

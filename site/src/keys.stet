@@ -41,6 +41,17 @@ pub fn press(event: KeyEvent) {
   }
 }
 
+// A dialog keeps its keys from the page, so the pause menu passes them here.
+pub fn press_in_pause(event: KeyEvent) {
+  if event.repeat { return }
+  shortcut = @listener.press(event, commands) else return
+  match shortcut {
+    :pause => game.resume()
+    :sound => sound.toggle()
+    :pour_again | :weigh => {}
+  }
+}
+
 pub fn lift(event: KeyEvent) {
   // Some browsers press a button as Space comes up.
   if event.key == " " and grip.release(:space) { event.prevent_default() }

@@ -1,4 +1,4 @@
-import test_tabs { wait }
+import test_tabs { css, wait }
 import ./player { open_page }
 
 test "sound is switched by its button or by M, and the choice is remembered" with test_tabs {
@@ -11,4 +11,7 @@ test "sound is switched by its button or by M, and the choice is remembered" wit
   tab.key_down("space")
   wait(2s)
   expect tab.attribute("Sound", "aria-pressed") == "true" and tab.browser_messages().is_empty()
+  tab.press("p")
+  tab.press("m")
+  expect tab.attribute(css("[data-tip=Sound]"), "aria-pressed") == "false"
 }

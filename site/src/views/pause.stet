@@ -12,7 +12,7 @@ pub view Pause() {
   <dialog.Dialog
     aria-label="Paused"
     on.close={game.resume()}
-    on.keydown={if event.key == "p" and not event.repeat { game.resume() }}
+    on.keydown={keys.press_in_pause(event)}
   >
     <h2>"Paused. The sun will wait."</h2>
     <ul>

@@ -29,15 +29,16 @@ view CropCard(plan: Plan) {
   <button
     class="crop plain"
     aria-label="Winnow {plan.name}"
+    aria-describedby="blurb-{plan.name} best-{plan.name}"
     autofocus={plan == (game.last_plan else :wheat)}
     on.click={game.begin(plan)}
   >
     <strong><Icon name={icons.play}/>{story.title}</strong>
-    <span class="best">
+    <span class="best" id="best-{plan.name}">
       if best is some(score) { <span class="score">"{score}"</span> }
       <Stars score={best}/>
     </span>
-    <span class="blurb">{story.blurb}</span>
+    <span class="blurb" id="blurb-{plan.name}">{story.blurb}</span>
     <span class="sheen">
       <svg viewBox="0 0 2 2" aria-hidden="true">
         <circle cx="1" cy="1" r="1" fill="rgb({sheen.red} {sheen.green} {sheen.blue})"/>
