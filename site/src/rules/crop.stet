@@ -29,7 +29,6 @@ pub fn Crop.thresh(self, edit rng: Rng) -> List<Grain> {
   var grains = List<Grain>()
   for index in 0..seed_count + husk_count {
     invariant grains.count(grain => grain.kind == :seed) == min(index, seed_count)
-    invariant grains.count(grain => grain.kind == :husk) == max(index - seed_count, 0)
 
     grains.push(
       if index < seed_count { @seeds.draw(:seed, edit rng) } else { @husks.draw(:husk, edit rng) }

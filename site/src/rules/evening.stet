@@ -54,6 +54,8 @@ pub fn Evening.tick(edit self, is_held: Bool) {
   // The basket is only ever refilled with the heap, and with all of it.
   claim if @floor.basket.size > old @floor.basket.size {
     @floor.basket == grains_of(old @floor.mat) and @floor.mat.is_empty()
+  } else {
+    @floor.basket == (old @floor.basket)[..@floor.basket.size]
   }
 
   claim if old @phase == :weighed { @phase == :weighed and identical(@floor, old @floor) }

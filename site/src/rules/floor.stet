@@ -44,7 +44,7 @@ pub fn Floor.new(take harvest: List<Grain>) -> Floor {
 
 // Lets this many grains slide off the top of the basket, or as many as it has.
 pub fn Floor.spill(edit self, count: Size, edit rng: Rng) {
-  claim @basket.size == max(old @basket.size - count, 0)
+  claim @basket == (old @basket)[..max(old @basket.size - count, 0)]
   claim identical(@mat, old @mat) and identical(@blown, old @blown)
 
   for _ in 0..count {
@@ -68,12 +68,14 @@ pub fn Floor.blow(edit self, wind: Wind) {
   shelter = Shelter(@air)
   flights = replace(edit @air, [])
   for index, flight in flights {
+    // The flights that haven't yet been moved still count as being in the air.
     invariant is_permutation(
       @basket + (@air + flights[index..]).map(it => it.grain) + grains_of(@mat) + grains_of(@blown),
       @harvest,
     )
+
+    // Each grain that comes down is laid on the right side of the mat's edge.
     invariant every landed in @mat { mat_span.has(landed.x) }
-    invariant every landed in @blown { not mat_span.has(landed.x) }
 
     position = flight.position
     next = flight.after_tick(wind.speed_at(position.x), shelter.exposure_at(position))

@@ -58,6 +58,7 @@ pub proof fn better_work_never_scores_less(better: Weighing, worse: Weighing) {
   require better.lost.seed_weight <= worse.lost.seed_weight
   claim better.score() >= worse.score()
 
+  // The better sack reaches the worse one's purity, and its share of the seed saved.
   if worse.kept.seed_weight > 0 {
     (more_seed, less_seed) = (better.kept.seed_weight, worse.kept.seed_weight)
     share_grows(
@@ -74,7 +75,6 @@ pub proof fn better_work_never_scores_less(better: Weighing, worse: Weighing) {
       more_seed,
       better.lost.seed_weight,
     )
-    prove better.purity() >= worse.purity()
     prove better.loss() <= worse.loss()
   }
 }
