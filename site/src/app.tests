@@ -94,3 +94,24 @@ test "painting goes on after the browser says that it has restored the canvas" {
   mat = color_near(tab, 505.0, 435.0)
   expect mat.b > mat.r
 }
+
+// The ground downwind of the basket is dark, so anything bright there is a grain.
+fn is_grain_at(tab: BrowserTab, x: F64, y: F64) -> Bool {
+  tab.color_at(css("canvas"), 480.0 + x * 133.33, 438.0 - y * 133.33).r > 140
+}
+
+fn count_strays(tab: BrowserTab) -> Int {
+  List.filled_by(40, i => is_grain_at(tab, 1.55 + F64(i) * 0.015, 0.0)).count(it => it)
+}
+
+test "seeds are drawn where they're flying, and husks where they've blown" {
+  set_time_limit(120s)
+  tab = open_field()
+  var twin = Evening(:wheat, 1)
+  player.spend(tab, edit twin, 3)
+  expect count_strays(tab) == 0
+  player.spend(tab, edit twin, 5, is_held: true)
+  seeds = twin.floor.air.filter(it => it.grain.kind == :seed and 0.5 < it.position.y < 1.0)
+  expect seeds.size > 10 and seeds.all(it => is_grain_at(tab, it.position.x, it.position.y))
+  expect count_strays(tab) > 5
+}

@@ -36,6 +36,16 @@ test "the counts, the figures and the clock follow the grain" {
   expect text_of(tab, ".clock") == "1:00"
 }
 
+test "the stream's meter fills in three seconds of holding" {
+  tab = open_page()
+  var twin = Evening(:wheat, 1)
+  spend(tab, edit twin, 1, is_held: true)
+  level = tab.attribute(css("meter"), "value")?.to_float() else 0.0
+  expect level.is_near(1.0 / 3.0, 0.001) and tab.count(css("meter.thick")) == 0
+  spend(tab, edit twin, 2, is_held: true)
+  expect tab.count(css("meter.thick")) == 1
+}
+
 test "the gauge and the advice follow the wind at the basket" {
   set_time_limit(120s)
   tab = open_page()
