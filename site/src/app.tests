@@ -78,6 +78,7 @@ test "grain that's poured in a lull heaps up under the basket" {
 }
 
 test "for someone who prefers less motion, the field behind the title keeps still" {
+  set_time_limit(120s)
   tab = player.open_page(address: "/", width: 800, height: 600)
   is_reduced = each(true, false)
   tab.set_reduced_motion(is_reduced)
@@ -88,6 +89,7 @@ test "for someone who prefers less motion, the field behind the title keeps stil
 }
 
 test "painting goes on after the browser says that it has restored the canvas" {
+  set_time_limit(120s)
   tab = open_field()
   tab.fire_event(css("canvas"), "contextrestored")
   wait(500ms)

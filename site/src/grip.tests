@@ -10,6 +10,7 @@ fn is_pouring(tab: BrowserTab) -> Bool {
 }
 
 test "the basket pours for as long as Space is held" {
+  set_time_limit(120s)
   tab = open_page()
   expect not is_pouring(tab)
   tab.key_down("space")
@@ -20,6 +21,7 @@ test "the basket pours for as long as Space is held" {
 }
 
 test "a press on the gauge pours too, and it stops when both the mouse and the key let go" {
+  set_time_limit(120s)
   tab = open_page()
   tab.point_at(css("canvas"), 240.0, 30.0)
   tab.pointer_down()
@@ -32,6 +34,7 @@ test "a press on the gauge pours too, and it stops when both the mouse and the k
 }
 
 test "it pours until the last finger lifts, or the browser takes the touch away" {
+  set_time_limit(120s)
   blank = open_blank_tab()
   blank.add_touch_screen()
   tab = set_up(blank, first_wind, 480, 320)

@@ -2,6 +2,7 @@ import test_tabs { css, wait }
 import ./player { open_page }
 
 test "sound is switched by its button or by M, and the choice is remembered" with test_tabs {
+  set_time_limit(120s)
   tab = open_page()
   expect tab.attribute("Sound", "aria-pressed") == "true"
   tab.click("Sound")

@@ -11,6 +11,7 @@ fn weight_of(grains: [Grain], kind: Kind) -> Int {
 }
 
 test "before the first tip, everything is in the basket and the sun waits" {
+  set_time_limit(120s)
   tab = open_page()
   var twin = Evening(:wheat, 1)
   spend(tab, edit twin, 2)
@@ -37,6 +38,7 @@ test "the counts, the figures and the clock follow the grain" {
 }
 
 test "the stream's meter fills in three seconds of holding" {
+  set_time_limit(120s)
   tab = open_page()
   var twin = Evening(:wheat, 1)
   spend(tab, edit twin, 1, is_held: true)

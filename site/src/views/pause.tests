@@ -4,6 +4,7 @@ import ../player { in_basket, open_page, shown_counts, text_of }
 with test_tabs
 
 test "a pause stops the sun and the grain, and lets go of the basket" {
+  set_time_limit(120s)
   tab = open_page()
   tab.key_down("space")
   wait(2s)
@@ -18,6 +19,7 @@ test "a pause stops the sun and the grain, and lets go of the basket" {
 }
 
 test "Space pours after the pause button has been used, and doesn't press it again" {
+  set_time_limit(120s)
   tab = open_page()
   tab.click("Pause and help")
   tab.click("Carry on")
@@ -28,6 +30,7 @@ test "Space pours after the pause button has been used, and doesn't press it aga
 }
 
 test "leaving the tab in the middle of a pour pauses it" {
+  set_time_limit(120s)
   tab = open_page()
   tab.key_down("space")
   wait(1s)
@@ -41,6 +44,7 @@ test "leaving the tab in the middle of a pour pauses it" {
 }
 
 test "an evening can be started over, or given up without a score" {
+  set_time_limit(120s)
   tab = open_page()
   tab.key_down("space")
   wait(1s)

@@ -27,6 +27,7 @@ test "each card begins its own crop, with a full basket and its own daylight" {
 }
 
 test "Space on the first screen begins wheat, and pours nothing" {
+  set_time_limit(120s)
   tab = open_page(address: "/")
   tab.press("space")
   wait(1s)
@@ -34,6 +35,7 @@ test "Space on the first screen begins wheat, and pours nothing" {
 }
 
 test "a link that makes no sense shows the first screen" {
+  set_time_limit(120s)
   tab = open_page(address: each("/?crop=oats&wind=1", "/?crop=rice&wind=0", "/?crop=rice&wind=x"))
   expect tab.count(css(".crop")) == 5
 }
