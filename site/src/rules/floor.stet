@@ -47,10 +47,15 @@ pub fn Floor.spill(edit self, count: Size, edit rng: Rng) {
   claim @basket == (old @basket)[..max(old @basket.size - count, 0)]
   claim identical(@mat, old @mat) and identical(@blown, old @blown)
 
-  for _ in 0..count {
-    grain = @basket.pop() else return
-    @air.push(leaving_lip(grain, edit rng))
-  }
+  for _ in 0..min(count, @basket.size) { @spill_one(edit rng) }
+}
+
+fn Floor.spill_one(edit self, edit rng: Rng) {
+  claim @basket == (old @basket)[..max(old @basket.size - 1, 0)]
+  claim identical(@mat, old @mat) and identical(@blown, old @blown)
+
+  grain = @basket.pop() else return
+  @air.push(leaving_lip(grain, edit rng))
 }
 
 fn leaving_lip(grain: Grain, edit rng: Rng) -> Flight {

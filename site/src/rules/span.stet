@@ -17,6 +17,7 @@ pub fn Span.ease(self, value: F64) -> F64 {
   share * share * (3.0 - 2.0 * share)
 }
 
+expect [1.9, 2.0, 6.0, 6.1].map(value => span(2.0, 6.0).has(value)) == [false, true, true, false]
 expect span(2.0, 6.0).at(0.25) == 3.0
 expect span(2.0, 6.0).share(3.0) == 0.25
 expect span(2.0, 6.0).ease(4.0) == 0.5
