@@ -3,7 +3,7 @@ import random { Rng }
 import ./basket { Basket }
 import ./crop { husk_count, seed_count }
 import ./flight { tick_seconds, ticks_per_second }
-import ./floor { Floor, grains_of }
+import ./floor { Floor, grains_of, lies_undisturbed }
 import ./grain { Tally, census, census_ignores_order }
 import ./plan { Plan }
 import ./weighing { Weighing }
@@ -30,11 +30,23 @@ pub type Evening {
   rng: Rng,
 }
   claim if @phase is :resting | :gathering(_) { @floor.is_settled() }
+  // The sun never sets on a heap that's half gathered.
+  claim if @phase is :gathering(done) { done <= gathering_ticks < done + @ticks_left - 1 }
   // Nothing is weighed while it's still in the air.
   claim if @phase is :waiting | :weighed { @floor.air.is_empty() }
   claim if @ticks_left == 0 { @phase is :dusk | :weighed }
   claim every method { identical(@floor.harvest, old @floor.harvest) }
   claim every method { @ticks_left <= old @ticks_left }
+  // Nothing that has blown away comes back.
+  claim every method { lies_undisturbed(old @floor.blown, @floor.blown) }
+  // A grain stays where it landed on the mat until the gathering ends, and is then in the basket.
+  claim every method {
+    if old @phase is :gathering(_) and @phase == :pouring {
+      @floor.basket == grains_of(old @floor.mat) and @floor.mat.is_empty()
+    } else {
+      lies_undisturbed(old @floor.mat, @floor.mat)
+    }
+  }
 
 pub fn Evening.new(plan: Plan, number: WindNumber) -> Evening {
   claim census(result.floor.harvest).0 == seed_count

@@ -29,10 +29,14 @@ pub type Floor {
   claim every landed in @mat { mat_span.has(landed.x) }
   claim every landed in @blown { not mat_span.has(landed.x) }
   claim every method { identical(@harvest, old @harvest) }
-  // What has blown away stays where it fell.
-  claim every method {
-    @blown.size >= old @blown.size and identical(@blown[..old @blown.size], old @blown[..])
-  }
+  // What has blown away stays where it fell, and so does the heap until it's gathered.
+  claim every method { lies_undisturbed(old @blown, @blown) }
+  claim every method except [gather] { lies_undisturbed(old @mat, @mat) }
+
+// Every grain that was there still is, in the same spot, though more may have landed on top.
+pub spec fn lies_undisturbed(earlier: [Landed], later: [Landed]) -> Bool {
+  later.size >= earlier.size and identical(later[..earlier.size], earlier)
+}
 
 pub fn grains_of(landed: [Landed]) -> List<Grain> { landed.map(it => it.grain) }
 

@@ -1,5 +1,6 @@
 import random
 import ./crop { Crop }
+import ./wind { top_speed }
 
 fn wheat_floor() -> Floor {
   var rng = random.new(7)
@@ -45,6 +46,14 @@ test "a second pass holds just what landed on the mat in the first" {
   floor.gather()
   expect floor.basket == heap and floor.mat.is_empty() and floor.blown == blown
   expect 0 < heap.size < 2400
+}
+
+test "not even the hardest wind moves a grain that has landed" {
+  var floor = wheat_floor()
+  pour(edit floor, Wind.steady(2.4), 5)
+  settled = copy floor
+  for _ in 0..60 { floor.blow(Wind.steady(top_speed)) }
+  expect floor == settled and not floor.mat.is_empty() and not floor.blown.is_empty()
 }
 
 test "a grain feels the wind where it is, and not the wind at the basket" {
