@@ -2,8 +2,8 @@
 import random { Rng }
 import ./basket { Basket }
 import ./crop { husk_count, seed_count }
-import ./flight { tick_seconds, ticks_per_second }
-import ./floor { Floor, grains_of, lies_undisturbed }
+import ./flight { Flight, tick_seconds, ticks_per_second }
+import ./floor { Floor, grains_of, is_joined_by, lies_undisturbed }
 import ./grain { Tally, census, census_ignores_order }
 import ./plan { Plan }
 import ./weighing { Weighing }
@@ -37,6 +37,9 @@ pub type Evening {
   claim if @ticks_left == 0 { @phase is :dusk | :weighed }
   claim every method { identical(@floor.harvest, old @floor.harvest) }
   claim every method { @ticks_left <= old @ticks_left }
+  claim every method except [tick] {
+    identical(@floor, old @floor) and identical(@wind, old @wind)
+  }
   // Nothing that has blown away comes back.
   claim every method { lies_undisturbed(old @floor.blown, @floor.blown) }
   // A grain stays where it landed on the mat until the gathering ends, and is then in the basket.
@@ -71,6 +74,16 @@ pub fn Evening.tick(edit self, is_held: Bool) {
   }
 
   claim if old @phase == :weighed { @phase == :weighed and identical(@floor, old @floor) }
+
+  // The wind never stalls or changes its gusts. Whatever is in the air flies in that very wind, by
+  // day and at dusk, and so does what has just been poured.
+  claim identical(@wind, (old @wind).after(tick_seconds))
+  claim if old @phase is not :gathering(_) {
+    any air: List<Flight> {
+      is_joined_by(old @floor.air, old @floor.basket.size - @floor.basket.size, air)
+        and @floor.follows(old @floor, air, @wind)
+    }
+  }
 
   @wind.advance(tick_seconds)
   if @phase == :waiting and is_held { @phase = :pouring }

@@ -1,4 +1,5 @@
 import ./grain { Grain }
+import ./newton { landing_by_forces }
 
 fn run(edit evening: Evening, is_held: Bool, seconds: Int) {
   for _ in 0..seconds * 60 { evening.tick(is_held) }
@@ -59,6 +60,39 @@ test "at sunset the pouring stops, the last grains land, and the basket goes in 
   expect evening.phase == :weighed and evening.floor.basket.size == unpoured > 2000
   expect kept.seeds + kept.husks == unpoured + evening.floor.mat.size
 }
+
+// Lets one grain fall when this many ticks of daylight are left, and follows it down.
+fn expect_true_flight(plan: Plan, number: WindNumber, ticks_left: Int) {
+  var evening = Evening(plan, number)
+  evening.tick(true)
+  while evening.ticks_left > ticks_left { evening.tick(false) }
+  evening.tick(true)
+  expect evening.floor.air.size == 1 and (evening.phase == :dusk) == (ticks_left == 1)
+
+  (start, wind, heap) = (copy evening.floor.air[0], copy evening.wind, evening.floor.mat.size)
+  run(edit evening, false, 6)
+  pile = if evening.floor.mat.size > heap { evening.floor.mat } else { evening.floor.blown }
+  landed = pile[pile.size - 1]
+
+  // The game reads the wind once a tick. At the edge of a gust, a tick's difference can move a husk
+  // by several centimeters, so the model is run with the wind of both ends of the tick.
+  [early, late] = [0.0, 1.0 / 60.0].map(lead => {
+    landing_by_forces(start, (x, seconds) => wind.speed_at(x - 1.4 * (seconds + lead)))
+  }) else panic("there are two")
+
+  expected = landed.x.clamp(min(early, late), max(early, late))
+  expect landed.grain == start.grain and landed.x.is_near(expected, 0.02 + expected * 0.04)
+}
+
+test "a lone grain lands where Newton's law says, in any gusts, by day or at dusk" (
+  plan: Plan,
+  number: WindNumber,
+) {
+  expect_true_flight(plan, number, 1200)
+  expect_true_flight(plan, number, 1)
+}
+
+test "so does a husk at the edge of a gust" { expect_true_flight(:rice, 323_192, 1200) }
 
 type Move = hold(ticks: u8) | release(ticks: u8) | empty_basket | pour_again | weigh
 

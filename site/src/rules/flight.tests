@@ -1,3 +1,5 @@
+import ./newton { landing_by_forces }
+
 fn dropped(weight: Int, drag: Int, height: F64 = 2.0) -> Flight {
   grain = Grain { kind: :seed, weight, drag }
   Flight { grain, position: vec2(0.0, height), velocity: vec2(0.0, 0.0) }
@@ -13,28 +15,12 @@ fn drift(weight: Int, drag: Int, wind_speed: F64, exposure: F64 = 1.0) -> F64 {
   landed(dropped(weight, drag), wind_speed, exposure: exposure).position.x
 }
 
-// The same law, written as forces and followed in steps that are 200 times as fine.
-fn drift_by_forces(weight: F64, drag: F64, wind_speed: F64) -> F64 {
-  step = 1.0 / 12_000.0
-  mass = weight / 6.0
-  var x = 0.0, y = 2.0, across = 0.0, up = 0.0
-  while y > 0.0 {
-    airspeed = (wind_speed - across).hypot(up)
-    across += drag * airspeed * (wind_speed - across) / mass * step
-    up += (drag * airspeed * -up - weight) / mass * step
-    x += across * step
-    y += up * step
-  }
-
-  x
-}
-
 type Drag = Int where 200 <= it <= 60_000
 type TenthsOfSpeed = Int where 0 <= it <= 85
 
 test "a flight agrees with Newton's law" (drag: Drag, tenths: TenthsOfSpeed) {
   speed = F64(tenths) / 10.0
-  expected = drift_by_forces(30_000.0, F64(drag), speed)
+  expected = landing_by_forces(dropped(30_000, drag), (_, _) => speed)
   expect drift(30_000, drag, speed).is_near(expected, 0.02 + expected * 0.04)
 }
 

@@ -46,10 +46,23 @@ pub fn Floor.new(take harvest: List<Grain>) -> Floor {
   Floor { harvest, basket: harvest }
 }
 
+// The flights that were in the air are untouched, and this many new ones are at the basket's lip.
+pub spec fn is_joined_by(earlier: [Flight], count: Int, air: [Flight]) -> Bool {
+  count >= 0
+    and air.size == earlier.size + count
+    and identical(air[..earlier.size], earlier)
+    and every index in earlier.size..air.size { is_at_lip(air[index]) }
+}
+
+spec fn is_at_lip(flight: Flight) -> Bool {
+  (flight.position.x - lip.x).abs() <= 0.04 and (flight.position.y - lip.y).abs() <= 0.04
+}
+
 // Lets this many grains slide off the top of the basket, or as many as it has.
 pub fn Floor.spill(edit self, count: Size, edit rng: Rng) {
   claim @basket == (old @basket)[..max(old @basket.size - count, 0)]
   claim identical(@mat, old @mat) and identical(@blown, old @blown)
+  claim is_joined_by(old @air, old @basket.size - @basket.size, @air)
 
   for _ in 0..min(count, @basket.size) { @spill_one(edit rng) }
 }
@@ -57,34 +70,64 @@ pub fn Floor.spill(edit self, count: Size, edit rng: Rng) {
 fn Floor.spill_one(edit self, edit rng: Rng) {
   claim @basket == (old @basket)[..max(old @basket.size - 1, 0)]
   claim identical(@mat, old @mat) and identical(@blown, old @blown)
+  claim is_joined_by(old @air, old @basket.size - @basket.size, @air)
 
   grain = @basket.pop() else return
   @air.push(leaving_lip(grain, edit rng))
 }
 
 fn leaving_lip(grain: Grain, edit rng: Rng) -> Flight {
-  claim result.grain == grain
+  claim result.grain == grain and is_at_lip(result)
 
   position = lip + vec2(span(-0.03, 0.03).at(rng.float()), span(-0.02, 0.02).at(rng.float()))
   velocity = vec2(span(-0.05, 0.4).at(rng.float()), span(-0.5, -0.2).at(rng.float()))
   Flight { grain, position, velocity }
 }
 
+// Whether this is what a tick makes of the earlier floor, with these flights in the air. Those that
+// reach the ground lie just where they did so, and no other grain joins the heap or leaves it.
+pub spec fn Floor.follows(self, earlier: Floor, air: [Flight], wind: Wind) -> Bool {
+  moved = flown(air, wind, Shelter(air))
+  identical(@air[..], still_aloft(moved))
+    and identical(@mat[..], earlier.mat + down_on_mat(moved))
+    and identical(@blown[..], earlier.blown + down_off_mat(moved))
+}
+
+// Each flight a tick later, by its own weight and drag, in the wind at its own position.
+spec fn flown(air: [Flight], wind: Wind, shelter: Shelter) -> [Flight] {
+  air.map(it => it.after_tick(wind.speed_at(it.position.x), shelter.exposure_at(it.position)))
+}
+
+spec fn still_aloft(flights: [Flight]) -> [Flight] { flights.filter(it => not is_down(it)) }
+
+spec fn down_on_mat(flights: [Flight]) -> [Landed] {
+  flights.filter(it => is_down(it) and is_over_mat(it)).map(at_rest)
+}
+
+spec fn down_off_mat(flights: [Flight]) -> [Landed] {
+  flights.filter(it => is_down(it) and not is_over_mat(it)).map(at_rest)
+}
+
+// These are spelled out, so that a slip in the code's own helpers isn't in the claims too.
+spec fn is_down(flight: Flight) -> Bool { flight.position.y <= 0.0 }
+
+spec fn is_over_mat(flight: Flight) -> Bool { mat_span.low <= flight.position.x <= mat_span.high }
+
+spec fn at_rest(flight: Flight) -> Landed { Landed { grain: flight.grain, x: flight.position.x } }
+
 // Moves everything that's in the air on by a tick, and lays down what has reached the ground.
 pub fn Floor.blow(edit self, wind: Wind) {
   claim identical(@basket, old @basket)
+  claim @follows(old self, old @air, wind)
 
   shelter = Shelter(@air)
   flights = replace(edit @air, [])
   for index, flight in flights {
-    // The flights that haven't yet been moved still count as being in the air.
-    invariant is_permutation(
-      @basket + (@air + flights[index..]).map(it => it.grain) + grains_of(@mat) + grains_of(@blown),
-      @harvest,
-    )
+    spec moved = flown(flights[..index], wind, shelter)
 
-    // Each grain that comes down is laid on the right side of the mat's edge.
-    invariant every landed in @mat { mat_span.has(landed.x) }
+    invariant identical(@air[..], still_aloft(moved))
+    invariant identical(@mat[..], old @mat + down_on_mat(moved))
+    invariant identical(@blown[..], old @blown + down_off_mat(moved))
 
     position = flight.position
     next = flight.after_tick(wind.speed_at(position.x), shelter.exposure_at(position))
@@ -97,6 +140,29 @@ pub fn Floor.blow(edit self, wind: Wind) {
       @blown.push(landed)
     }
   }
+
+  spec all_moved = flown(flights, wind, shelter)
+  prove all_moved.map(it => it.grain) == flights.map(it => it.grain)
+  prove every grain: Grain {
+    @air.map(it => it.grain).count_of(grain)
+        + grains_of(@mat).count_of(grain)
+        + grains_of(@blown).count_of(grain)
+      == flights.map(it => it.grain).count_of(grain)
+        + grains_of(old @mat).count_of(grain)
+        + grains_of(old @blown).count_of(grain)
+  } by {
+    each_goes_one_way(all_moved, grain)
+  }
+}
+
+// A flight stays in the air, lands on the mat or lands off it, and never does two of those.
+proof fn each_goes_one_way(flights: [Flight], grain: Grain) {
+  claim still_aloft(flights).map(it => it.grain).count_of(grain)
+      + down_on_mat(flights).map(it => it.grain).count_of(grain)
+      + down_off_mat(flights).map(it => it.grain).count_of(grain)
+    == flights.map(it => it.grain).count_of(grain)
+
+  if flights.size > 0 { each_goes_one_way(flights[1..], grain) }
 }
 
 // Whether everything has been poured, and has come down.

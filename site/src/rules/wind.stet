@@ -31,6 +31,9 @@ pub fn Wind.steady(speed: F64) -> Wind { Wind { pattern: Frozen.of([speed]) } }
 
 pub fn Wind.advance(edit self, seconds: F64) { @seconds += seconds }
 
+// The same gusts, so much later.
+pub spec fn Wind.after(self, seconds: F64) -> Wind { Wind { ..self, seconds: @seconds + seconds } }
+
 pub fn Wind.speed_at(self, x: F64) -> F64 {
   position = (@seconds - x / gust_travel) * samples_per_second
   whole = position.floor()
