@@ -15,12 +15,16 @@ pub type Basket {
   // The part of a grain that's due, and hasn't yet fallen.
   owed: F64 = 0.0,
 }
+  claim 0.0 <= @tilt <= 1.0
+  // It stays between 0 and 1, and the rest is room for the prover's worst case of rounding.
+  claim -0.001 <= @owed <= 1.001
 
 pub fn Basket.new() -> Basket { Basket {} }
 
 // Returns how many grains slide out in this tick.
 pub fn Basket.tick(edit self, is_held: Bool) -> Size {
   claim if not is_held { result == 0 }
+  claim if is_held { result >= 1 }
 
   if not is_held {
     @tilt = max(@tilt - tick_seconds / seconds_to_level, 0.0)

@@ -35,6 +35,7 @@ pub type Evening {
   // Nothing is weighed while it's still in the air.
   claim if @phase is :waiting | :weighed { @floor.air.is_empty() }
   claim if @ticks_left == 0 { @phase is :dusk | :weighed }
+  claim if @phase == :dusk { @ticks_left == 0 }
   claim every method { identical(@floor.harvest, old @floor.harvest) }
   claim every method { @ticks_left <= old @ticks_left }
   claim every method except [tick] {
@@ -54,6 +55,8 @@ pub type Evening {
 pub fn Evening.new(plan: Plan, number: WindNumber) -> Evening {
   claim census(result.floor.harvest).0 == seed_count
     and census(result.floor.harvest).1 == husk_count
+  claim result.floor.basket == result.floor.harvest
+  claim result.phase == :waiting and result.ticks_left == plan.seconds * ticks_per_second
 
   var rng = random.new(number)
   wind = Wind(plan.weather, edit rng)
@@ -65,6 +68,35 @@ pub fn Evening.new(plan: Plan, number: WindNumber) -> Evening {
 pub fn Evening.tick(edit self, is_held: Bool) {
   // Grain leaves the basket only while it's held, and never after sunset.
   claim if not is_held or old @ticks_left == 0 { @floor.basket.size >= old @floor.basket.size }
+
+  // And while it's held by day, some always does.
+  claim if is_held and old @phase is :waiting | :pouring and not (old @floor.basket).is_empty() {
+    @floor.basket.size < old @floor.basket.size
+  }
+
+  // Once the first grain is poured, every tick takes daylight until there's none left.
+  spec is_sun_still = old @phase is :dusk | :weighed or (old @phase == :waiting and not is_held)
+  claim @ticks_left == old @ticks_left - if is_sun_still { 0 } else { 1 }
+
+  // A gathering always moves on, and ends in another pass. Only then is a pass recorded.
+  claim if old @phase is :gathering(done) {
+    @phase == if done < gathering_ticks { Phase.gathering(done + 1) } else { Phase.pouring }
+  }
+
+  claim if old @phase == :gathering(gathering_ticks) {
+    @earlier_passes == old @earlier_passes + [(old self).weighing()]
+  } else {
+    @earlier_passes == old @earlier_passes
+  }
+
+  // The choice comes as soon as a pass has settled, and the scales as soon as dusk has.
+  claim if old @phase == :pouring and @ticks_left > 0 {
+    @phase == if @floor.is_settled() { Phase.resting } else { Phase.pouring }
+  }
+
+  claim if old @phase != :weighed {
+    (@phase == :weighed) == (old @phase == :dusk and @floor.air.is_empty())
+  }
 
   // The basket is only ever refilled with the heap, and with all of it.
   claim if @floor.basket.size > old @floor.basket.size {
@@ -122,11 +154,21 @@ pub fn Evening.can_pour_again(self) -> Bool {
 pub fn Evening.pour_again(edit self) {
   claim identical(@floor, old @floor)
 
+  // Asking for another pass starts one, if there's a heap and over four seconds of daylight.
+  claim if old @phase == :resting
+      and old @floor.mat.size > 0
+      and old @ticks_left > 4 * ticks_per_second {
+    identical(self, Evening { ..old self, phase: :gathering(0) })
+  } else {
+    identical(self, old self)
+  }
+
   if @can_pour_again() { @phase = :gathering(0) }
 }
 
 pub fn Evening.weigh(edit self) {
   claim identical(@floor, old @floor)
+  claim @phase == if old @phase == :resting { Phase.weighed } else { old @phase }
 
   if @phase == :resting { @phase = :weighed }
 }
