@@ -38,7 +38,12 @@ pub spec fn lies_undisturbed(earlier: [Landed], later: [Landed]) -> Bool {
   later.size >= earlier.size and identical(later[..earlier.size], earlier)
 }
 
-pub fn grains_of(landed: [Landed]) -> List<Grain> { landed.map(it => it.grain) }
+pub fn grains_of(landed: [Landed]) -> List<Grain> {
+  // The claims use this too, so it's pinned down by itself.
+  claim result.size == landed.size and every index, it in landed { result[index] == it.grain }
+
+  landed.map(it => it.grain)
+}
 
 pub fn Floor.new(take harvest: List<Grain>) -> Floor {
   claim result.harvest == harvest and result.basket == harvest

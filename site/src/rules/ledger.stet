@@ -6,6 +6,11 @@ import ./weighing { Permille, Weighing }
 pub data Ledger { basket: Tally, air: Tally, mat: Tally, blown: Tally }
 
 pub fn Ledger.of(floor: Floor) -> Ledger {
+  claim result.basket == Tally.of(floor.basket)
+    and result.air == Tally.of(floor.air.map(it => it.grain))
+    and result.mat == Tally.of(floor.mat.map(it => it.grain))
+    and result.blown == Tally.of(floor.blown.map(it => it.grain))
+
   // The counts on the screen always add up to the harvest.
   claim result.basket.seeds + result.air.seeds + result.mat.seeds + result.blown.seeds
     == census(floor.harvest).0

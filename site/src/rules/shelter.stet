@@ -26,6 +26,9 @@ pub fn Shelter.new(air: [Flight]) -> Shelter {
 
 // The share of the air's pull that reaches a grain at this position, which is 1 if it's alone.
 pub fn Shelter.exposure_at(self, position: Vec2<F64>) -> F64 {
+  // Shelter never adds to the wind, and never shuts it out or turns it round.
+  claim 0.0 < result <= 1.0
+
   square = square_of(position) else return 1.0
   crowding = F64(max(@crowds[square] - 1, 0)) / half_shelter
   1.0 / (1.0 + crowding * crowding)

@@ -46,10 +46,18 @@ pub fn Weighing.score(self) -> Score {
     == (@kept.seed_weight > 0 and @kept.husk_weight == 0 and @lost.seed_weight == 0)
   claim if @kept.seed_weight == 0 { result == 0 }
 
+  spec tenths = 1000 - @loss() - 4 * (1000 - @purity())
+  claim if tenths < 0 { result == 0 } else { 10 * result <= tenths < 10 * (result + 1) }
+
   max(0, 1000 - @loss() - husk_penalty * (1000 - @purity())) / 10
 }
 
-pub fn stars_for(score: Score) -> Stars { star_scores.count(needed => score >= needed) }
+pub fn stars_for(score: Score) -> Stars {
+  claim result
+    == if score >= 92 { 3 } else if score >= 80 { 2 } else if score >= 60 { 1 } else { 0 }
+
+  star_scores.count(needed => score >= needed)
+}
 
 // Nobody is ever marked down for keeping more of the seed, or less of the husk.
 pub proof fn better_work_never_scores_less(better: Weighing, worse: Weighing) {
