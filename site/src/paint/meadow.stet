@@ -68,6 +68,16 @@ pub fn paint_soil(pen: Pen, camera: Camera) {
   pen.fill_rect(camera.left, camera.bottom, camera.width(), back - camera.bottom)
 }
 
+// Whether this is the wind's speed at the spot in the field that's seen at x and y in the picture.
+pub spec fn shows_wind(wind: Wind, speed: F64, x: F64, y: F64) -> Bool {
+  any place: F64 {
+    any nearness: F64 {
+      identical((x, y), (place * nearness, ground_at(nearness)))
+        and identical(speed, wind.speed_at(place))
+    }
+  }
+}
+
 pub fn Meadow.paint_behind(self, pen: Pen, sheet: Tufts, wind: Wind) {
   for tuft in @behind { tuft.paint(pen, sheet, wind) }
 }

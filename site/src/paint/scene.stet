@@ -9,7 +9,7 @@ import ./camera { Camera }
 import ./color { hex }
 import ./grains
 import ./kernels { Kernels }
-import ./meadow { Meadow }
+import ./meadow { Meadow, shows_wind }
 import ./sky
 import ./tufts { Tufts }
 import ./wicker { Pose }
@@ -29,6 +29,9 @@ pub fn Scene.new(pen: Pen) -> Scene {
 
 // Behind the title, Grandmother has the basket, and the sky stays bright enough to read against.
 pub fn Scene.paint(edit self, evening: Evening, is_title: Bool) {
+  // Every tuft, in every row, is stamped for the evening's wind at the spot where it's drawn.
+  claim before Tufts.stamp(wind_speed: speed, x: x, y: y) { shows_wind(evening.wind, speed, x, y) }
+
   @fit_window()
   if @kernels.crop != evening.plan.crop { @kernels = Kernels(evening.plan.crop) }
   (pen, camera, wind) = (@pen, @camera, evening.wind)
