@@ -1,5 +1,6 @@
 // Helpers for the page tests.
 import test_tabs { BrowserTab, css, open_blank_tab, wait }
+import ./paint/color { Color }
 import ./rules/evening { Evening }
 import ./rules/grain { Grain }
 import ./rules/floor { grains_of }
@@ -48,6 +49,13 @@ fn counts_in(grains: [Grain]) -> List<Int> {
 pub fn in_basket(tab: BrowserTab) -> Int { shown_counts(tab)[..2].sum() }
 
 pub fn text_of(tab: BrowserTab, selector: Str) -> Text { tab.texts(css(selector)).join("|") }
+
+// The color of a shape in an SVG.
+pub fn fill_of(tab: BrowserTab, selector: Str) -> Color {
+  fill = tab.attribute(css(selector), "fill") else panic("the shape has a fill")
+  parts = fill.replace("rgb(", "").replace(")", "").split(' ').list().filter_map(it => it.to_float())
+  Color { red: parts[0], green: parts[1], blue: parts[2] }
+}
 
 // Holds Space until the basket is empty and everything has landed.
 pub fn pour_out(tab: BrowserTab, edit twin: Evening) {

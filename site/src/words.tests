@@ -1,17 +1,20 @@
+import ./paint/eye
 import ./paint/grass
 
 test "the grass is the color that each crop's card names" {
   plan = Plan.all[each(0..Plan.all.size)]
-  color = grass.color_in(plan.breeze.at(0.4))
-  seen = if color.blue > 200.0 {
-    "silver"
-  } else if color.green > color.red {
-    "lime"
-  } else {
-    "gold"
-  }
+  speed = plan.breeze.at(each(0.25, 0.4, 0.6))
+  expect story_of(plan).sheen == eye.name_of(grass.color_in(speed))
+}
 
-  expect story_of(plan).sheen == seen
+test "a wind that's far too weak or too wild for a crop never shows in its color" {
+  plan = Plan.all[each(0..Plan.all.size)]
+  for tenths in 0..=95 {
+    speed = F64(tenths) / 10.0
+    if speed < 0.8 * plan.breeze.low or speed > 1.2 * plan.breeze.high {
+      expect story_of(plan).sheen != eye.name_of(grass.color_in(speed))
+    }
+  }
 }
 
 // The advice to someone who waits for this kind of wind, and then holds for this many ticks.

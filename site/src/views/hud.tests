@@ -1,5 +1,6 @@
 import test_tabs { BrowserTab, css }
-import ../player { open_page, pour_out, shown_counts, spend, text_of, true_counts }
+import ../paint/eye
+import ../player { fill_of, open_page, pour_out, shown_counts, spend, text_of, true_counts }
 import ../rules/evening { Evening }
 import ../rules/floor { grains_of }
 import ../rules/grain { Grain, Kind }
@@ -66,6 +67,20 @@ test "the gauge and the advice follow the wind at the basket" {
 
   expect seen.size == 3
   expect tab.attribute(css(".bracket"), "style") == "left: 41.1%; width: 17.8%;"
+}
+
+test "the gauge's scale has the crop's color inside its bracket, and not at either end" {
+  set_time_limit(120s)
+  (crop, name) = each(("rice", "gold"), ("millet", "lime"), ("beans", "silver"))
+  tab = open_page(address: "/?crop={crop}&wind=1")
+  bands = tab.bounding_boxes(css(".scale rect"))
+  bracket = tab.bounding_box(css(".bracket"))
+  middle = bands.count(band => band.x < bracket.x + bracket.width / 2.0 - 1.0)
+  seen = [1, middle, bands.size].map(band => {
+    eye.name_of(fill_of(tab, ".scale rect:nth-child({band})"))
+  })
+
+  expect seen[0] == "green" and seen[1] == name and seen[2] != name
 }
 
 test "nothing overlaps or runs off the screen, on a phone or a desktop" {

@@ -1,5 +1,6 @@
 import test_tabs { BrowserTab, css, wait }
-import ../player { first_wind, open_page, pour_out, shown_counts, spend, text_of }
+import ../paint/eye
+import ../player { fill_of, first_wind, open_page, pour_out, shown_counts, spend, text_of }
 import ../rules/evening { Evening }
 
 with test_tabs
@@ -23,6 +24,16 @@ test "each card begins its own crop, with a full basket and its own daylight" {
     wait(500ms)
     expect text_of(tab, "h1, .clock") == "{title}|{clock}"
     expect shown_counts(tab) == [1400, 1000, 0, 0, 0, 0, 0, 0]
+  }
+}
+
+test "each card names the color to pour in, and shows a spot of it" {
+  set_time_limit(120s)
+  tab = open_page(address: "/")
+  colors = ["gold", "gold", "lime", "silver", "gold"]
+  expect tab.texts(css(".sheen")) == colors.map(name => "Pour in {name} grass")
+  for index, name in colors {
+    expect eye.name_of(fill_of(tab, ".crop:nth-child({index + 1}) .sheen circle")) == name
   }
 }
 
