@@ -117,3 +117,51 @@ test "seeds are drawn where they're flying, and husks where they've blown" {
   expect seeds.size > 10 and seeds.all(it => is_grain_at(tab, it.position.x, it.position.y))
   expect count_strays(tab) > 5
 }
+
+test "husks are drawn where they're flying, and are paler than the seeds" {
+  set_time_limit(120s)
+  tab = open_field()
+  var twin = Evening(:wheat, 1)
+  player.spend(tab, edit twin, 3)
+  player.spend(tab, edit twin, 5, is_held: true)
+
+  // A husk is a thin curl around its middle. Out here, there's only dark ground behind it.
+  husks = twin.floor.air.filter(it => {
+    it.grain.kind == :husk and 1.5 < it.position.x < 2.3 and 0.2 < it.position.y < 0.9
+  })
+
+  expect husks.size > 5
+  for husk in husks {
+    (x, y) = (480.0 + husk.position.x * 133.33, 438.0 - husk.position.y * 133.33)
+    expect List
+      .filled_by(9, i => {
+        tab.color_at(css("canvas"), x + F64(i % 3 - 1), y + F64(i / 3 - 1))
+      })
+      .any(pixel => pixel.b > 120)
+  }
+}
+
+test "the mat is painted over just the ground that counts as the mat" {
+  set_time_limit(120s)
+  tab = open_field()
+  wait(250ms)
+  is_blue = [-0.42, -0.385, 0.5, 1.385, 1.42].map(x => {
+    pixel = tab.color_at(css("canvas"), 480.0 + x * 133.33, 438.0)
+    pixel.b > pixel.r
+  })
+
+  expect is_blue == [false, true, true, true, false]
+}
+
+test "grain that's poured in a breeze heaps up downwind, where it landed" {
+  set_time_limit(120s)
+  tab = open_field()
+  var twin = Evening(:wheat, 1)
+  player.spend(tab, edit twin, 5)
+  player.spend(tab, edit twin, 4, is_held: true)
+  player.spend(tab, edit twin, 2)
+  heap = twin.floor.mat
+  expect heap.all(it => it.x > 0.3) and heap.count(it => 0.8 < it.x < 1.0) > 50
+  (bare, heaped) = (color_near(tab, 480.0 + 0.15 * 133.33, 435.0), color_near(tab, 600.0, 435.0))
+  expect bare.b > bare.r and heaped.r > heaped.b
+}

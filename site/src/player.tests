@@ -53,7 +53,8 @@ pub fn text_of(tab: BrowserTab, selector: Str) -> Text { tab.texts(css(selector)
 // The color of a shape in an SVG.
 pub fn fill_of(tab: BrowserTab, selector: Str) -> Color {
   fill = tab.attribute(css(selector), "fill") else panic("the shape has a fill")
-  parts = fill.replace("rgb(", "").replace(")", "").split(' ').list().filter_map(it => it.to_float())
+  parts =
+    fill.replace("rgb(", "").replace(")", "").split(' ').list().filter_map(it => it.to_float())
   Color { red: parts[0], green: parts[1], blue: parts[2] }
 }
 

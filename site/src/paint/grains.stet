@@ -4,6 +4,7 @@ import math { pi }
 import vectors { Vec2, vec2 }
 import ../rules/flight { Flight }
 import ../rules/floor { Landed, mat_span }
+import ../rules/grain { Grain }
 import ../rules/span { span }
 import ./brush { Pen, scatter }
 import ./kernels { Kernels }
@@ -17,11 +18,21 @@ const rise = 0.003
 const steepest_step = 0.042
 
 pub fn paint_air(pen: Pen, kernels: Kernels, air: [Flight]) {
+  // Each grain is stamped once, just where it's flying.
+  claim Kernels.stamp.calls.size == air.size
+  claim before Kernels.stamp(grain: grain, x: x, y: y) {
+    Kernels.stamp.calls.size < air.size and is_at(air[Kernels.stamp.calls.size], grain, x, y)
+  }
+
   for flight in air {
     (x, y) = (flight.position.x, flight.position.y)
     spin = if flight.grain.kind == :husk { 1.6 } else { 0.4 }
     kernels.stamp(pen, flight.grain, x, y, turns: (x - y) * spin)
   }
+}
+
+spec fn is_at(flight: Flight, grain: Grain, x: F64, y: F64) -> Bool {
+  flight.grain == grain and identical(flight.position, vec2(x, y))
 }
 
 pub fn paint_strays(pen: Pen, kernels: Kernels, strays: [Landed]) {

@@ -32,6 +32,10 @@ pub fn Scene.paint(edit self, evening: Evening, is_title: Bool) {
   // Every tuft, in every row, is stamped for the evening's wind at the spot where it's drawn.
   claim before Tufts.stamp(wind_speed: speed, x: x, y: y) { shows_wind(evening.wind, speed, x, y) }
 
+  // And the grain that's painted in the air is that same evening's.
+  claim before grains.paint_air(air: air) { identical(air, evening.floor.air[..]) }
+  claim grains.paint_air.calls.size == 1
+
   @fit_window()
   if @kernels.crop != evening.plan.crop { @kernels = Kernels(evening.plan.crop) }
   (pen, camera, wind) = (@pen, @camera, evening.wind)

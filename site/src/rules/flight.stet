@@ -1,6 +1,6 @@
 // One grain's fall. Here x is meters downwind of the basket, and y is meters above the ground.
 import vectors { Vec2, vec2 }
-import ./grain { Grain }
+import ./grain { Grain, Kind }
 
 // The world moves in ticks of a fixed length, so a screen's frame rate can't change a flight.
 pub const ticks_per_second = 60
@@ -27,3 +27,11 @@ pub fn Flight.after_tick(self, wind_speed: F64, exposure: F64) -> Flight {
 }
 
 pub fn Flight.has_landed(self) -> Bool { @position.y <= 0.0 }
+
+// The wind can't tell a seed from a husk. Only weight and drag set them apart.
+pub proof fn kind_makes_no_difference(flight: Flight, kind: Kind, wind_speed: F64, exposure: F64) {
+  spec twin = Flight { ..flight, grain: Grain { ..flight.grain, kind } }
+  spec one = flight.after_tick(wind_speed, exposure)
+  spec other = twin.after_tick(wind_speed, exposure)
+  claim identical(one.position, other.position) and identical(one.velocity, other.velocity)
+}
