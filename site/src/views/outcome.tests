@@ -55,6 +55,27 @@ test "a second pass starts with just what was on the mat, and both passes are li
   ]
 }
 
+test "someone who watches the wind earns three stars, and is told that they beat Grandmother" {
+  set_time_limit(180s)
+  tab = open_page(width: 320, height: 240)
+  var twin = Evening(:wheat, 1), was_held = false
+  while twin.phase is :waiting | :pouring {
+    is_good = [0.0, 0.5, 0.8].all(ahead => 2.3 < twin.wind.speed_in(ahead) < 3.3)
+    is_held = is_good and twin.basket.tilt < 0.6
+    if is_held and not was_held { tab.key_down("space") }
+    if was_held and not is_held { tab.key_up("space") }
+    was_held = is_held
+    wait(500ms)
+    for _ in 0..30 { twin.tick(is_held) }
+  }
+
+  tab.press("w")
+  (score, hers) = (twin.weighing().score(), grandmother.play_through(:wheat, 1).score())
+  expect text_of(tab, ".score") == "{score}" and score >= 92
+  expect tab.count(css("dialog .earned")) == 3 and tab.is_visible("Fit for the harvest feast")
+  expect text_of(tab, ".rival") == "You beat Grandmother, who scored {hers} in this wind."
+}
+
 test "at sunset, the basket is weighed as it is" {
   set_time_limit(180s)
   tab = open_page(width: 320, height: 240)
