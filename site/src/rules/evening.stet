@@ -89,11 +89,13 @@ pub fn Evening.tick(edit self, is_held: Bool) {
     @earlier_passes == old @earlier_passes
   }
 
-  // The choice comes as soon as a pass has settled, and the scales as soon as dusk has.
+  // The choice comes as soon as a pass has settled, and is left to the player until sunset. The
+  // scales come as soon as the air is clear at dusk.
   claim if old @phase == :pouring and @ticks_left > 0 {
     @phase == if @floor.is_settled() { Phase.resting } else { Phase.pouring }
   }
 
+  claim if old @phase == :resting and @ticks_left > 0 { @phase == :resting }
   claim if old @phase != :weighed {
     (@phase == :weighed) == (old @phase == :dusk and @floor.air.is_empty())
   }
