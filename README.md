@@ -31,30 +31,53 @@ button that copies one.
 ## The rules that it keeps
 
 **The counts of seeds and husks never change, wherever they land.**
-- Proved: an evening begins with 1,400 seeds and 1,000 husks. From then on, the basket, the air, the
-  mat and the ground beyond it hold exactly those grains between them, each with its own weight and
-  drag. The running counts add up to them, and so do the kept and the lost at the weighing.
+- Proved: an evening begins with 1,400 seeds and 1,000 husks in the basket. From then on, the basket,
+  the air, the mat and the ground beyond it hold exactly those grains between them, each with its own
+  weight and drag. Each place's running count is of just what's there. The counts add up to the
+  harvest, and so do the kept and the lost at the weighing.
 - Only tested: that the page shows those counts, each in its right place, and that every grain comes
   down in the end.
 
 **Each grain's flight follows its own weight and drag, in the wind that the grass shows.**
-- Only tested. A flight is compared with a finer, separate model of Newton's law. Other tests check
-  that a grain feels the wind at its own position, that a thick stream shelters its husks, and that
-  the canvas's pixels show green, gold or silver grass where that wind is weak, middling or strong.
+- Proved: a grain sets out from the basket's lip. In every tick, by day or at dusk, each grain in the
+  air takes one step of flight in the evening's wind at its own position, and nothing else moves it.
+  A seed and a husk of the same weight and drag take the same step. Shelter weakens the air's pull,
+  but never adds to it or shuts it out. The wind moves on with every tick, and its gusts never change.
+- Proved: when an evening is painted, every tuft in every row is asked to show that same wind, at the
+  spot where it's drawn. Each flying grain is stamped once, at its own position.
+- Only tested: that a step of flight obeys Newton's law. Flights are compared with a finer, separate
+  model, in steady winds and through whole evenings' gusts. Other tests check how much a thick
+  stream shelters its husks, and that gusts cross the field unchanged.
+- Only tested: that the page paints the evening that's being played, and what the stamps look like.
+  Tests read the canvas's pixels for the grass's five colors, from the farthest rows to the nearest,
+  and for the way that it leans. They check that each crop's card and gauge have the color of the
+  middle of its breeze. Colors blend, so near the ends of a breeze, only the gauge's words are exact.
 - The physics is simplified for play. Gravity is 6 m/s², gusts travel more slowly than the air in
   them, and grains don't bounce or collide.
 
 **A second pass contains exactly what landed on the mat in the first.**
-- Proved: the basket is only ever refilled with the whole heap and nothing else, which leaves the mat
-  bare. A grain that has landed is in the heap if it lies within the mat's edges, and not otherwise.
-- Only tested: that asking for another pass brings one, and takes daylight.
+- Proved: a grain joins the heap if it comes down within the mat's edges, and in no other way. It
+  stays just where it landed until the heap is gathered, and what has blown away stays away. The
+  basket is only ever refilled with the whole heap and nothing else, which leaves the mat bare.
+- Proved: asking for another pass brings one, if the last has settled, there's a heap, and over four
+  seconds of daylight are left. Gathering takes daylight, and always ends before sunset.
+- Only tested: that the button and the key ask for it, and that the mat and the heap are painted where
+  the rules have them.
 
 **The weighing is fair.**
-- Proved: purity and loss are the true shares by weight, rounded against you by less than 0.1%. Only
-  a sack with all of the seed and no husk scores 100, and keeping more seed or less husk never
-  lowers the score. Grain leaves the basket only while it's held, and never after sunset.
-- Only tested: the score's formula and the stars, the figures, table and chart on the page, and
-  that keys and fingers hold and release the basket.
+- Proved: purity and loss are the true shares by weight, rounded against you by less than 0.1%. The
+  score and the stars follow from them as "How to play" says, with the score rounded down and never
+  below 0. Only a sack with all of the seed and no husk scores 100, and keeping more seed or less
+  husk never lowers the score.
+- Proved: grain leaves the basket only while it's held, and never after sunset. During a pass, holding
+  a basket that isn't empty always pours some. The sun waits for the first pour, and never after it.
+- Only tested: the figures, table and chart on the page, the saved best scores, the pause, and that
+  keys and fingers hold and release the basket.
+
+The proofs are about calls that return. They don't rule out a panic, such as the overflow that a sack
+of several thousand tonnes would cause. Indexes and sums that aren't proved safe are checked as the game
+runs, and none of the rules above rests on such a check. The proofs about painting also assume that
+pages behave as Stet's experimental model says.
 
 Tests also play whole evenings, to check that watching the grass beats Grandmother on average, and
 that ignoring it doesn't average two stars. Nobody has listened to the sound: tests only check that
@@ -64,8 +87,8 @@ it can be switched and raises no error.
 
 | In site/src | What's there |
 |-|-|
-| rules/ | The grain, the wind, the floor, the evening and the weighing, with all of the claims. There are no vars or views. |
-| paint/ | The canvas, from the sky to the grass. It reads an evening and never changes it. |
+| rules/ | The grain, the wind, the floor, the evening and the weighing, with the claims about them. There are no vars or views. |
+| paint/ | The canvas, from the sky to the grass. It reads an evening and never changes it, and has the claims about what's stamped where. |
 | views/ | The title, the gauge, the counts, the pause menu and the result. |
 | app, game, grip, keys, records, sound, words | The frame loop, the state, the input, what's saved, and the page's words. |
 
