@@ -41,8 +41,9 @@ button that copies one.
 **Each grain's flight follows its own weight and drag, in the wind that the grass shows.**
 - Proved: a grain sets out from the basket's lip. In every tick, by day or at dusk, each grain in the
   air takes one step of flight in the evening's wind at its own position, and nothing else moves it.
-  A seed and a husk of the same weight and drag take the same step. Shelter weakens the air's pull,
-  but never adds to it or shuts it out. The wind moves on with every tick, and its gusts never change.
+  A seed and a husk of the same weight and drag take the same step. The share of the air's pull that
+  shelter lets through is always above 0 and at most 1. The wind moves on with every tick, and its
+  gusts never change.
 - Proved: when an evening is painted, every tuft in every row is asked to show that same wind, at the
   spot where it's drawn. Each flying grain is stamped once, at its own position.
 - Only tested: that a step of flight obeys Newton's law. Flights are compared with a finer, separate
@@ -70,7 +71,8 @@ button that copies one.
   below 0. Only a sack with all of the seed and no husk scores 100, and keeping more seed or less
   husk never lowers the score.
 - Proved: grain leaves the basket only while it's held, and never after sunset. During a pass, holding
-  a basket that isn't empty always pours some. The sun waits for the first pour, and never after it.
+  a basket that isn't empty always pours some. The sun waits for the first pour, and from then on
+  every tick takes daylight, until sunset or the weighing.
 - Only tested: the figures, table and chart on the page, the saved best scores, the pause, and that
   keys and fingers hold and release the basket.
 

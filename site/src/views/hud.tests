@@ -71,7 +71,13 @@ test "the gauge and the advice follow the wind at the basket" {
 
 test "the gauge's scale has the crop's color inside its bracket, and not at either end" {
   set_time_limit(120s)
-  (crop, name) = each(("rice", "gold"), ("millet", "lime"), ("beans", "silver"))
+  (crop, name) = each(
+    ("wheat", "gold"),
+    ("rice", "gold"),
+    ("millet", "lime"),
+    ("beans", "silver"),
+    ("barley", "gold"),
+  )
   tab = open_page(address: "/?crop={crop}&wind=1")
   bands = tab.bounding_boxes(css(".scale rect"))
   bracket = tab.bounding_box(css(".bracket"))
