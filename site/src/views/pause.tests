@@ -56,3 +56,23 @@ test "an evening can be started over, or given up without a score" {
   tab.click("All crops")
   expect tab.count(css(".crop")) == 5 and tab.count(css(".crop .score")) == 0
 }
+
+test "a long press of Escape leaves the game paused" {
+  set_time_limit(120s)
+  tab = open_page()
+  tab.key_down("escape")
+  tab.key_repeat("escape")
+  tab.key_up("escape")
+  expect tab.is_visible("Carry on")
+}
+
+test "letting go of Space after clicking Pause leaves the game paused" {
+  set_time_limit(120s)
+  tab = open_page()
+  tab.key_down("space")
+  wait(1s)
+  tab.click("Pause and help")
+  tab.key_repeat("space")
+  tab.key_up("space")
+  expect tab.is_visible("Carry on")
+}
