@@ -15,7 +15,15 @@ pub const commands: List<Command<Shortcut>> = [
 
 var listener = shortcuts.Listener()
 
+// A held key repeats, and the browser would take a repeat of Space or Escape for a press on
+// whatever screen has come up since. A dialog keeps its keys from the page, so each has to call
+// this too.
+pub fn disarm_repeat(event: KeyEvent) {
+  if event.repeat and event.key is " " | "Escape" { event.prevent_default() }
+}
+
 pub fn press(event: KeyEvent) {
+  disarm_repeat(event)
   if game.screen != :playing { return }
   if event.key == " " {
     // Otherwise, Space would also press whichever button was used last.
@@ -43,6 +51,7 @@ pub fn press(event: KeyEvent) {
 
 // A dialog keeps its keys from the page, so the pause menu passes them here.
 pub fn press_in_pause(event: KeyEvent) {
+  disarm_repeat(event)
   if event.repeat { return }
   shortcut = @listener.press(event, commands) else return
   match shortcut {

@@ -3,6 +3,7 @@ import fields
 import extra/data_table
 import widgets/dialog
 import ../game
+import ../keys
 import ../rules/evening { Evening }
 import ../rules/grandmother
 import ../rules/plan { Plan }
@@ -18,7 +19,12 @@ pub view Outcome(is_best: Bool) {
   live weighing = @evening.weighing()
   live score = @weighing.score()
 
-  <dialog.AlertDialog class="outcome" aria-label="The weighing" on.close={game.show_title()}>
+  <dialog.AlertDialog
+    class="outcome"
+    aria-label="The weighing"
+    on.close={game.show_title()}
+    on.keydown={keys.disarm_repeat(event)}
+  >
     <header>
       <p class="score">"{@score}"</p>
       <div>
