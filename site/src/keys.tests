@@ -1,7 +1,7 @@
-// A key repeats for as long as it's down. These tests change the screen under a key that's down,
-// and expect the new screen to wait for a press of its own.
+// A key repeats for as long as it's down. A press has to count on the screen where it began, and on
+// no other.
 import test_tabs { BrowserTab, css, wait }
-import ./player { open_page, pour_out }
+import ./player { open_page, pour_out, text_of }
 import ./rules/evening { Evening }
 
 with test_tabs
@@ -52,4 +52,36 @@ test "a key that's still down does nothing to the result" {
   tab.click("Carry on")
   tab.click("Weigh it")
   expect_ignored(tab, key)
+}
+
+fn press_for_long(tab: BrowserTab, button: Str, key: Str) {
+  tab.focus(button)
+  tab.key_down(key)
+  tab.key_repeat(key)
+  tab.key_up(key)
+}
+
+// Pause and Sound aren't here, since Space has to go on pouring while one of them has the focus.
+test "Space and Enter each press the buttons of every screen" {
+  set_time_limit(180s)
+  (tab, key) = (open_page(), each("enter", "space"))
+  var twin = Evening(:wheat, 1)
+  pour_out(tab, edit twin)
+  press_for_long(tab, "Pour again", key)
+  expect text_of(tab, ".advice") == "Gathering the heap…"
+  twin.pour_again()
+  pour_out(tab, edit twin)
+  press_for_long(tab, "Weigh it", key)
+  press_for_long(tab, "Challenge a friend", key)
+  expect tab.is_visible("Copied a link to this very wind.")
+
+  for button in ["Play again", "Carry on", "Start over"] {
+    press_for_long(tab, button, key)
+    expect tab.count(css("dialog")) == 0
+    tab.press("p")
+  }
+
+  press_for_long(tab, "All crops", key)
+  press_for_long(tab, "Winnow rice", key)
+  expect text_of(tab, "h1, .clock") == "Rice|1:15"
 }
