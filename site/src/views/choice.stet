@@ -9,7 +9,8 @@ pub view Choice() {
   <section
     class="choice panel"
     aria-label="The basket is empty"
-    on.keydown.space={event.stop_propagation()}
+    // Here Space presses a button, and doesn't pour. on.keydown.space isn't run for that.
+    on.keydown={if event.key == " " { event.stop_propagation() }}
   >
     <p role="status">
       "This heap would score " <strong>"{game.evening.weighing().score()}"</strong> ". "
