@@ -1,5 +1,5 @@
-import test_tabs
-import ./player { open_page, shown_counts, spend, true_counts }
+import test_tabs { wait }
+import ./player { first_wind, open_page, pour_out, shown_counts, spend, true_counts }
 
 with test_tabs
 
@@ -17,4 +17,45 @@ test "clicking about at random never breaks the page" {
   set_time_limit(180s)
   tab = open_page(address: "/", width: 320, height: 240)
   tab.run_random_steps(30)
+}
+
+test "however an evening is left, the address names the one that's being played, or none" {
+  set_time_limit(180s)
+  (is_weighed, button, is_same_evening) = each(
+    (false, "Carry on", true),
+    (false, "Start over", true),
+    (false, "All crops", false),
+    (true, "Play again", true),
+    (true, "On to rice", false),
+    (true, "All crops", false),
+  )
+
+  tab = open_page()
+  var twin = Evening(:wheat, 1)
+  if is_weighed { pour_out(tab, edit twin) }
+  tab.press(if is_weighed { "w" } else { "p" })
+  tab.click(button)
+  expect tab.address() == if is_same_evening { first_wind } else { "/" }
+  if is_same_evening {
+    twin = Evening(:wheat, 1)
+    spend(tab, edit twin, 3, is_held: true)
+    expect shown_counts(tab) == true_counts(twin)
+  }
+}
+
+test "without a link, starting over brings a new wind" {
+  set_time_limit(120s)
+  tab = open_page(address: "/")
+  tab.click("Winnow wheat")
+  var seen = Set<List<Int>>()
+  for _ in 0..2 {
+    tab.key_down("space")
+    wait(3s)
+    tab.key_up("space")
+    seen.add(shown_counts(tab))
+    tab.press("p")
+    tab.click("Start over")
+  }
+
+  expect seen.size == 2 and tab.address() == "/"
 }
