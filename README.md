@@ -26,7 +26,8 @@ It's written in Stet, whose pages are experimental. It has only been tried in Ch
 
 P or Escape pauses, and M switches the sound. Best scores are kept in your browser. An address such
 as `?crop=millet&wind=4321` always gives the same gusts and the same grain, and the result has a
-button that copies one.
+button that copies one. Start over and Play again keep a link's wind, until you leave for another crop
+or the first screen. Without a link, every evening has a new wind.
 
 ## The rules that it keeps
 

@@ -30,6 +30,9 @@ fn linked_evening() -> Evening? {
   Evening(plan, number)
 }
 
+// The address mustn't go on naming an evening that has been left.
+fn forget_link() { router.replace("/") }
+
 fn any_wind() -> WindNumber { 1 + Random.below(999_999) }
 
 pub fn pass_time(seconds: F64) {
@@ -65,13 +68,21 @@ fn follow_weighing() {
   }
 }
 
+// A linked evening keeps its wind for as long as its crop is played again.
 pub fn begin(plan: Plan) {
   grip.release_all()
-  @evening = Evening(plan, any_wind())
+  if linked_evening() is some(linked) and linked.plan == plan {
+    @evening = linked
+  } else {
+    forget_link()
+    @evening = Evening(plan, any_wind())
+  }
+
   @screen = :playing
 }
 
 pub fn show_title() {
+  forget_link()
   @last_plan = @evening.plan
   @evening = grandmother.at_work(@evening.plan, any_wind())
   @screen = :title
