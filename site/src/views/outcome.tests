@@ -53,6 +53,11 @@ test "a second pass starts with just what was on the mat, and both passes are li
     "2", "{counts[4]}", "{counts[5]}", words.percent(last.purity()), words.percent(last.loss()),
     "{last.score()}",
   ]
+
+  // The scores are in the last column, which has to fit the narrowest phone.
+  tab.resize(320, 568)
+  (table, cell) = (tab.bounding_box(css(".passes")), tab.bounding_box(css("th:last-child")))
+  expect cell.x + cell.width <= table.x + table.width
 }
 
 test "someone who watches the wind earns three stars, and is told that they beat Grandmother" {
