@@ -1,5 +1,5 @@
-// These tests read pixels back from the canvas. In a window of 800 by 600, a meter is 133 pixels,
-// and the ground under the basket's lip is at (480, 438).
+// Most of these tests read pixels back from the canvas. In a window of 800 by 600, a meter is 133
+// pixels, and the ground under the basket's lip is at (480, 438).
 import test_tabs { BrowserTab, TestColor, css, wait }
 import ./player
 import ./rules/evening { Evening }
@@ -164,4 +164,31 @@ test "grain that's poured in a breeze heaps up downwind, where it landed" {
   expect heap.all(it => it.x > 0.3) and heap.count(it => 0.8 < it.x < 1.0) > 50
   (bare, heaped) = (color_near(tab, 480.0 + 0.15 * 133.33, 435.0), color_near(tab, 600.0, 435.0))
   expect bare.b > bare.r and heaped.r > heaped.b
+}
+
+fn expect_nothing_cut_off(tab: BrowserTab, selector: Str) {
+  for (width, height) in [(320, 568), (360, 640), (390, 844), (568, 320), (1280, 720), (480, 320)] {
+    tab.resize(width, height)
+    expect (width, tab.overflows_horizontally(css(selector))) == (width, false)
+  }
+}
+
+test "nothing on the first screen, the pause menu or the result is cut off at the side" {
+  set_time_limit(180s)
+  tab = player.open_page()
+  tab.press("p")
+  expect_nothing_cut_off(tab, "dialog, dialog *")
+  tab.press("p")
+
+  var twin = Evening(:wheat, 1)
+  player.pour_out(tab, edit twin)
+  tab.press("a")
+  twin.pour_again()
+  player.pour_out(tab, edit twin)
+  tab.press("w")
+  expect tab.count(css("tbody tr")) == 2
+  expect_nothing_cut_off(tab, "dialog, dialog *")
+
+  tab.click("All crops")
+  expect_nothing_cut_off(tab, ".title, .title *")
 }
