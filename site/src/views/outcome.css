@@ -30,4 +30,5 @@ h2 { outline: none }
   .score { font-size: 3.6rem }
   .scales > div { padding: 0.6rem }
   .scales dd:not(.figure) { font-size: 0.75rem }
+  .passes :global(th), .passes :global(td) { padding-inline: 0.1rem }
 }
