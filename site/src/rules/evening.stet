@@ -36,6 +36,8 @@ pub type Evening {
   claim if @phase is :waiting | :weighed { @floor.air.is_empty() }
   claim if @ticks_left == 0 { @phase is :dusk | :weighed }
   claim if @phase == :dusk { @ticks_left == 0 }
+  // The best score, Grandmother's and the link all go by these two.
+  claim every method { @plan == old @plan and @number == old @number }
   claim every method { identical(@floor.harvest, old @floor.harvest) }
   claim every method { @ticks_left <= old @ticks_left }
   claim every method except [tick] {
@@ -56,6 +58,7 @@ pub fn Evening.new(plan: Plan, number: WindNumber) -> Evening {
   claim census(result.floor.harvest).0 == seed_count
     and census(result.floor.harvest).1 == husk_count
   claim result.floor.basket == result.floor.harvest
+  claim result.plan == plan and result.number == number and result.earlier_passes.is_empty()
   claim result.phase == :waiting and result.ticks_left == plan.seconds * ticks_per_second
 
   var rng = random.new(number)
@@ -73,6 +76,9 @@ pub fn Evening.tick(edit self, is_held: Bool) {
   claim if is_held and old @phase is :waiting | :pouring and not (old @floor.basket).is_empty() {
     @floor.basket.size < old @floor.basket.size
   }
+
+  // Nothing but a pour starts the evening, however long it's waited for.
+  claim (@phase == :waiting) == (old @phase == :waiting and not is_held)
 
   // Once the first grain is poured, every tick takes daylight until there's none left.
   spec is_sun_still = old @phase is :dusk | :weighed or (old @phase == :waiting and not is_held)
@@ -169,8 +175,12 @@ pub fn Evening.pour_again(edit self) {
 }
 
 pub fn Evening.weigh(edit self) {
-  claim identical(@floor, old @floor)
-  claim @phase == if old @phase == :resting { Phase.weighed } else { old @phase }
+  // Asking at the wrong time costs nothing, and asking at the right one only ends the evening.
+  claim if old @phase == :resting {
+    identical(self, Evening { ..old self, phase: :weighed })
+  } else {
+    identical(self, old self)
+  }
 
   if @phase == :resting { @phase = :weighed }
 }
