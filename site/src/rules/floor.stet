@@ -59,8 +59,12 @@ pub spec fn is_joined_by(earlier: [Flight], count: Int, air: [Flight]) -> Bool {
     and every index in earlier.size..air.size { is_at_lip(air[index]) }
 }
 
+// It slides off the lip, and isn't thrown.
 spec fn is_at_lip(flight: Flight) -> Bool {
-  (flight.position.x - lip.x).abs() <= 0.04 and (flight.position.y - lip.y).abs() <= 0.04
+  (flight.position.x - lip.x).abs() <= 0.04
+    and (flight.position.y - lip.y).abs() <= 0.04
+    and flight.velocity.x.abs() <= 0.5
+    and -0.6 <= flight.velocity.y <= 0.0
 }
 
 // Lets this many grains slide off the top of the basket, or as many as it has.
@@ -87,6 +91,18 @@ fn leaving_lip(grain: Grain, edit rng: Rng) -> Flight {
   position = lip + vec2(span(-0.03, 0.03).at(rng.float()), span(-0.02, 0.02).at(rng.float()))
   velocity = vec2(span(-0.05, 0.4).at(rng.float()), span(-0.5, -0.2).at(rng.float()))
   Flight { grain, position, velocity }
+}
+
+// The basket does none of the sorting. Any grain would have left it in just the same way.
+pub proof fn every_grain_sets_out_alike(grain: Grain, other_grain: Grain, rng: Rng) {
+  spec one = setting_out(grain, rng)
+  spec other = setting_out(other_grain, rng)
+  claim identical(one.position, other.position) and identical(one.velocity, other.velocity)
+}
+
+spec fn setting_out(grain: Grain, rng: Rng) -> Flight {
+  var dice = copy rng
+  leaving_lip(grain, edit dice)
 }
 
 // Whether this is what a tick makes of the earlier floor, with these flights in the air. Those that
