@@ -1,4 +1,4 @@
-import test_tabs { BrowserTab, css, open_blank_tab, wait }
+import test_tabs { BrowserTab, becomes_true, css, open_blank_tab, wait }
 import ./player { first_wind, in_basket, open_page, set_up }
 
 with test_tabs
@@ -44,4 +44,14 @@ test "it pours until the last finger lifts, or the browser takes the touch away"
   expect is_pouring(tab)
   tab.cancel_touch()
   expect not is_pouring(tab)
+}
+
+test "a hold that outlasts one evening doesn't pour in the next" {
+  set_time_limit(120s)
+  tab = open_page()
+  tab.key_down("space")
+  expect becomes_true(20s, () => tab.is_visible("Weigh it"))
+  tab.click("Weigh it")
+  tab.click("Play again")
+  expect not is_pouring(tab) and in_basket(tab) == 2400
 }
