@@ -11,6 +11,24 @@ It's written in Stet, whose pages are experimental. It has only been tried in Ch
     stet prove
     stet release        # writes the site to site/dist
 
+## Questions for the owner
+
+The spec doesn't settle these, so each is as it was built.
+
+1. **Should a tap that's already on its way be able to press a button that has just appeared?** It
+   can. Someone who's tapping to pour as the sun sets may hit Play again and never see the result,
+   though a best score is saved. Weigh it can be hit in the same way. The buttons could ignore
+   their first second, which would also slow someone who means to press them.
+2. **Should a crop's color end just where its breeze does?** Colors blend, and one scale serves every
+   crop. Rice looks gold up to 3.6 m/s, where a steady pour would lose half the seed, though the gauge
+   says "Too wild" from 3.1. The wind crosses such a stretch in about half a second at most. Each
+   crop could have its own scale, but a color would then no longer mean one speed.
+3. **Should "Just right" be narrower?** At the very top of a breeze, a steady pour loses 14% to 28%
+   of the seed, depending on the crop. A narrower one would be safer, and would show less often.
+4. **Is one step of flight in each 60th of a second fine enough?** Against a model that's 200 times
+   as fine, up to 1% of lone grains land on the other side of the mat's edge. Finer steps would cost
+   time in every frame, and would change what the links that people have shared give.
+
 ## How to play
 
 - **Hold Space, the mouse or a finger to pour.** The stream thickens as you hold, and a thick one
@@ -40,20 +58,21 @@ or the first screen. Without a link, every evening has a new wind.
   down in the end.
 
 **Each grain's flight follows its own weight and drag, in the wind that the grass shows.**
-- Proved: a grain sets out from the basket's lip. In every tick, by day or at dusk, each grain in the
-  air takes one step of flight in the evening's wind at its own position, and nothing else moves it.
-  A seed and a husk of the same weight and drag take the same step. The share of the air's pull that
-  shelter lets through is always above 0 and at most 1. The wind moves on with every tick, and its
-  gusts never change.
-- Proved: when an evening is painted, every tuft in every row is asked to show that same wind, at the
-  spot where it's drawn. Each flying grain is stamped once, at its own position.
+- Proved: a grain slides gently off the basket's lip, just as any other would have. In every tick, by
+  day or at dusk, each grain in the air takes one step of flight in the evening's wind at its own
+  position, and nothing else moves it. A seed and a husk of the same weight and drag take the same
+  step. The share of the air's pull that shelter lets through is always above 0 and at most 1. The
+  wind moves on with every tick, and its gusts never change.
+- Proved: when an evening is painted, every tuft that's stamped is asked to show that same wind, at
+  the spot where it's drawn. Each flying grain is stamped once, at its own position.
 - Only tested: that a step of flight obeys Newton's law. Flights are compared with a finer, separate
   model, in steady winds and through whole evenings' gusts. Other tests check how much a thick
   stream shelters its husks, and that gusts cross the field unchanged.
-- Only tested: that the page paints the evening that's being played, and what the stamps look like.
-  Tests read the canvas's pixels for the grass's five colors, from the farthest rows to the nearest,
-  and for the way that it leans. They check that each crop's card and gauge have the color of the
-  middle of its breeze. Colors blend, so near the ends of a breeze, only the gauge's words are exact.
+- Only tested: that the page paints the evening that's being played, that no row of grass is left out,
+  and what the stamps look like. Tests read the canvas's pixels for the grass's five colors, from the
+  farthest rows to the nearest, and for the way that it leans. They check that each crop's card and
+  gauge have the color of the middle of its breeze, and that this color never lasts a second at the
+  basket in a wind that's too weak or too wild.
 - The physics is simplified for play. Gravity is 6 m/s², gusts travel more slowly than the air in
   them, and grains don't bounce or collide.
 
@@ -73,18 +92,21 @@ or the first screen. Without a link, every evening has a new wind.
   husk never lowers the score.
 - Proved: grain leaves the basket only while it's held, and never after sunset. During a pass, holding
   a basket that isn't empty always pours some. The sun waits for the first pour, and from then on
-  every tick takes daylight, until sunset or the weighing.
-- Only tested: the figures, table and chart on the page, the saved best scores, the pause, and that
-  keys and fingers hold and release the basket.
+  every tick takes daylight, until sunset or the weighing. Asking to weigh too soon changes nothing.
+- Only tested: the figures, table and chart on the page, the saved best scores, the links, the pause,
+  and that keys and fingers hold and release the basket. So is the rule that a key that's still down
+  does nothing to a menu or a result that comes up.
 
 The proofs are about calls that return. They don't rule out a panic, such as the overflow that a sack
 of several thousand tonnes would cause. Indexes and sums that aren't proved safe are checked as the game
 runs, and none of the rules above rests on such a check. The proofs about painting also assume that
 pages behave as Stet's experimental model says.
 
-Tests also play whole evenings, to check that watching the grass beats Grandmother on average, and
-that ignoring it doesn't average two stars. Nobody has listened to the sound: tests only check that
-it can be switched and raises no error.
+Tests also play whole evenings, to check that watching the wind come beats Grandmother on average,
+that going by the grass's color alone averages three stars, and that ignoring the wind doesn't average
+two. Nobody has listened to the sound: tests only check that it can be switched and raises no error.
+It starts when a key is first pressed or a pointer is first lifted, so after a link is opened, the
+first hold by mouse or finger is silent.
 
 ## The code
 
