@@ -11,31 +11,16 @@ It's written in Stet, whose pages are experimental. It has only been tried in Ch
     stet prove
     stet release        # writes the site to site/dist
 
-## Questions for the owner
-
-The spec doesn't settle these, so each is as it was built.
-
-1. **Should a tap that's already on its way be able to press a button that has just appeared?** It
-   can. Someone who's tapping to pour as the sun sets may hit Play again and never see the result,
-   though a best score is saved. Weigh it can be hit in the same way. The buttons could ignore
-   their first second, which would also slow someone who means to press them.
-2. **Should a crop's color end just where its breeze does?** Colors blend, and one scale serves every
-   crop. Rice looks gold up to 3.6 m/s, where a steady pour would lose half the seed, though the gauge
-   says "Too wild" from 3.1. The wind crosses such a stretch in about half a second at most. Each
-   crop could have its own scale, but a color would then no longer mean one speed.
-3. **Should "Just right" be narrower?** At the very top of a breeze, a steady pour loses 14% to 28%
-   of the seed, depending on the crop. A narrower one would be safer, and would show less often.
-4. **Is one step of flight in each 60th of a second fine enough?** Against a model that's 200 times
-   as fine, up to 1% of lone grains land on the other side of the mat's edge. Finer steps would cost
-   time in every frame, and would change what the links that people have shared give.
-
 ## How to play
 
 - **Hold Space, the mouse or a finger to pour.** The stream thickens as you hold, and a thick one
   shelters its husks, so let go now and then. The sun starts to set at your first pour.
 - **Read the grass.** Gusts come from the left. As the wind rises, the grass leans and turns from
   green to lime, gold, silver and violet. Each of the five crops has its own weather, and a color to
-  wait for.
+  wait for. A color means one speed whatever the crop, and colors blend, so a crop's may last a little
+  past the ends of its breeze. The gauge has the last word.
+- **Judge the edges.** The very top of a breeze costs seed, even while the gauge says "Just right". A
+  steady pour there loses 14% to 28% of it, depending on the crop.
 - **When the basket is empty,** pour the heap again (A), which takes three seconds to gather, or
   weigh it (W). At sunset, whatever is still in the basket is weighed with the heap, husks and all.
 - **The score** is 100, less 1 for each percent of the seed that's lost and 4 for each percent of the
@@ -74,7 +59,8 @@ or the first screen. Without a link, every evening has a new wind.
   gauge have the color of the middle of its breeze, and that this color never lasts a second at the
   basket in a wind that's too weak or too wild.
 - The physics is simplified for play. Gravity is 6 m/s², gusts travel more slowly than the air in
-  them, and grains don't bounce or collide.
+  them, and grains don't bounce or collide. A flight takes 60 steps a second. Against a model that's
+  200 times as fine, up to 1% of lone grains land on the other side of the mat's edge.
 
 **A second pass contains exactly what landed on the mat in the first.**
 - Proved: a grain joins the heap if it comes down within the mat's edges, and in no other way. It
