@@ -1,5 +1,5 @@
-import test_tabs { BrowserTab, becomes_true, css, open_blank_tab, wait }
-import ./player { first_wind, in_basket, open_page, set_up }
+import test_tabs { BrowserTab, becomes_true, css, wait }
+import ./player { first_wind, in_basket, open_on_touch_screen, open_page }
 
 with test_tabs
 
@@ -35,9 +35,7 @@ test "a press on the gauge pours too, and it stops when both the mouse and the k
 
 test "it pours until the last finger lifts, or the browser takes the touch away" {
   set_time_limit(120s)
-  blank = open_blank_tab()
-  blank.add_touch_screen()
-  tab = set_up(blank, first_wind, 480, 320)
+  tab = open_on_touch_screen(first_wind, 480, 320)
   tab.finger_down(css("canvas"), 100.0, 150.0)
   tab.finger_down(css("canvas"), 200.0, 150.0, finger: 2)
   tab.finger_up()

@@ -1,5 +1,5 @@
 // Helpers for the page tests.
-import test_tabs { BrowserTab, css, open_blank_tab, wait }
+import test_tabs { BrowserTab, becomes_true, css, open_blank_tab, wait }
 import ./paint/color { Color }
 import ./rules/evening { Evening }
 import ./rules/grain { Grain }
@@ -12,7 +12,13 @@ pub fn open_page(address: Str = first_wind, width: Int = 480, height: Int = 320)
   set_up(open_blank_tab(), address, width, height)
 }
 
-pub fn set_up(tab: BrowserTab, address: Str, width: Int, height: Int) -> BrowserTab {
+pub fn open_on_touch_screen(address: Str, width: Int, height: Int) -> BrowserTab {
+  blank = open_blank_tab()
+  blank.add_touch_screen()
+  set_up(blank, address, width, height)
+}
+
+fn set_up(tab: BrowserTab, address: Str, width: Int, height: Int) -> BrowserTab {
   tab.resize(width, height)
   tab.set_frame_rate(4)
   tab.visit(address)
@@ -61,4 +67,11 @@ pub fn fill_of(tab: BrowserTab, selector: Str) -> Color {
 // Holds Space until the basket is empty and everything has landed.
 pub fn pour_out(tab: BrowserTab, edit twin: Evening) {
   while twin.phase != :resting { spend(tab, edit twin, 1, is_held: true) }
+}
+
+// Holds Space, and returns in the very frame in which the choice between passes comes up.
+pub fn pour_until_choice(tab: BrowserTab) {
+  tab.key_down("space")
+  expect becomes_true(20s, () => tab.count(css(".choice")) == 1)
+  tab.key_up("space")
 }

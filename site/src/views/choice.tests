@@ -1,8 +1,10 @@
-import test_tabs { css }
-import ../player { open_page, pour_out }
+import test_tabs { css, wait }
+import ../player { open_on_touch_screen, open_page, pour_out, pour_until_choice, text_of }
 import ../rules/evening { Evening }
 
-test "Space presses Weigh it, for someone who has tabbed there" with test_tabs {
+with test_tabs
+
+test "Space presses Weigh it, for someone who has tabbed there" {
   set_time_limit(120s)
   tab = open_page()
   var twin = Evening(:wheat, 1)
@@ -16,4 +18,35 @@ test "Space presses Weigh it, for someone who has tabbed there" with test_tabs {
   expect tab.is_focused("Weigh it")
   tab.press("space")
   expect tab.count(css(".outcome")) == 1
+}
+
+test "the choice ignores clicks in its first second, after each pass" {
+  set_time_limit(120s)
+  tab = open_page(address: "/?crop=wheat&wind=77")
+  pour_until_choice(tab)
+  tab.click("Weigh it")
+  expect text_of(tab, ".pass, .choice strong") == "Pass 1|69"
+  tab.click("Pour again")
+  expect text_of(tab, ".pass, .choice strong") == "Pass 1|69"
+  wait(1500ms)
+  tab.click("Pour again")
+  expect text_of(tab, ".advice") == "Gathering the heap…"
+
+  pour_until_choice(tab)
+  wait(500ms)
+  tab.click("Weigh it")
+  expect text_of(tab, ".pass") == "Pass 2" and tab.count(css(".choice")) == 1
+}
+
+test "a finger that lands on Weigh it too soon does nothing, however late it's lifted" {
+  set_time_limit(120s)
+  tab = open_on_touch_screen("/?crop=wheat&wind=77", 390, 800)
+  pour_until_choice(tab)
+  wait(500ms)
+  tab.finger_down("Weigh it", 20.0, 20.0)
+  wait(2500ms)
+  tab.finger_up()
+  expect text_of(tab, ".choice strong") == "69"
+  tab.tap("Weigh it")
+  expect text_of(tab, ".score") == "69"
 }

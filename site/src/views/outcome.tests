@@ -1,5 +1,8 @@
-import test_tabs { css, wait }
-import ../player { in_basket, open_page, pour_out, shown_counts, spend, text_of, true_counts }
+import test_tabs { becomes_true, css, wait }
+import ../player {
+  in_basket, open_on_touch_screen, open_page, pour_out, pour_until_choice, shown_counts, spend,
+  text_of, true_counts,
+}
 
 with test_tabs
 
@@ -95,4 +98,42 @@ test "at sunset, the basket is weighed as it is" {
   wait(11s)
   expect tab.has_text(css(".unpoured"), "with {unpoured.with_commas()} still in the basket")
   expect tab.has_text(css(".purity"), "1,400 seeds kept") and tab.is_visible("One for the chickens")
+}
+
+test "someone who's still tapping as the sun sets gets to see their result" {
+  set_time_limit(180s)
+  tab = open_on_touch_screen("/?crop=barley&wind=5", 390, 800)
+  tab.set_reduced_motion(each(false, true))
+  tab.finger_down(css("canvas"), 300.0, 500.0)
+  wait(3s)
+  tab.finger_up()
+  expect becomes_true(60s, () => tab.count(css(".outcome")) == 1)
+  shown = tab.screen()
+  wait(500ms)
+  for button in ["Play again", "All crops"] {
+    tab.tap(button)
+    expect tab.screen() == shown
+  }
+
+  // This is the field, just above the result.
+  tab.finger_down(css(".outcome"), 100.0, -30.0)
+  tab.finger_up()
+  expect tab.screen() == shown
+  wait(1s)
+  tab.tap("Play again")
+  expect text_of(tab, "h1") == "Barley" and shown_counts(tab) == [1400, 1000, 0, 0, 0, 0, 0, 0]
+}
+
+test "W weighs at once, and the result then has a first second of its own" {
+  set_time_limit(120s)
+  tab = open_page(address: "/?crop=wheat&wind=77")
+  pour_until_choice(tab)
+  tab.press("w")
+  expect text_of(tab, ".score") == "69"
+  wait(500ms)
+  tab.click("On to rice")
+  expect text_of(tab, ".score") == "69"
+  wait(1s)
+  tab.click("On to rice")
+  expect text_of(tab, "h1, .clock") == "Rice|1:15"
 }

@@ -76,3 +76,14 @@ test "letting go of Space after clicking Pause leaves the game paused" {
   tab.key_up("space")
   expect tab.is_visible("Carry on")
 }
+
+test "the pause menu takes a click at once" {
+  set_time_limit(120s)
+  tab = open_page()
+  tab.key_down("space")
+  wait(1s)
+  tab.press("p")
+  tab.click("Carry on")
+  wait(1s)
+  expect tab.count(css("dialog")) == 0 and text_of(tab, ".clock") == "1:18"
+}
