@@ -27,6 +27,14 @@ It's written in Stet, whose pages are experimental. It has only been tried in Ch
   sack that's husk, both by weight. Stars come at 60, 80 and 92. Grandmother plays the same wind, so
   there's always a score to beat.
 
+**Each time the choice between passes or the result comes up, its buttons are dimmed for one second,
+and ignore the mouse and fingers.** A press that begins in that second, or began before it, does
+nothing to them, however late it's lifted, and doesn't close the result. The game can't know what a
+tap was meant for, so one that begins after that second presses the button, even if you meant to pour.
+The sun keeps setting meanwhile. The keyboard, the pause menu, the first screen, and the pause and
+sound buttons are never delayed. The choice stays up behind the pause menu, so a pause neither stops
+its second nor starts another.
+
 P or Escape pauses, and M switches the sound. Best scores are kept in your browser. An address such
 as `?crop=millet&wind=4321` always gives the same gusts and the same grain, and the result has a
 button that copies one. Start over and Play again keep a link's wind, until you leave for another crop
@@ -82,6 +90,8 @@ or the first screen. Without a link, every evening has a new wind.
 - Only tested: the figures, table and chart on the page, the saved best scores, the links, the pause,
   and that keys and fingers hold and release the basket. So is the rule that a key that's still down
   does nothing to a menu or a result that comes up.
+- Only tested: that every button of the choice and the result ignores a press that began before its
+  first second was over, and takes the next one, by mouse and by finger.
 
 The proofs are about calls that return. They don't rule out a panic, such as the overflow that a sack
 of several thousand tonnes would cause. Indexes and sums that aren't proved safe are checked as the game
@@ -100,8 +110,8 @@ first hold by mouse or finger is silent.
 |-|-|
 | rules/ | The grain, the wind, the floor, the evening and the weighing, with the claims about them. There are no vars or views. |
 | paint/ | The canvas, from the sky to the grass. It reads an evening and never changes it, and has the claims about what's stamped where. |
-| views/ | The title, the gauge, the counts, the pause menu and the result. |
-| app, game, grip, keys, records, sound, words | The frame loop, the state, the input, what's saved, and the page's words. |
+| views/ | The title, the gauge, the counts, the choice, the pause menu and the result. `Grace` gives the buttons in it their first second. |
+| app, game, grip, keys, presses, records, sound, words | The frame loop, the state, the input, what's saved, and the page's words. |
 
 The page uses Stet's look, icons, dialogs, tooltips, shortcuts and data table. Space and Escape are
 handled by hand, since a shortcut can't be held, and Escape mustn't close the menu that it opens. The

@@ -5,6 +5,7 @@ import ./game
 import ./grip
 import ./keys
 import ./paint/scene { Scene }
+import ./presses
 import ./sound
 import ./views/hud { Hud }
 import ./views/outcome { Outcome }
@@ -36,7 +37,12 @@ fn animate(canvas: HTMLCanvasElement) {
 view Page() {
   <main
     class="dark"
-    on.pointerup={sound.wake()}
+    on.pointerdown={presses.go_down(event)}
+    on.pointerup={
+      sound.wake()
+      presses.come_up(event)
+    }
+    on.pointercancel={presses.come_up(event)}
     on.keydown={
       sound.wake()
       keys.press(event)

@@ -189,6 +189,7 @@ test "nothing on the first screen, the pause menu or the result is cut off at th
   expect tab.count(css("tbody tr")) == 2
   expect_nothing_cut_off(tab, "dialog, dialog *")
 
+  wait(1s)
   tab.click("All crops")
   expect_nothing_cut_off(tab, ".title, .title *")
 }

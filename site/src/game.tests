@@ -34,6 +34,7 @@ test "however an evening is left, the address names the one that's being played,
   var twin = Evening(:wheat, 1)
   if is_weighed { pour_out(tab, edit twin) }
   tab.press(if is_weighed { "w" } else { "p" })
+  if is_weighed { wait(1s) }
   tab.click(button)
   expect tab.address() == if is_same_evening { first_wind } else { "/" }
   if is_same_evening {

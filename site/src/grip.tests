@@ -49,7 +49,9 @@ test "a hold that outlasts one evening doesn't pour in the next" {
   tab = open_page()
   tab.key_down("space")
   expect becomes_true(20s, () => tab.is_visible("Weigh it"))
+  wait(1s)
   tab.click("Weigh it")
+  wait(1s)
   tab.click("Play again")
   expect not is_pouring(tab) and in_basket(tab) == 2400
 }

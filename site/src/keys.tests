@@ -48,6 +48,7 @@ test "a key that's still down does nothing to the result" {
   (tab, key) = (open_page(), every_key())
   var twin = Evening(:wheat, 1)
   pour_out(tab, edit twin)
+  wait(1s)
   hold_and_pause(tab, key)
   tab.click("Carry on")
   tab.click("Weigh it")

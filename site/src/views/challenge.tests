@@ -1,4 +1,4 @@
-import test_tabs
+import test_tabs { wait }
 import ../player { open_page, pour_out, shown_counts, spend, true_counts }
 import ../rules/evening { Evening }
 
@@ -9,6 +9,7 @@ test "the link that's copied brings back the same crop in the same wind" with te
   pour_out(tab, edit twin)
   expect shown_counts(tab) == true_counts(twin)
   tab.press("w")
+  wait(1s)
   tab.click("Challenge a friend")
   expect tab.is_visible("Copied a link to this very wind.")
   link = tab.copied() else ""

@@ -2,6 +2,7 @@
 // the player may still be tapping Space.
 import icons { Icon }
 import ../game
+import ./grace { Grace }
 
 pub view Choice() {
   can_pour_again = game.evening.can_pour_again()
@@ -22,13 +23,13 @@ pub view Choice() {
         "There's no light left for another pass."
       }
     </p>
-    <div class="buttons">
+    <Grace class="buttons">
       <button aria-label="Pour again" disabled={not can_pour_again} on.click={game.pour_again()}>
         <Icon name={icons.rotate_ccw}/> "Pour again" <kbd>"A"</kbd>
       </button>
       <button aria-label="Weigh it" class="primary" on.click={game.weigh()}>
         <Icon name={icons.scale}/> "Weigh it" <kbd>"W"</kbd>
       </button>
-    </div>
+    </Grace>
   </section>
 }

@@ -50,3 +50,14 @@ test "a finger that lands on Weigh it too soon does nothing, however late it's l
   tab.tap("Weigh it")
   expect text_of(tab, ".score") == "69"
 }
+
+test "the choice stays up behind the pause menu, and has no new first second after it" {
+  set_time_limit(120s)
+  tab = open_page(address: "/?crop=wheat&wind=77")
+  pour_until_choice(tab)
+  wait(1s)
+  tab.press("p")
+  tab.press("p")
+  tab.click("Weigh it")
+  expect text_of(tab, ".score") == "69"
+}

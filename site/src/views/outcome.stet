@@ -10,6 +10,7 @@ import ../rules/plan { Plan }
 import ../rules/weighing { Permille, Score, Weighing, husk_penalty, star_scores, stars_for }
 import ../words
 import ./challenge { Challenge }
+import ./grace { Grace }
 import ./landing { Landing }
 import ./stars { Stars }
 
@@ -19,43 +20,45 @@ pub view Outcome(is_best: Bool) {
   live weighing = @evening.weighing()
   live score = @weighing.score()
 
-  <dialog.AlertDialog
-    class="outcome"
-    aria-label="The weighing"
-    on.close={game.show_title()}
-    on.keydown={keys.disarm_repeat(event)}
-  >
-    <header>
-      <p class="score">"{@score}"</p>
-      <div>
-        <p class="rank">
-          <Stars score={@score}/>
-          if is_best { <span class="record">"Your best yet"</span> }
+  <Grace>
+    <dialog.AlertDialog
+      class="outcome"
+      aria-label="The weighing"
+      on.close={game.show_title()}
+      on.keydown={keys.disarm_repeat(event)}
+    >
+      <header>
+        <p class="score">"{@score}"</p>
+        <div>
+          <p class="rank">
+            <Stars score={@score}/>
+            if is_best { <span class="record">"Your best yet"</span> }
+          </p>
+          <h2 tabindex="-1" autofocus>{words.praise(stars_for(@score))}</h2>
+          <Rival
+            score={@score}
+            hers={grandmother.play_through(@evening.plan, @evening.number).score()}
+          />
+        </div>
+      </header>
+      <Scales weighing={@weighing}/>
+      <Landing landed={@evening.floor.mat + @evening.floor.blown}/>
+      if not @evening.floor.basket.is_empty() {
+        <p class="unpoured">
+          "The sun set with {@evening.floor.basket.size.with_commas()} still in the basket, "
+          "and they went into the sack as they were."
         </p>
-        <h2 tabindex="-1" autofocus>{words.praise(stars_for(@score))}</h2>
-        <Rival
-          score={@score}
-          hers={grandmother.play_through(@evening.plan, @evening.number).score()}
-        />
-      </div>
-    </header>
-    <Scales weighing={@weighing}/>
-    <Landing landed={@evening.floor.mat + @evening.floor.blown}/>
-    if not @evening.floor.basket.is_empty() {
-      <p class="unpoured">
-        "The sun set with {@evening.floor.basket.size.with_commas()} still in the basket, "
-        "and they went into the sack as they were."
-      </p>
-    }
-    if not @evening.earlier_passes.is_empty() {
-      <Passes passes={@evening.earlier_passes + [@weighing]}/>
-    }
-    <Challenge plan={@evening.plan} number={@evening.number}/>
-    <footer>
-      <button on.click={game.show_title()}>"All crops"</button>
-      <Onward plan={@evening.plan} score={@score}/>
-    </footer>
-  </dialog.AlertDialog>
+      }
+      if not @evening.earlier_passes.is_empty() {
+        <Passes passes={@evening.earlier_passes + [@weighing]}/>
+      }
+      <Challenge plan={@evening.plan} number={@evening.number}/>
+      <footer>
+        <button on.click={game.show_title()}>"All crops"</button>
+        <Onward plan={@evening.plan} score={@score}/>
+      </footer>
+    </dialog.AlertDialog>
+  </Grace>
 }
 
 // Once there's a star for this crop, the next one is the obvious way on.

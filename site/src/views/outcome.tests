@@ -16,6 +16,7 @@ test "a heap is weighed for purity and loss, and the next evening starts afresh"
   pour_out(tab, edit twin)
   expect shown_counts(tab) == [0, 0, 0, 0, 1396, 256, 4, 744]
   expect text_of(tab, ".choice strong") == "72"
+  wait(1s)
   tab.click("Weigh it")
   expect text_of(tab, ".score") == "72" and tab.is_visible("Rough, but it's supper")
   expect tab.attribute(css("dialog .stars"), "aria-label") == "1 of 3 stars"
@@ -30,6 +31,7 @@ test "a heap is weighed for purity and loss, and the next evening starts afresh"
   // Someone who's still tapping Space mustn't dismiss their result.
   tab.press("space")
   expect tab.count(css(".record")) == 0
+  wait(1s)
   tab.click("Play again")
   wait(1s)
   expect shown_counts(tab) == [1400, 1000, 0, 0, 0, 0, 0, 0]

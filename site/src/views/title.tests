@@ -57,6 +57,7 @@ test "a better score is kept for its crop, through a reload" {
   tab.store(:local, "best-scores", `{"best":{"wheat":71,"millet":95}}`)
   play_first_wind(tab)
   expect tab.is_visible("Your best yet")
+  wait(1s)
   tab.click("On to rice")
   expect text_of(tab, "h1") == "Rice"
   tab.visit("/")

@@ -1,0 +1,1 @@
+.dimmed :global(button) { opacity: 0.45 }
