@@ -1,7 +1,6 @@
 // Opens the built site in Chromium, in real time, for what a page test can't arrange or hear.
 import { spawn } from "node:child_process"
-import { mkdtempSync, rmSync } from "node:fs"
-import { readFile } from "node:fs/promises"
+import { mkdtemp, readFile, rm } from "node:fs/promises"
 import { createServer } from "node:http"
 import { tmpdir } from "node:os"
 import { extname, join } from "node:path"
@@ -87,7 +86,7 @@ class Page {
 // Each call has a new browser, with a window of 320 by 568.
 export async function with_page(steps) {
   const server = createServer(serve).listen(process.env.PORT, "127.0.0.1")
-  const profile = mkdtempSync(join(tmpdir(), "breeze-"))
+  const profile = await mkdtemp(join(tmpdir(), "breeze-"))
   const chromium = spawn(
     process.env.CHROME_PATH ?? process.env.CHROME ?? "chromium",
     [
@@ -112,10 +111,10 @@ export async function with_page(steps) {
   try {
     await Promise.race([drive(), closed.then(() => { throw new Error("Chromium stopped.") })])
   } finally {
-    chromium.kill()
+    if (chromium.stdio[3].writable) send("Browser.close")
     await closed
     server.closeAllConnections()
     server.close()
-    rmSync(profile, { recursive: true, force: true, maxRetries: 10 })
+    await rm(profile, { recursive: true, force: true, maxRetries: 10 })
   }
 }
