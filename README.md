@@ -7,7 +7,7 @@ seed falls on your mat.
 It's written in Stet, whose pages are experimental. It has only been tried in Chromium.
 
     stet run --watch    # serves it at http://127.0.0.1:8080, and needs Node 22.15 or later
-    stet test           # the page's tests need Chromium
+    stet test --scripts # needs Chromium, which the scripts in test/ drive in real time
     stet prove
     stet release        # writes the site to site/dist
 
@@ -37,8 +37,9 @@ its second nor starts another.
 
 P or Escape pauses, and M switches the sound. Best scores are kept in your browser. An address such
 as `?crop=millet&wind=4321` always gives the same gusts and the same grain, and the result has a
-button that copies one. Start over and Play again keep a link's wind, until you leave for another crop
-or the first screen. Without a link, every evening has a new wind.
+button that copies one. If the browser refuses, it shows the whole address for you to select. Start
+over and Play again keep a link's wind, until you leave for another crop or the first screen.
+Without a link, every evening has a new wind.
 
 ## The rules that it keeps
 

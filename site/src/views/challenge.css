@@ -8,3 +8,13 @@
   box-shadow: none;
   color: var(--gold);
 }
+
+/* Nothing else on the page can be selected, since a long press is for pouring. */
+.address {
+  display: block;
+  color: var(--cream);
+  overflow-wrap: anywhere;
+  -webkit-user-select: text;
+  user-select: text;
+  -webkit-touch-callout: default;
+}

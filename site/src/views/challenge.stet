@@ -5,11 +5,13 @@ import ../rules/evening { WindNumber }
 import ../rules/plan { Plan }
 
 pub view Challenge(plan: Plan, number: WindNumber) {
+  var address = ""
   var was_copied: Bool? = none
 
   fn copy_link() {
     page = "{window.location.origin}{window.location.pathname}"
-    @was_copied = await Clipboard.write("{page}?crop={plan.name}&wind={number}")
+    @address = "{page}?crop={plan.name}&wind={number}"
+    @was_copied = await Clipboard.write(@address)
   }
 
   <p class="challenge">
@@ -20,7 +22,7 @@ pub view Challenge(plan: Plan, number: WindNumber) {
       if @was_copied == true {
         "Copied a link to this very wind."
       } else if @was_copied == false {
-        "Couldn't copy. Send them " <a href="?crop={plan.name}&wind={number}">"this link"</a> "."
+        "Couldn't copy. Send them this address: " <span class="address">{@address}</span>
       }
     </span>
   </p>
