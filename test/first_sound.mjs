@@ -1,0 +1,46 @@
+#!/usr/bin/env node
+// With sound on, someone who has opened a link hears their first pour. With it off, they hear nothing.
+import assert from "node:assert/strict"
+import { setTimeout as sleep } from "node:timers/promises"
+import { with_page } from "./support/page.mjs"
+
+// This runs in the page, and keeps the loudest sample that has been sent to the speakers.
+function listen() {
+  window.loudest = 0
+  const connect = AudioNode.prototype.connect
+  AudioNode.prototype.connect = function (target) {
+    if (target instanceof AudioDestinationNode) {
+      const ear = connect.call(this, new AnalyserNode(this.context, { fftSize: 32768 }))
+      const samples = new Float32Array(ear.fftSize)
+      setInterval(() => {
+        ear.getFloatTimeDomainData(samples)
+        window.loudest = samples.reduce((most, it) => Math.max(most, Math.abs(it)), window.loudest)
+      }, 100)
+    }
+    return connect.call(this, target)
+  }
+}
+
+async function open_link(page, is_on) {
+  await page.visit("/?crop=wheat&wind=77")
+  if (!is_on) {
+    await page.click("[aria-label=Sound]")
+    await page.visit("/?crop=wheat&wind=77")
+  }
+  await page.shows(`[aria-label=Sound][aria-pressed=${is_on}]`)
+  await page.run(listen)
+}
+
+async function expect_sound(page, is_on, when) {
+  if (is_on) return page.until(`the wind is heard ${when}`, () => window.loudest > 0.001)
+  await sleep(1500)
+  assert.equal(await page.run(() => window.loudest), 0, `Something was heard ${when}.`)
+}
+
+for (const is_on of [true, false]) {
+  await with_page(async page => {
+    await open_link(page, is_on)
+    await page.mouse("mousePressed", await page.middle_of("canvas"))
+    await expect_sound(page, is_on, "while the mouse is held")
+  })
+}
