@@ -37,10 +37,33 @@ async function expect_sound(page, is_on, when) {
   assert.equal(await page.run(() => window.loudest), 0, `Something was heard ${when}.`)
 }
 
-for (const is_on of [true, false]) {
-  await with_page(async page => {
-    await open_link(page, is_on)
-    await page.mouse("mousePressed", await page.middle_of("canvas"))
-    await expect_sound(page, is_on, "while the mouse is held")
-  })
+const ways_to_pour = {
+  "while the mouse is held": async page => page.mouse("mousePressed", await page.middle_of("canvas")),
+  "while Space is held": page => page.key("keyDown", " "),
+  "once a finger has lifted": async page => {
+    const touchPoints = [await page.middle_of("canvas")]
+    await page.send("Input.dispatchTouchEvent", { type: "touchStart", touchPoints })
+    await sleep(1000)
+    await page.send("Input.dispatchTouchEvent", { type: "touchEnd", touchPoints: [] })
+  },
 }
+
+for (const [when, pour] of Object.entries(ways_to_pour)) {
+  for (const is_on of [true, false]) {
+    await with_page(async page => {
+      await open_link(page, is_on)
+      await pour(page)
+      await expect_sound(page, is_on, when)
+    })
+  }
+}
+
+// Someone whose first press is to switch the sound off mustn't hear it while they do.
+await with_page(async page => {
+  await open_link(page, true)
+  const button = await page.middle_of("[aria-label=Sound]")
+  await page.mouse("mousePressed", button)
+  await expect_sound(page, false, "while the sound button is held")
+  await page.mouse("mouseReleased", button)
+  await expect_sound(page, false, "once the sound is off")
+})

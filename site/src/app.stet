@@ -12,6 +12,10 @@ import ./views/outcome { Outcome }
 import ./views/pause { Pause }
 import ./views/title { Title }
 
+// Any press that takes hold of the basket may be the first of a visit, so it has to start the
+// sound.
+claim before grip.hold(_) { sound.wake called }
+
 // A browser that runs short of memory may wipe every canvas, including those off the screen.
 var was_wiped = false
 
