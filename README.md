@@ -41,6 +41,9 @@ button that copies one. If the browser refuses, it shows the whole address for y
 over and Play again keep a link's wind, until you leave for another crop or the first screen.
 Without a link, every evening has a new wind.
 
+The sound starts as a key or the mouse button goes down to pour. A browser may allow it only once a
+finger has lifted, so after a link is opened, the first hold by finger may be silent.
+
 ## The rules that it keeps
 
 **The counts of seeds and husks never change, wherever they land.**
@@ -101,9 +104,11 @@ pages behave as Stet's experimental model says.
 
 Tests also play whole evenings, to check that watching the wind come beats Grandmother on average,
 that going by the grass's color alone averages three stars, and that ignoring the wind doesn't average
-two. Nobody has listened to the sound: tests only check that it can be switched and raises no error.
-It starts when a key is first pressed or a pointer is first lifted, so after a link is opened, the
-first hold by mouse or finger is silent.
+two.
+
+It's proved that whatever takes hold of the basket first asks the browser to start the sound. That
+it then reaches the speakers, and doesn't when it's switched off, is only tested, by measuring it.
+Nobody has listened to it.
 
 ## The code
 
@@ -118,3 +123,5 @@ The page uses Stet's look, icons, dialogs, tooltips, shortcuts and data table. S
 handled by hand, since a shortcut can't be held, and Escape mustn't close the menu that it opens. The
 running counts are a description list and not a data table, since they're four labeled readings that
 a press has to pass through. Stet has no part for charts, so the one here is plain SVG.
+
+The scripts in test/ check what a page test can't: a clipboard that refuses, and what's heard.

@@ -57,7 +57,11 @@ view Page() {
       role="img"
       aria-label="A woman holds a basket of grain above a mat, in a field of windblown grass."
       on.mount={await animate(element)}
-      on.pointerdown={if event.button == 0 { grip.hold(:pointer(event.id)) }}
+      on.pointerdown={
+        if event.button != 0 { return }
+        sound.wake()
+        grip.hold(:pointer(event.id))
+      }
       // With this handler, the canvas follows a pointer that strays off it, and hears it lift.
       on.pointermove={}
       on.pointerup={_ = grip.release(:pointer(event.id))}
