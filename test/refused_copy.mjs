@@ -36,7 +36,7 @@ await with_page(async page => {
 
   await page.click(".challenge button")
   await page.shows(".challenge [role=status] *")
-  assert.equal(await status_of(page), `${apology}\n${process.env.URL}/?crop=millet&wind=4321`)
+  assert.equal(await status_of(page), `${apology}\n${page.origin}/?crop=millet&wind=4321`)
   assert.deepEqual(await cut_off(page), [])
 
   // Wherever the game is served from, what's shown is what would have been copied.
@@ -59,5 +59,5 @@ await with_page(async page => {
   })
   await page.click(".challenge button")
   await page.until("the new address shows", () => document.querySelector(".challenge").innerText.includes("/plain/"))
-  await expect_sendable(page, `${process.env.URL}/plain/?crop=millet&wind=4321`)
+  await expect_sendable(page, `${page.origin}/plain/?crop=millet&wind=4321`)
 })

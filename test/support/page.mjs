@@ -1,5 +1,6 @@
 // Opens the built site in Chromium, in real time, for what a page test can't arrange or hear.
 import { spawn } from "node:child_process"
+import { once } from "node:events"
 import { mkdtemp, readFile, rm } from "node:fs/promises"
 import { createServer } from "node:http"
 import { tmpdir } from "node:os"
@@ -10,7 +11,7 @@ const types = { ".html": "text/html", ".js": "text/javascript", ".css": "text/cs
 const time_limit_ms = 240_000
 
 async function serve(request, response) {
-  const { pathname } = new URL(request.url, process.env.URL)
+  const { pathname } = new URL(request.url, "http://127.0.0.1")
   const file = join(process.env.SITE, pathname === "/" ? "index.html" : pathname)
   const body = await readFile(file).catch(() => null)
   response.writeHead(body ? 200 : 404, { "content-type": types[extname(file)] ?? "text/plain" }).end(body)
@@ -36,7 +37,10 @@ function connect(chromium) {
 }
 
 class Page {
-  constructor(send) { this.send = send }
+  constructor(origin, send) {
+    this.origin = origin
+    this.send = send
+  }
 
   // Runs a function in the page. This doesn't count as the person's doing.
   async run(code, ...values) {
@@ -57,7 +61,7 @@ class Page {
   shows(selector) { return this.until(`${selector} shows`, it => !!document.querySelector(it), selector) }
 
   async visit(address) {
-    await this.send("Page.navigate", { url: process.env.URL + address })
+    await this.send("Page.navigate", { url: this.origin + address })
     await this.shows("canvas")
   }
 
@@ -85,7 +89,9 @@ class Page {
 
 // Each call has a new browser, with a window of 320 by 568.
 export async function with_page(steps) {
-  const server = createServer(serve).listen(process.env.PORT, "127.0.0.1")
+  const server = createServer(serve).listen(0, "127.0.0.1")
+  await once(server, "listening")
+  const origin = `http://127.0.0.1:${server.address().port}`
   const profile = await mkdtemp(join(tmpdir(), "breeze-"))
   const chromium = spawn(
     process.env.CHROME_PATH ?? process.env.CHROME ?? "chromium",
@@ -102,7 +108,7 @@ export async function with_page(steps) {
   const drive = async () => {
     const { targetId } = await send("Target.createTarget", { url: "about:blank" })
     const { sessionId } = await send("Target.attachToTarget", { targetId, flatten: true })
-    const page = new Page((method, params) => send(method, params, sessionId))
+    const page = new Page(origin, (method, params) => send(method, params, sessionId))
     await page.send("Page.enable")
     await page.send("Emulation.setDeviceMetricsOverride", { width: 320, height: 568, deviceScaleFactor: 1, mobile: false })
     await steps(page)
