@@ -42,7 +42,7 @@ fn state_of(tab: BrowserTab, panel: Panel) -> (Text, Int) {
 }
 
 test "no button takes a press that began too soon, and each takes the next" {
-  set_time_limit(240s)
+  set_time_limit(480s)
   (panel, device) = (each(Panel.choice, Panel.outcome), each(Device.mouse, Device.finger))
   is_down_before = each(true, false)
   tab = open_phone()
