@@ -16,9 +16,12 @@ It's written in Stet, whose pages are experimental. It has only been tried in Ch
 - **Hold Space, the mouse or a finger to pour.** The stream thickens as you hold, and a thick one
   shelters its husks, so let go now and then. The sun starts to set at your first pour.
 - **Read the grass.** Gusts come from the left. As the wind rises, the grass leans and turns from
-  green to lime, gold, silver and violet. Each of the five crops has its own weather, and a color to
-  wait for. A color means one speed whatever the crop, and colors blend, so a crop's may last a little
-  past the ends of its breeze. The gauge has the last word.
+  green to lime, gold, silver and violet. In the usual wind, each of the five crops has its own
+  weather, and a color to wait for with the basket at Middle. A color means one speed whatever the
+  crop, and colors blend, so a crop's may last a little past the ends of its breeze. The gauge has the
+  last word.
+- **Raise the basket in light air, and lower it in a hard wind,** with Up and Down, or the Raise and
+  Lower buttons.
 - **Judge the edges.** The very top of a breeze costs seed, even while the gauge says "Just right". A
   steady pour there loses 14% to 28% of it, depending on the crop.
 - **When the basket is empty,** pour the heap again (A), which takes three seconds to gather, or
@@ -37,12 +40,44 @@ its second nor starts another.
 
 P or Escape pauses, and M switches the sound. Best scores are kept in your browser. An address such
 as `?crop=millet&wind=4321` always gives the same gusts and the same grain, and the result has a
-button that copies one. If the browser refuses, it shows the whole address for you to select. Start
+button that copies one. A shifting evening's ends with `&weather=shifting`, and any other value means
+the usual wind. If the browser refuses, it shows the whole address for you to select. Start
 over and Play again keep a link's wind, until you leave for another crop or the first screen.
 Without a link, every evening has a new wind.
 
 The sound starts as a key or the mouse button goes down to pour. A browser may allow it only once a
 finger has lifted, so after a link is opened, the first hold by finger may be silent.
+
+### The three heights
+
+The basket's lip is Low at 1.4 m, Middle at 2.1 m or High at 2.8 m. Every evening starts at Middle,
+and the height carries over between passes. The longer a grain falls, the further the wind takes it,
+so each height has its own breeze for each crop. Lulls suit none.
+
+- Each press asks for the next height from the one last asked for, and does nothing past either end.
+  A held key counts once. The basket moves at 0.7 m a second and turns back at once, at any time but
+  in a pause. Moving doesn't start the sun.
+- Raise and Lower act as they're touched, even while another finger pours, and are never delayed. As
+  with the pause and sound buttons, Enter presses the one that has the focus, and Space still pours.
+- She dips the basket to gather the heap, but never below Low.
+- The gauge marks and names the three breezes. Its bracket and its verdict are for wherever the basket
+  is, even between two heights.
+- The advice says "Raise the basket." or "Lower the basket." while a gust blows that suits only another
+  height, and not for a speed that's passing as one rises or dies. "Let go" and "Last light" come
+  first, and it isn't said of an empty basket or after sunset. Once you've asked for the right height,
+  it says that the basket is on its way, so that you don't press once too often.
+- The advice names a color only in the usual wind, with the basket at Middle.
+
+### Shifting wind
+
+The first screen offers the usual wind or a shifting one. It's on Usual when the page is loaded, and
+after that on the kind last played. Start over, Play again and On to the next crop keep the kind, and
+each kind has its own best scores.
+
+A shifting evening has 50 seconds of daylight. Its gusts suit the three heights equally, in an order
+that the wind's number decides, with lulls between, so no one height has time enough to clean the
+basket. Grandmother stays at Middle in the usual wind. In a shifting one she moves by your rules, going
+by the wind on her face.
 
 ## The rules that it keeps
 
