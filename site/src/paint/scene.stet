@@ -2,7 +2,7 @@
 import browser
 import vectors { vec2 }
 import ../rules/evening { Evening, gathering_ticks }
-import ../rules/floor { grains_of, lip }
+import ../rules/floor { grains_of }
 import ../rules/span { span }
 import ./brush { Pen }
 import ./camera { Camera }
@@ -66,6 +66,7 @@ fn paint_winnowing(pen: Pen, kernels: Kernels, evening: Evening, outfit: Outfit)
   // She lowers the basket to take in the heap, and then lifts it again.
   lowered = span(0.0, 0.2).ease(progress) - span(0.8, 1.0).ease(progress)
   gathered = span(0.1, 0.82).share(progress)
+  lip = vec2(0.0, evening.lift.lip_height())
   pose = Pose { lip: lip + vec2(0.12, -0.8) * lowered, angle: 0.55 * evening.basket.tilt.sqrt() }
   load = if progress > 0.0 { grains_of(floor.mat) } else { floor.basket }
   arrived = if progress > 0.0 { span(0.3, 1.0).share(gathered) } else { 1.0 }

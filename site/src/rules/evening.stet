@@ -5,6 +5,7 @@ import ./crop { husk_count, seed_count }
 import ./flight { Flight, tick_seconds, ticks_per_second }
 import ./floor { Floor, grains_of, is_joined_by, lies_undisturbed }
 import ./grain { Tally, census, census_ignores_order }
+import ./lift { Direction, Lift }
 import ./plan { Plan }
 import ./weighing { Weighing }
 import ./wind { Wind }
@@ -23,6 +24,7 @@ pub type Evening {
   pub readonly wind: Wind,
   pub readonly floor: Floor,
   pub readonly basket: Basket,
+  pub readonly lift: Lift,
   pub readonly phase: Phase = :waiting,
   pub readonly ticks_left: Size,
   // How things stood after each pass whose heap was gathered up again.
@@ -43,6 +45,9 @@ pub type Evening {
   claim every method except [tick] {
     identical(@floor, old @floor) and identical(@wind, old @wind)
   }
+  // The basket never jumps. Only time moves it, a step in a tick.
+  claim every method except [tick] { @lift.step == old @lift.step }
+  claim every method except [move_basket] { @lift.asked == old @lift.asked }
   // Nothing that has blown away comes back.
   claim every method { lies_undisturbed(old @floor.blown, @floor.blown) }
   // A grain stays where it landed on the mat until the gathering ends, and is then in the basket.
@@ -60,12 +65,13 @@ pub fn Evening.new(plan: Plan, number: WindNumber) -> Evening {
   claim result.floor.basket == result.floor.harvest
   claim result.plan == plan and result.number == number and result.earlier_passes.is_empty()
   claim result.phase == :waiting and result.ticks_left == plan.seconds * ticks_per_second
+  claim result.lift.asked == :middle and result.lift.lip_height() == 2.1
 
   var rng = random.new(number)
   wind = Wind(plan.weather, edit rng)
   floor = Floor(plan.crop.thresh(edit rng))
   ticks_left = plan.seconds * ticks_per_second
-  Evening { plan, number, wind, floor, basket: Basket(), ticks_left, rng }
+  Evening { plan, number, wind, floor, basket: Basket(), lift: Lift(), ticks_left, rng }
 }
 
 pub fn Evening.tick(edit self, is_held: Bool) {
@@ -115,23 +121,31 @@ pub fn Evening.tick(edit self, is_held: Bool) {
 
   claim if old @phase == :weighed { @phase == :weighed and identical(@floor, old @floor) }
 
+  // Whatever else is going on, the basket moves on toward the height that's asked for.
+  claim @lift.follows(old @lift)
+
   // The wind never stalls or changes its gusts. Whatever is in the air flies in that very wind, by
-  // day and at dusk, and so does what has just been poured.
+  // day and at dusk, and so does what has just been poured from where the lip now is.
   claim identical(@wind, (old @wind).after(tick_seconds))
   claim if old @phase is not :gathering(_) {
     any air: List<Flight> {
-      is_joined_by(old @floor.air, old @floor.basket.size - @floor.basket.size, air)
-        and @floor.follows(old @floor, air, @wind)
+      is_joined_by(
+        old @floor.air,
+        old @floor.basket.size - @floor.basket.size,
+        @lift.lip_height(),
+        air,
+      ) and @floor.follows(old @floor, air, @wind)
     }
   }
 
   @wind.advance(tick_seconds)
+  @lift.tick()
   if @phase == :waiting and is_held { @phase = :pouring }
   due = @basket.tick(is_held and @phase == :pouring and not @floor.basket.is_empty())
   match @phase {
     :waiting | :weighed => return
     :pouring => {
-      @floor.spill(due, edit @rng)
+      @floor.spill(due, @lift.lip_height(), edit @rng)
       @floor.blow(@wind)
       if @floor.is_settled() { @phase = :resting }
     }
@@ -151,6 +165,15 @@ pub fn Evening.tick(edit self, is_held: Bool) {
 
   @ticks_left -= 1
   if @ticks_left == 0 { @phase = :dusk }
+}
+
+pub fn Evening.move_basket(edit self, direction: Direction) {
+  // Asking for a height moves no grain, and doesn't start the sun.
+  claim identical(self, Evening { ..old self, lift: @lift })
+  claim Int(@lift.asked)
+    == (Int(old @lift.asked) + if direction == :up { 1 } else { -1 }).clamp(0, 2)
+
+  @lift.ask(direction)
 }
 
 pub fn Evening.can_pour_again(self) -> Bool {

@@ -61,6 +61,46 @@ test "at sunset the pouring stops, the last grains land, and the basket goes in 
   expect kept.seeds + kept.husks == unpoured + evening.floor.mat.size
 }
 
+fn lip_after(edit evening: Evening, presses: [Direction], ticks: Int) -> F64 {
+  for direction in presses { evening.move_basket(direction) }
+  for _ in 0..ticks { evening.tick(false) }
+  evening.lift.lip_height()
+}
+
+test "the basket moves at 0.7 m a second, stops at either end, and turns back at once" {
+  var evening = Evening(:wheat, 77)
+  expect lip_after(edit evening, [], 30) == 2.1
+  expect lip_after(edit evening, [:up], 30) == 2.45 and lip_after(edit evening, [], 30) == 2.8
+  expect lip_after(edit evening, [:up], 30) == 2.8
+  expect lip_after(edit evening, [:down, :down], 120) == 1.4
+  expect lip_after(edit evening, [:down], 30) == 1.4
+  expect lip_after(edit evening, [:up], 30) == 1.75 and lip_after(edit evening, [:down], 30) == 1.4
+  expect evening.seconds_left() == 80 and evening.floor.basket.size == 2400
+}
+
+test "the basket moves while choosing and gathering, and keeps its height for the next pass" {
+  var evening = after_one_pass()
+  expect lip_after(edit evening, [:down], 60) == 1.4
+  evening.pour_again()
+  expect lip_after(edit evening, [:up, :up], 200) == 2.8 and evening.phase == :pouring
+  evening.tick(true)
+  expect evening.floor.air[0].position.y.is_near(2.8, 0.04)
+}
+
+fn floor_after_letting_go(presses: [Direction]) -> Floor {
+  var evening = Evening(:barley, 5)
+  _ = lip_after(edit evening, [:up], 60)
+  run(edit evening, true, 2)
+  _ = lip_after(edit evening, presses, 360)
+  evening.floor
+}
+
+test "lowering the basket after letting go changes no grain's landing" {
+  floor = floor_after_letting_go([])
+  expect floor == floor_after_letting_go([:down, :down])
+  expect floor.air.is_empty() and floor.mat.size + floor.blown.size > 200
+}
+
 // Lets one grain fall when this many ticks of daylight are left, and follows it down.
 fn expect_true_flight(plan: Plan, number: WindNumber, ticks_left: Int) {
   var evening = Evening(plan, number)
@@ -94,7 +134,13 @@ test "a lone grain lands where Newton's law says, in any gusts, by day or at dus
 
 test "so does a husk at the edge of a gust" { expect_true_flight(:rice, 323_192, 1200) }
 
-type Move = hold(ticks: u8) | release(ticks: u8) | empty_basket | pour_again | weigh
+type Move =
+  | hold(ticks: u8)
+  | release(ticks: u8)
+  | empty_basket
+  | pour_again
+  | weigh
+  | move_basket(Direction)
 
 fn in_order(grains: [Grain]) -> List<(Int, Int, Int)> {
   grains.map(it => (Int(it.kind), Int(it.weight), Int(it.drag))).sorted()
@@ -107,6 +153,7 @@ fn make(edit evening: Evening, move: Move) {
     :empty_basket => while evening.phase == :pouring { evening.tick(true) }
     :pour_again => evening.pour_again()
     :weigh => evening.weigh()
+    :move_basket(direction) => evening.move_basket(direction)
   }
 }
 

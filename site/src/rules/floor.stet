@@ -3,12 +3,12 @@ import random { Rng }
 import vectors { Vec2, vec2 }
 import ./flight { Flight }
 import ./grain { Grain, Tally }
+import ./lift { LipHeight }
 import ./shelter { Shelter }
 import ./span { span }
 import ./wind { Wind }
 
-// Where the grain leaves the basket, and the ground that the mat covers, in meters.
-pub const lip = vec2(0.0, 2.1)
+// The ground that the mat covers, in meters.
 pub const mat_span = span(-0.4, 1.4)
 
 pub data Landed { grain: Grain, x: F64 }
@@ -52,57 +52,62 @@ pub fn Floor.new(take harvest: List<Grain>) -> Floor {
 }
 
 // The flights that were in the air are untouched, and this many new ones are at the basket's lip.
-pub spec fn is_joined_by(earlier: [Flight], count: Int, air: [Flight]) -> Bool {
+pub spec fn is_joined_by(earlier: [Flight], count: Int, lip: LipHeight, air: [Flight]) -> Bool {
   count >= 0
     and air.size == earlier.size + count
     and identical(air[..earlier.size], earlier)
-    and every index in earlier.size..air.size { is_at_lip(air[index]) }
+    and every index in earlier.size..air.size { is_at_lip(air[index], lip) }
 }
 
 // It slides off the lip, and isn't thrown.
-spec fn is_at_lip(flight: Flight) -> Bool {
-  (flight.position.x - lip.x).abs() <= 0.04
-    and (flight.position.y - lip.y).abs() <= 0.04
+spec fn is_at_lip(flight: Flight, lip: LipHeight) -> Bool {
+  flight.position.x.abs() <= 0.04
+    and (flight.position.y - lip).abs() <= 0.04
     and flight.velocity.x.abs() <= 0.5
     and -0.6 <= flight.velocity.y <= 0.0
 }
 
 // Lets this many grains slide off the top of the basket, or as many as it has.
-pub fn Floor.spill(edit self, count: Size, edit rng: Rng) {
+pub fn Floor.spill(edit self, count: Size, lip: LipHeight, edit rng: Rng) {
   claim @basket == (old @basket)[..max(old @basket.size - count, 0)]
   claim identical(@mat, old @mat) and identical(@blown, old @blown)
-  claim is_joined_by(old @air, old @basket.size - @basket.size, @air)
+  claim is_joined_by(old @air, old @basket.size - @basket.size, lip, @air)
 
-  for _ in 0..min(count, @basket.size) { @spill_one(edit rng) }
+  for _ in 0..min(count, @basket.size) { @spill_one(lip, edit rng) }
 }
 
-fn Floor.spill_one(edit self, edit rng: Rng) {
+fn Floor.spill_one(edit self, lip: LipHeight, edit rng: Rng) {
   claim @basket == (old @basket)[..max(old @basket.size - 1, 0)]
   claim identical(@mat, old @mat) and identical(@blown, old @blown)
-  claim is_joined_by(old @air, old @basket.size - @basket.size, @air)
+  claim is_joined_by(old @air, old @basket.size - @basket.size, lip, @air)
 
   grain = @basket.pop() else return
-  @air.push(leaving_lip(grain, edit rng))
+  @air.push(leaving_lip(grain, lip, edit rng))
 }
 
-fn leaving_lip(grain: Grain, edit rng: Rng) -> Flight {
-  claim result.grain == grain and is_at_lip(result)
+fn leaving_lip(grain: Grain, lip: LipHeight, edit rng: Rng) -> Flight {
+  claim result.grain == grain and is_at_lip(result, lip)
 
-  position = lip + vec2(span(-0.03, 0.03).at(rng.float()), span(-0.02, 0.02).at(rng.float()))
+  position = vec2(span(-0.03, 0.03).at(rng.float()), lip + span(-0.02, 0.02).at(rng.float()))
   velocity = vec2(span(-0.05, 0.4).at(rng.float()), span(-0.5, -0.2).at(rng.float()))
   Flight { grain, position, velocity }
 }
 
 // The basket does none of the sorting. Any grain would have left it in just the same way.
-pub proof fn every_grain_sets_out_alike(grain: Grain, other_grain: Grain, rng: Rng) {
-  spec one = setting_out(grain, rng)
-  spec other = setting_out(other_grain, rng)
+pub proof fn every_grain_sets_out_alike(
+  grain: Grain,
+  other_grain: Grain,
+  lip: LipHeight,
+  rng: Rng,
+) {
+  spec one = setting_out(grain, lip, rng)
+  spec other = setting_out(other_grain, lip, rng)
   claim identical(one.position, other.position) and identical(one.velocity, other.velocity)
 }
 
-spec fn setting_out(grain: Grain, rng: Rng) -> Flight {
+spec fn setting_out(grain: Grain, lip: LipHeight, rng: Rng) -> Flight {
   var dice = copy rng
-  leaving_lip(grain, edit dice)
+  leaving_lip(grain, lip, edit dice)
 }
 
 // Whether this is what a tick makes of the earlier floor, with these flights in the air. Those that

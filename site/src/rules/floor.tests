@@ -8,17 +8,17 @@ fn wheat_floor() -> Floor {
 }
 
 // Empties the basket at so many grains a tick, and waits for them all to land.
-fn pour(edit floor: Floor, wind: Wind, per_tick: Int) {
+fn pour(edit floor: Floor, wind: Wind, per_tick: Int, lip: LipHeight = 2.1) {
   var rng = random.new(7)
   while not floor.is_settled() {
-    floor.spill(per_tick, edit rng)
+    floor.spill(per_tick, lip, edit rng)
     floor.blow(wind)
   }
 }
 
-fn heap_after(wind_speed: F64, per_tick: Int) -> Tally {
+fn heap_after(wind_speed: F64, per_tick: Int, lip: LipHeight = 2.1) -> Tally {
   var floor = wheat_floor()
-  pour(edit floor, Wind.steady(wind_speed), per_tick)
+  pour(edit floor, Wind.steady(wind_speed), per_tick, lip: lip)
   Tally.of(grains_of(floor.mat))
 }
 
@@ -33,8 +33,10 @@ test "a breeze takes the husks and leaves the seed" {
 
 test "a wild wind takes the seed too" { expect heap_after(5.0, 1).seeds < 400 }
 
-test "a thick stream shelters its own husks" {
-  (thin, middling, thick) = (heap_after(2.6, 1), heap_after(2.6, 3), heap_after(2.6, 5))
+test "a thick stream shelters its own husks, at every height" {
+  (lip, speed) = each((1.4, 3.9), (2.1, 2.6), (2.8, 1.95))
+  [thin, middling, thick] =
+    [1, 3, 5].map(rate => heap_after(speed, rate, lip: lip)) else panic("there are three")
   expect thin.husks < middling.husks < thick.husks and thick.husks > 10 * thin.husks
 }
 
@@ -61,7 +63,7 @@ test "a grain feels the wind where it is, and not the wind at the basket" {
   var wind = Wind(:stormy, edit rng)
   var floor = Floor([Grain { kind: :husk, weight: 5000, drag: 8000 }])
   wind.advance(F64(each(0..20)))
-  floor.spill(1, edit rng)
+  floor.spill(1, 2.1, edit rng)
   var expected = floor.air[0]
   while not floor.is_settled() {
     expected = expected.after_tick(wind.speed_at(expected.position.x), 1.0)

@@ -10,7 +10,7 @@ fn poured_in(plan: Plan, wind_speed: F64) -> Weighing {
   var rng = random.new(1)
   var floor = Floor(plan.crop.thresh(edit rng))
   while not floor.is_settled() {
-    floor.spill(2, edit rng)
+    floor.spill(2, 2.1, edit rng)
     floor.blow(Wind.steady(wind_speed))
   }
 

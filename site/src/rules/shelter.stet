@@ -5,10 +5,11 @@ import ./flight { Flight }
 
 const square_meters = 0.1
 
-// The squares cover the air around the stream. Beyond them, grains are too scattered to matter.
+// The squares cover the air around the stream, from above the highest lip. Beyond them, grains are
+// too scattered to matter.
 const left_edge = -0.5
 const columns = 30
-const rows = 24
+const rows = 30
 
 // This many neighbors halve a grain's exposure.
 const half_shelter = 6.0

@@ -13,6 +13,11 @@ test "a lone grain feels all of the wind, and one with six neighbors feels half"
   expect Shelter(crowd(7, middle)).exposure_at(middle) == 0.5
 }
 
+test "a crowd gives the same shelter from the ground to the top of the highest stream" {
+  place = vec2(0.0, F64(each(0..=282)) / 100.0)
+  expect Shelter(crowd(7, place)).exposure_at(place) == 0.5
+}
+
 test "each neighbor adds shelter, but some wind always gets through" (neighbors: u8) {
   fewer = Shelter(crowd(Int(neighbors) + 1, middle)).exposure_at(middle)
   more = Shelter(crowd(Int(neighbors) + 2, middle)).exposure_at(middle)

@@ -1,0 +1,47 @@
+// How high the basket is held. It's counted in whole steps of one tick's travel, so that it comes to
+// rest exactly at each height.
+
+pub type Step = Int where -60 <= it <= 60
+
+// The height of the basket's lip above the ground, in meters.
+pub type LipHeight = F64 where 1.4 <= it <= 2.8
+
+pub table Height | step: Step {
+  low            | -60
+  middle         | 0
+  high           | 60
+}
+
+pub type Direction = up | down
+
+pub type Lift { pub readonly step: Step = 0, pub readonly asked: Height = :middle }
+
+pub fn Lift.new() -> Lift { Lift {} }
+
+// Asks for the next height from the one that was last asked for.
+pub fn Lift.ask(edit self, direction: Direction) {
+  @asked = next_height(@asked, direction)
+}
+
+table next_height(height: Height, direction: Direction) -> Height {
+  :low  | :up   => :middle
+  _     | :up   => :high
+  :high | :down => :middle
+  _     | :down => :low
+}
+
+pub fn Lift.tick(edit self) {
+  claim @follows(old self)
+
+  if @step < @asked.step { @step += 1 } else if @step > @asked.step { @step -= 1 }
+}
+
+// Whether it has gone one step straight toward the height that's asked for, unless it was there.
+pub spec fn Lift.follows(self, earlier: Lift) -> Bool {
+  @asked == earlier.asked
+    and (@step - earlier.step).abs() <= 1
+    and (@asked.step - @step).abs() == max((@asked.step - earlier.step).abs() - 1, 0)
+}
+
+// Sixty steps come to 0.7 m.
+pub fn Lift.lip_height(self) -> LipHeight { F64(1260 + 7 * @step) / 600.0 }
