@@ -60,7 +60,7 @@ fn pouring_advice(evening: Evening, is_held: Bool) -> Text {
     return "Last light! What's left in the basket gets weighed, husks and all."
   }
 
-  match evening.plan.judge(evening.wind.speed_at(0.0)) {
+  match evening.verdict() {
     :weak if is_held => "Let go. The husks are falling with the seed."
     :wild if is_held => "Let go! The seed is blowing away."
     :weak | :wild => "Wait for {story_of(evening.plan).sheen} grass."

@@ -22,7 +22,7 @@ test "a wind that's far too weak or too wild for a crop never shows in its color
 fn advice_after(verdict: Verdict, ticks: Int) -> Text {
   var evening = Evening(:wheat, 1)
   while not [0.0, 1.0, F64(ticks) / 60.0].all(
-    ahead => evening.plan.judge(evening.wind.speed_in(ahead)) == verdict
+    ahead => evening.plan.judge(evening.lift, evening.wind.speed_in(ahead)) == verdict
   ) {
     evening.tick(false)
   }
@@ -53,7 +53,7 @@ test "the crop's color never lasts a second in a wind that's too weak or too wil
   var tenths_misled = 0
   for tenths in 0..1000 {
     seconds = F64(tenths) / 10.0
-    is_good = plan.judge(evening.wind.speed_in(seconds)) == :good
+    is_good = plan.judge(evening.lift, evening.wind.speed_in(seconds)) == :good
     tenths_misled = if looks_right(evening, seconds) and not is_good {
       tenths_misled + 1
     } else {

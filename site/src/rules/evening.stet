@@ -6,7 +6,7 @@ import ./flight { Flight, tick_seconds, ticks_per_second }
 import ./floor { Floor, grains_of, is_joined_by, lies_undisturbed }
 import ./grain { Tally, census, census_ignores_order }
 import ./lift { Direction, Lift }
-import ./plan { Plan }
+import ./plan { Plan, Verdict }
 import ./weighing { Weighing }
 import ./wind { Wind }
 
@@ -227,6 +227,9 @@ pub fn Evening.weighing(self) -> Weighing {
   proof if @floor.air.is_empty() { census_ignores_order(kept + lost, @floor.harvest) }
   Weighing { kept: Tally.of(kept), lost: Tally.of(lost) }
 }
+
+// How the wind at the basket suits it, at the height where it is.
+pub fn Evening.verdict(self) -> Verdict { @plan.judge(@lift, @wind.speed_at(0.0)) }
 
 pub fn Evening.seconds_left(self) -> Int { @ticks_left.ceil_div(ticks_per_second) }
 

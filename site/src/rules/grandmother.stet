@@ -17,8 +17,7 @@ pub fn take_turn(edit evening: Evening) {
     if wants_another_pass(evening) { evening.pour_again() } else { evening.weigh() }
   }
 
-  is_wind_good = evening.plan.judge(evening.wind.speed_at(0.0)) == :good
-  evening.tick(is_wind_good and evening.basket.tilt < usual_tilt)
+  evening.tick(evening.verdict() == :good and evening.basket.tilt < usual_tilt)
 }
 
 // An evening in which she has just got going.

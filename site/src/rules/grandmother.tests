@@ -17,7 +17,8 @@ fn watchful_score(plan: Plan, number: WindNumber) -> Int {
   var evening = Evening(plan, number)
   while evening.phase != :weighed {
     evening.weigh()
-    is_good = [0.0, 0.5].all(ahead => plan.judge(evening.wind.speed_in(ahead)) == :good)
+    is_good =
+      [0.0, 0.5].all(ahead => plan.judge(evening.lift, evening.wind.speed_in(ahead)) == :good)
     evening.tick(is_good and evening.basket.tilt < 0.7)
   }
 

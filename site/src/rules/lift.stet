@@ -43,5 +43,7 @@ pub spec fn Lift.follows(self, earlier: Lift) -> Bool {
     and (@asked.step - @step).abs() == max((@asked.step - earlier.step).abs() - 1, 0)
 }
 
+pub fn Lift.lip_height(self) -> LipHeight { meters_at(@step) }
+
 // Sixty steps come to 0.7 m.
-pub fn Lift.lip_height(self) -> LipHeight { F64(1260 + 7 * @step) / 600.0 }
+pub fn meters_at(step: Step) -> LipHeight { F64(1260 + 7 * step) / 600.0 }

@@ -1,9 +1,11 @@
 // The five evenings that can be played.
 import ./crop { Crop }
+import ./lift { Height, Lift, meters_at }
 import ./span { Span, span }
 import ./weather { Weather }
 
-// `breeze` is the range of wind speeds that cleans the crop well, and `seconds` is the daylight.
+// `breeze` is the range of wind speeds that cleans the crop well from the middle height, and
+// `seconds` is the daylight.
 pub table Plan | crop: Crop | weather: Weather | breeze: Span     | seconds: Size {
   wheat        | :wheat     | :gentle          | span(2.3, 3.3)   | 80
   rice         | :rice      | :fitful          | span(2.15, 3.1)  | 75
@@ -12,10 +14,38 @@ pub table Plan | crop: Crop | weather: Weather | breeze: Span     | seconds: Siz
   barley       | :barley    | :stormy          | span(2.5, 3.6)   | 60
 }
 
+// The longer a grain falls, the less wind it takes to carry it off the mat.
+pub table breeze_of(plan: Plan, height: Height) -> Span {
+  _       | :middle => plan.breeze
+  :wheat  | :high   => span(1.7, 2.45)
+  :wheat  | :low    => span(3.3, 4.5)
+  :rice   | :high   => span(1.55, 2.2)
+  :rice   | :low    => span(3.1, 4.15)
+  :millet | :high   => span(1.05, 1.5)
+  :millet | :low    => span(2.15, 2.95)
+  :beans  | :high   => span(3.55, 4.65)
+  :beans  | :low    => span(6.15, 7.75)
+  :barley | :high   => span(1.85, 2.65)
+  :barley | :low    => span(3.6, 4.8)
+}
+
+// Between two heights, the breeze is a blend of theirs. The wind that's needed goes by one over the
+// height, so it changes fastest near the ground.
+pub fn Plan.breeze_for(self, lift: Lift) -> Span {
+  end: Height = if lift.step > 0 { :high } else { :low }
+  far = breeze_of(self, end)
+  share = F64(lift.step) / F64(end.step) * (meters_at(end.step) / lift.lip_height())
+  span(
+    @breeze.low * (1.0 - share) + far.low * share,
+    @breeze.high * (1.0 - share) + far.high * share,
+  )
+}
+
 pub type Verdict = weak | good | wild
 
-pub fn Plan.judge(self, wind_speed: F64) -> Verdict {
-  if wind_speed < @breeze.low { :weak } else if wind_speed > @breeze.high { :wild } else { :good }
+pub fn Plan.judge(self, lift: Lift, wind_speed: F64) -> Verdict {
+  breeze = @breeze_for(lift)
+  if wind_speed < breeze.low { :weak } else if wind_speed > breeze.high { :wild } else { :good }
 }
 
 pub fn Plan.next(self) -> Plan? { Plan.all.get(Int(self) + 1) }

@@ -1,13 +1,14 @@
 // The wind at the basket, on a scale that's colored like the grass, and the stream's thickness.
 import ../paint/grass
+import ../rules/lift { Lift }
 import ../rules/plan { Plan }
 import ../rules/span { span }
 import ../words
 
 const bands = 48
 
-pub view Gauge(plan: Plan, wind_speed: F64, tilt: F64) {
-  verdict = plan.judge(wind_speed)
+pub view Gauge(plan: Plan, lift: Lift, wind_speed: F64, tilt: F64) {
+  verdict = plan.judge(lift, wind_speed)
 
   <section class="gauge panel" aria-label="Wind at the basket">
     <p>

@@ -17,6 +17,7 @@ pub view Hud() {
     <Daylight/>
     <Gauge
       plan={game.evening.plan}
+      lift={game.evening.lift}
       wind_speed={game.evening.wind.speed_at(0.0)}
       tilt={game.evening.basket.tilt}
     />
