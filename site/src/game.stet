@@ -5,6 +5,7 @@ import ./records
 import ./rules/evening { Evening, WindNumber }
 import ./rules/flight { tick_seconds }
 import ./rules/grandmother
+import ./rules/lift { Direction }
 import ./rules/plan { Plan }
 import ./rules/weighing { stars_for }
 import ./sound
@@ -104,6 +105,8 @@ task pause_when_away {
     if @evening.phase == :waiting { grip.release_all() } else { pause() }
   }
 }
+
+pub fn move_basket(direction: Direction) { @evening.move_basket(direction) }
 
 pub fn pour_again() { @evening.pour_again() }
 

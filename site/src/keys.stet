@@ -4,9 +4,11 @@ import ./game
 import ./grip
 import ./sound
 
-pub type Shortcut = pour_again | weigh | pause | sound
+pub type Shortcut = raise | lower | pour_again | weigh | pause | sound
 
 pub const commands: List<Command<Shortcut>> = [
+  Command { id: :raise, label: "Raise the basket", keys: "up" },
+  Command { id: :lower, label: "Lower the basket", keys: "down" },
   Command { id: :pour_again, label: "Pour the heap again", keys: "a" },
   Command { id: :weigh, label: "Weigh the heap", keys: "w" },
   Command { id: :pause, label: "Pause", keys: "p" },
@@ -15,11 +17,18 @@ pub const commands: List<Command<Shortcut>> = [
 
 var listener = shortcuts.Listener()
 
+// Whether the last key to go down, which is the one that repeats, moved the basket.
+var did_move_basket = false
+
 // A held key repeats, and the browser would take a repeat of Space or Escape for a press on
-// whatever screen has come up since. A dialog keeps its keys from the page, so each has to call
-// this too.
+// whatever screen has come up since, or scroll it for an arrow. A dialog keeps its keys from the
+// page, so each has to call this too.
 pub fn disarm_repeat(event: KeyEvent) {
-  if event.repeat and event.key is " " | "Escape" { event.prevent_default() }
+  if not event.repeat {
+    @did_move_basket = false
+  } else if @did_move_basket or event.key is " " | "Escape" {
+    event.prevent_default()
+  }
 }
 
 pub fn press(event: KeyEvent) {
@@ -41,7 +50,10 @@ pub fn press(event: KeyEvent) {
   }
 
   shortcut = @listener.press(event, commands) else return
+  @did_move_basket = shortcut is :raise | :lower
   match shortcut {
+    :raise => game.move_basket(:up)
+    :lower => game.move_basket(:down)
     :pour_again => game.pour_again()
     :weigh => game.weigh()
     :pause => game.pause()
@@ -52,12 +64,14 @@ pub fn press(event: KeyEvent) {
 // A dialog keeps its keys from the page, so the pause menu passes them here.
 pub fn press_in_pause(event: KeyEvent) {
   disarm_repeat(event)
-  if event.repeat { return }
+
+  // Here the arrows are left to scroll the menu.
+  if event.repeat or event.key is "ArrowUp" | "ArrowDown" { return }
   shortcut = @listener.press(event, commands) else return
   match shortcut {
     :pause => game.resume()
     :sound => sound.toggle()
-    :pour_again | :weigh => {}
+    :raise | :lower | :pour_again | :weigh => {}
   }
 }
 

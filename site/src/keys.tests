@@ -6,8 +6,8 @@ import ./rules/evening { Evening }
 
 with test_tabs
 
-// Each of these presses a button, closes a dialog or is a shortcut.
-fn every_key() -> Str { each("space", "escape", "enter", "p", "m") }
+// Each of these presses a button, closes or scrolls a dialog, or is a shortcut.
+fn every_key() -> Str { each("space", "escape", "enter", "p", "m", "down") }
 
 // The window is so low that the result can scroll, which would move its buttons.
 fn expect_ignored(tab: BrowserTab, key: Str) {

@@ -75,3 +75,17 @@ pub fn pour_until_choice(tab: BrowserTab) {
   expect becomes_true(20s, () => tab.count(css(".choice")) == 1)
   tab.key_up("space")
 }
+
+// Where a point of the field is in the window, in pixels. At least 4.9 m by 4.5 m are in view.
+pub fn pixel_of(tab: BrowserTab, x: F64, y: F64) -> (F64, F64) {
+  canvas = tab.bounding_box(css("canvas"))
+  meter = min(canvas.width / 4.9, canvas.height / 4.5)
+  (0.6 * canvas.width + x * meter, 0.73 * canvas.height - y * meter)
+}
+
+// Whether the basket's dark rim is painted at this height, just behind its lip.
+pub fn is_lip_at(tab: BrowserTab, meters: F64) -> Bool {
+  (x, y) = pixel_of(tab, -0.02, meters + 0.002)
+  pixel = tab.color_at(css("canvas"), x.floor(), y.floor())
+  (pixel.r - 0x6b).abs() + (pixel.g - 0x3d).abs() + (pixel.b - 0x1c).abs() < 30
+}

@@ -11,6 +11,7 @@ import ./grains
 import ./kernels { Kernels }
 import ./meadow { Meadow, shows_wind }
 import ./sky
+import ./stance { Stance }
 import ./tufts { Tufts }
 import ./wicker { Pose }
 import ./winnower { Outfit }
@@ -35,6 +36,10 @@ pub fn Scene.paint(edit self, evening: Evening, is_title: Bool) {
   // And the grain that's painted in the air is that same evening's.
   claim before grains.paint_air(air: air) { identical(air, evening.floor.air[..]) }
   claim grains.paint_air.calls.size == 1
+
+  // So is the basket.
+  claim before wicker.paint(pose: pose) { shows_lip(evening, pose) }
+  claim wicker.paint.calls.size == 1
 
   @fit_window()
   if @kernels.crop != evening.plan.crop { @kernels = Kernels(evening.plan.crop) }
@@ -61,21 +66,36 @@ pub fn Scene.paint(edit self, evening: Evening, is_title: Bool) {
 
 fn paint_winnowing(pen: Pen, kernels: Kernels, evening: Evening, outfit: Outfit) {
   (floor, wind) = (evening.floor, evening.wind)
-  progress = if evening.phase is :gathering(done) { F64(done) / F64(gathering_ticks) } else { 0.0 }
-
-  // She lowers the basket to take in the heap, and then lifts it again.
-  lowered = span(0.0, 0.2).ease(progress) - span(0.8, 1.0).ease(progress)
+  progress = gathering_progress(evening)
   gathered = span(0.1, 0.82).share(progress)
-  lip = vec2(0.0, evening.lift.lip_height())
-  pose = Pose { lip: lip + vec2(0.12, -0.8) * lowered, angle: 0.55 * evening.basket.tilt.sqrt() }
+  (pose, stance) = (pose_of(evening), Stance(evening.lift.lip_height()))
   load = if progress > 0.0 { grains_of(floor.mat) } else { floor.basket }
   arrived = if progress > 0.0 { span(0.3, 1.0).share(gathered) } else { 1.0 }
 
-  winnower.paint(pen, outfit, pose.place(-0.25, -0.1), wind.speed_at(-0.7), wind.seconds)
+  winnower.paint(pen, outfit, stance, pose.place(-0.25, -0.1), wind.speed_at(-0.7), wind.seconds)
   grains.paint_heap(pen, kernels, floor.mat, gathered, pose.place(-0.3, 0.0))
   grains.paint_air(pen, kernels, floor.air)
   wicker.paint(pen, pose, kernels, load, arrived * F64(load.size) / F64(floor.harvest.size))
-  winnower.paint_near_arm(pen, pose.place(-0.36, -0.13))
+  winnower.paint_near_arm(pen, stance, pose.place(-0.36, -0.13))
+}
+
+fn gathering_progress(evening: Evening) -> F64 {
+  if evening.phase is :gathering(done) { F64(done) / F64(gathering_ticks) } else { 0.0 }
+}
+
+// Whenever grain can leave it, the basket's lip is drawn just where the rules have it.
+spec fn shows_lip(evening: Evening, pose: Pose) -> Bool {
+  evening.phase is :gathering(_) or identical(pose.lip, vec2(0.0, evening.lift.lip_height()))
+}
+
+fn pose_of(evening: Evening) -> Pose {
+  (height, angle) = (evening.lift.lip_height(), 0.55 * evening.basket.tilt.sqrt())
+  if evening.phase is not :gathering(_) { return Pose { lip: vec2(0.0, height), angle } }
+
+  // She dips the basket to take in the heap, as far as the height below, and then lifts it again.
+  progress = gathering_progress(evening)
+  dip = span(0.0, 0.2).ease(progress) - span(0.8, 1.0).ease(progress)
+  Pose { lip: vec2(0.12 * dip, height - 0.7 * span(1.4, 2.1).share(height) * dip), angle }
 }
 
 fn Scene.fit_window(edit self) {

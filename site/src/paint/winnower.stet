@@ -1,13 +1,11 @@
-// The woman on her stool. Her skirt and sash blow in the same wind as the grass.
+// The woman on her ladder. Her skirt and sash blow in the same wind as the grass.
 import browser
 import vectors { Vec2, vec2 }
 import ./brush { Pen, glow, line, oval, polygon }
 import ./color { hex }
 import ./grass
+import ./stance { Stance, middle, rungs, upright_hem, upright_waist }
 
-const middle = -0.72
-const stool_height = 0.34
-const shoulder = vec2(-0.69, 1.63)
 const arm_bone = 0.315
 
 const skin = "#b9744a"
@@ -21,41 +19,61 @@ pub const player = Outfit { hair: "#2b1a16", scarf: "#c8402e", skirt: "#1f5560" 
 pub const grandmother = Outfit { hair: "#e8e4e0", scarf: "#3b4f94", skirt: "#7a2c3a" }
 
 // This is all of her but the near arm, which goes in front of the basket.
-pub fn paint(pen: Pen, outfit: Outfit, far_hand: Vec2<F64>, wind_speed: F64, seconds: F64) {
+pub fn paint(pen: Pen, outfit: Outfit, stance: Stance, far_hand: Vec2<F64>, wind_speed: F64, seconds: F64) {
   lean = grass.lean_in(wind_speed)
-  paint_stool(pen)
-  paint_arm(pen, far_hand, shaded_skin, shaded_blouse)
+  paint_ladder(pen)
+  paint_leg(pen, stance.hem, stance.far_foot, 0.05, shaded_skin)
+  paint_leg(pen, stance.hem, stance.near_foot, -0.08, skin)
+  paint_arm(pen, stance.shoulder(), far_hand, shaded_skin, shaded_blouse)
+
+  // The skirt slants from wherever her waist is to wherever its hem is.
+  pen.save()
+  slant = (stance.waist - stance.hem) / (upright_waist.y - upright_hem.y)
+  pen.transform(1, 0, slant.x, slant.y, stance.hem.x, stance.hem.y)
+  pen.translate(-upright_hem.x, -upright_hem.y)
   paint_skirt(pen, outfit, lean, seconds)
+  pen.restore()
+
+  pen.save()
+  pen.translate(stance.waist.x, stance.waist.y)
+  pen.rotate(-stance.bow)
+  pen.translate(-upright_waist.x, -upright_waist.y)
   paint_blouse(pen, outfit)
   paint_head(pen, outfit)
+  pen.restore()
+
   pen.stroke_style = outfit.scarf
-  paint_ribbon(pen, vec2(middle + 0.1, 1.27), 0.5, lean, seconds)
-  paint_ribbon(pen, vec2(middle + 0.1, 1.26), 0.36, lean * 0.85, seconds + 1.7)
+  paint_ribbon(pen, stance.waist + vec2(0.1, -0.01 - 0.1 * stance.bow), 0.5, lean, seconds)
+  paint_ribbon(pen, stance.waist + vec2(0.1, -0.02 - 0.1 * stance.bow), 0.36, lean * 0.85, seconds + 1.7)
 }
 
-pub fn paint_near_arm(pen: Pen, hand: Vec2<F64>) { paint_arm(pen, hand, skin, blouse) }
+pub fn paint_near_arm(pen: Pen, stance: Stance, hand: Vec2<F64>) {
+  paint_arm(pen, stance.shoulder(), hand, skin, blouse)
+}
 
-fn paint_stool(pen: Pen) {
+fn paint_ladder(pen: Pen) {
   glow(pen, middle + 0.15, -0.01, 0.55, 0.08, hex(0x1c0f0c), 0.7)
   pen.stroke_style = "#33201a"
-  line(pen, 0.04, [(middle, 0.3), (middle + 0.01, 0.04)])
+  line(pen, 0.04, [(middle, 1.0), (middle + 0.01, 0.04)])
   pen.stroke_style = "#94643c"
   for side in [-1.0, 1.0] {
-    line(pen, 0.04, [(middle + side * 0.13, 0.3), (middle + side * 0.2, -0.02)])
+    line(pen, 0.04, [(middle + side * 0.15, 1.0), (middle + side * 0.25, -0.02)])
   }
 
-  line(pen, 0.025, [(middle - 0.17, 0.12), (middle + 0.17, 0.12)])
   pen.stroke_style = "#b07c4a"
-  line(pen, 0.05, [(middle - 0.2, stool_height - 0.025), (middle + 0.2, stool_height - 0.025)])
-  for (offset, color) in [(0.05, shaded_skin), (-0.08, skin)] {
-    pen.stroke_style = color
-    ankle = middle + offset
-    line(pen, 0.055, [
-      (ankle, 0.65),
-      (ankle, stool_height + 0.03),
-      (ankle + 0.09, stool_height + 0.025),
-    ])
+  for height in rungs {
+    half_width = 0.27 - 0.09 * height
+    line(pen, 0.05, [(middle - half_width, height - 0.025), (middle + half_width, height - 0.025)])
   }
+}
+
+fn paint_leg(pen: Pen, hem: Vec2<F64>, foot: Vec2<F64>, offset: F64, color: Str) {
+  pen.stroke_style = color
+  line(pen, 0.055, [
+    (hem.x + offset, hem.y + 0.13),
+    (foot.x + offset, foot.y + 0.03),
+    (foot.x + offset + 0.09, foot.y + 0.025),
+  ])
 }
 
 fn paint_skirt(pen: Pen, outfit: Outfit, lean: F64, seconds: F64) {
@@ -125,7 +143,7 @@ fn paint_head(pen: Pen, outfit: Outfit) {
 }
 
 // The elbow is wherever it has to be for both bones to keep their length.
-fn paint_arm(pen: Pen, hand: Vec2<F64>, arm_color: Str, sleeve_color: Str) {
+fn paint_arm(pen: Pen, shoulder: Vec2<F64>, hand: Vec2<F64>, arm_color: Str, sleeve_color: Str) {
   reach = hand - shoulder
   bend = max(arm_bone * arm_bone - reach.dot(reach) / 4.0, 0.0).sqrt()
   elbow = shoulder + reach / 2.0 + vec2(reach.y, -reach.x).normalize_or_zero() * bend

@@ -1,0 +1,28 @@
+import ../rules/lift { Direction }
+
+type Press = Direction?
+
+// Each choice is followed for a quarter of a second, by someone who pours again whenever she can.
+test "the basket that's drawn never jumps, stays between Low and High, and is within her reach" (
+  presses: List<Press>,
+) {
+  set_time_limit(120s)
+  var evening = Evening(:wheat, 1)
+  var before = pose_of(evening).lip
+  for tick in 0..1200 {
+    if tick % 15 == 0
+        and presses.size > 0
+        and presses[tick / 15 % presses.size] is some(direction) {
+      evening.move_basket(direction)
+    }
+
+    evening.pour_again()
+    evening.tick(true)
+    pose = pose_of(evening)
+    expect 1.4 - 1e-9 <= pose.lip.y <= 2.8 and (pose.lip - before).length() < 0.05
+    expect (pose.place(-0.36, -0.13) - Stance(evening.lift.lip_height()).shoulder()).length() < 0.64
+    before = pose.lip
+  }
+
+  expect evening.earlier_passes.size == 1
+}
