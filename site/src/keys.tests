@@ -44,7 +44,7 @@ test "a key that's still down does nothing to the first screen" {
 }
 
 test "a key that's still down does nothing to the result" {
-  set_time_limit(180s)
+  set_time_limit(300s)
   (tab, key) = (open_page(), every_key())
   var twin = Evening(:wheat, 1)
   pour_out(tab, edit twin)

@@ -1,5 +1,6 @@
 // What the page calls things, and the advice that it gives.
 import ./rules/evening { Evening }
+import ./rules/lift { Height }
 import ./rules/plan { Plan, Verdict }
 import ./rules/weighing { Permille, Stars }
 
@@ -18,6 +19,12 @@ pub table name_of(verdict: Verdict) -> Str {
   :weak => "Too weak"
   :good => "Just right"
   :wild => "Too wild"
+}
+
+pub table name_of_height(height: Height) -> Str {
+  :low    => "Low"
+  :middle => "Middle"
+  :high   => "High"
 }
 
 // From this tilt on, the stream is thick enough to hide many of its husks.

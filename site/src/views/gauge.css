@@ -29,6 +29,15 @@ svg { display: block; width: 100%; height: 100%; border-radius: 1rem }
   background: white;
 }
 
+.breezes { position: relative; height: 0.8rem; margin-top: -0.2rem; color: var(--faded); font-size: 0.75rem; line-height: 1.3 }
+
+/* The breezes overlap a little, so Middle's mark is above the other two. */
+.breeze { position: absolute; display: flex; justify-content: center; border-top: 2px solid }
+.breeze.middle { top: -3px; padding-top: 3px }
+.breeze.high { justify-content: end }
+.breeze.high span { margin-right: 0.7em }
+.breeze[aria-current=true] { color: var(--gold) }
+
 label { display: flex; align-items: center; gap: 0.6rem }
 
 meter { flex: 1; height: 0.35rem; --fill: var(--gold); background: var(--hairline) }

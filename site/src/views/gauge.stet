@@ -1,14 +1,15 @@
 // The wind at the basket, on a scale that's colored like the grass, and the stream's thickness.
 import ../paint/grass
-import ../rules/lift { Lift }
-import ../rules/plan { Plan }
-import ../rules/span { span }
+import ../rules/lift { Height, Lift }
+import ../rules/plan { Plan, breeze_of }
+import ../rules/span { Span, span }
 import ../words
 
 const bands = 48
 
 pub view Gauge(plan: Plan, lift: Lift, wind_speed: F64, tilt: F64) {
   verdict = plan.judge(lift, wind_speed)
+  (from, width) = stretch_of(plan, plan.breeze_for(lift))
 
   <section class="gauge panel" aria-label="Wind at the basket">
     <p>
@@ -17,8 +18,10 @@ pub view Gauge(plan: Plan, lift: Lift, wind_speed: F64, tilt: F64) {
     </p>
     <div class="scale">
       <Sheens plan={plan}/>
+      <span class="bracket" style.left="{from}%" style.width="{width}%"></span>
       <span class="needle" style.left="{percent_along(plan, wind_speed)}%"></span>
     </div>
+    <Breezes plan={plan} asked={lift.asked}/>
     <label>
       "Stream"
       <meter class.thick={tilt >= words.thick_tilt} value={tilt}></meter>
@@ -27,18 +30,32 @@ pub view Gauge(plan: Plan, lift: Lift, wind_speed: F64, tilt: F64) {
 }
 
 view Sheens(plan: Plan) {
-  (from, to) = (percent_along(plan, plan.breeze.low), percent_along(plan, plan.breeze.high))
-
   <svg viewBox="0 0 {bands} 1" preserveAspectRatio="none" aria-hidden="true">
     for band in 0..bands {
       color = grass.color_in(fastest_shown(plan) * (F64(band) + 0.5) / F64(bands))
       <rect x={band} width="1.5" height="1" fill="rgb({color.red} {color.green} {color.blue})"/>
     }
   </svg>
-  <span class="bracket" style.left="{from}%" style.width="{(to - from).round_to(1)}%"></span>
 }
 
-// The crop's own breeze is in the middle of the scale.
+view Breezes(plan: Plan, asked: Height) {
+  <div class="breezes">
+    for height in Height.all.reversed() {
+      (from, width) = stretch_of(plan, breeze_of(plan, height))
+      <div class="breeze {height.name}" aria-current={height == asked} style.left="{from}%" style.width="{width}%">
+        <span>{words.name_of_height(height)}</span>
+      </div>
+    }
+  </div>
+}
+
+// Where a breeze begins on the scale, and how wide it is, in percent.
+fn stretch_of(plan: Plan, breeze: Span) -> (F64, F64) {
+  (from, to) = (percent_along(plan, breeze.low), percent_along(plan, breeze.high))
+  (from, (to - from).round_to(1))
+}
+
+// The crop's breeze at Middle is in the middle of the scale.
 fn fastest_shown(plan: Plan) -> F64 { plan.breeze.low + plan.breeze.high }
 
 fn percent_along(plan: Plan, wind_speed: F64) -> F64 {

@@ -1,4 +1,4 @@
-import test_tabs { BrowserTab, css }
+import test_tabs { BrowserTab, css, wait }
 import ../paint/eye
 import ../player { fill_of, open_page, pour_out, shown_counts, spend, text_of, true_counts }
 import ../rules/evening { Evening }
@@ -67,6 +67,31 @@ test "the gauge and the advice follow the wind at the basket" {
 
   expect seen.size == 3
   expect tab.attribute(css(".bracket"), "style") == "left: 41.1%; width: 17.8%;"
+}
+
+test "the gauge marks all three breezes, and its bracket and verdict follow the basket" {
+  set_time_limit(120s)
+  tab = open_page(address: "/?crop=wheat&wind=77")
+  (high, middle, low) =
+    ("left: 30.4%; width: 13.4%;", "left: 41.1%; width: 17.8%;", "left: 58.9%; width: 21.5%;")
+  for (name, place) in [("High", high), ("Middle", middle), ("Low", low)] {
+    expect tab.attribute(css(".breeze", text: name), "style") == place
+  }
+
+  // The wind stays at about 2.6 m/s from here on.
+  wait(3s)
+  expect text_of(tab, ".verdict, .breeze[aria-current=true]") == "Just right|Middle"
+  tab.press("down")
+  wait(500ms)
+  expect tab.attribute(css(".bracket"), "style") == "left: 48.2%; width: 19.3%;"
+  wait(500ms)
+  expect tab.attribute(css(".bracket"), "style") == low
+  expect text_of(tab, ".verdict, .breeze[aria-current=true]") == "Too weak|Low"
+  tab.press("up")
+  tab.press("up")
+  wait(2s)
+  expect tab.attribute(css(".bracket"), "style") == high
+  expect text_of(tab, ".verdict, .breeze[aria-current=true]") == "Too wild|High"
 }
 
 test "the gauge's scale has the crop's color inside its bracket, and not at either end" {
