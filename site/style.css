@@ -15,7 +15,7 @@
   background: var(--night);
 }
 
-@media (max-width: 359px) {
+@media (max-width: 359px), (max-width: 700px) and (max-height: 659px) {
   :root { font-size: 14px; --font-size: 1rem }
 }
 

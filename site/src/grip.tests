@@ -23,7 +23,8 @@ test "the basket pours for as long as Space is held" {
 test "a press on the gauge pours too, and it stops when both the mouse and the key let go" {
   set_time_limit(120s)
   tab = open_page()
-  tab.point_at(css("canvas"), 240.0, 30.0)
+  gauge = tab.bounding_box(css(".gauge"))
+  tab.point_at(css("canvas"), gauge.x + 50.0, gauge.y + 30.0)
   tab.pointer_down()
   expect is_pouring(tab)
   tab.key_down("space")

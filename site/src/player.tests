@@ -1,5 +1,6 @@
 // Helpers for the page tests.
 import test_tabs { BrowserTab, becomes_true, css, open_blank_tab, wait }
+import ./paint/camera { Camera, headroom_in }
 import ./paint/color { Color }
 import ./rules/evening { Evening }
 import ./rules/grain { Grain }
@@ -76,16 +77,21 @@ pub fn pour_until_choice(tab: BrowserTab) {
   tab.key_up("space")
 }
 
-// Where a point of the field is in the window, in pixels. At least 4.9 m by 4.5 m are in view.
+// Where a point of the field is in the window, in pixels.
 pub fn pixel_of(tab: BrowserTab, x: F64, y: F64) -> (F64, F64) {
   canvas = tab.bounding_box(css("canvas"))
-  meter = min(canvas.width / 4.9, canvas.height / 4.5)
-  (0.6 * canvas.width + x * meter, 0.73 * canvas.height - y * meter)
+  headroom = headroom_in(canvas.width.to_int_clamped(1, 9999), canvas.height.to_int_clamped(1, 9999))
+  camera = Camera(canvas.width, canvas.height, headroom: headroom)
+  ((x - camera.left) * camera.pixels_per_meter, (camera.top - y) * camera.pixels_per_meter)
 }
 
-// Whether the basket's dark rim is painted at this height, just behind its lip.
-pub fn is_lip_at(tab: BrowserTab, meters: F64) -> Bool {
-  (x, y) = pixel_of(tab, -0.02, meters + 0.002)
-  pixel = tab.color_at(css("canvas"), x.floor(), y.floor())
-  (pixel.r - 0x6b).abs() + (pixel.g - 0x3d).abs() + (pixel.b - 0x1c).abs() < 30
+// Whether the basket's dark rim is painted within a pixel of this point of the field.
+pub fn is_rim_at(tab: BrowserTab, x: F64, y: F64) -> Bool {
+  (across, down) = pixel_of(tab, x, y)
+  [0.0, -1.0, 1.0].any(offset => {
+    pixel = tab.color_at(css("canvas"), across, down + offset)
+    (pixel.r - 0x6b).abs() + (pixel.g - 0x3d).abs() + (pixel.b - 0x1c).abs() < 30
+  })
 }
+
+pub fn is_lip_at(tab: BrowserTab, meters: F64) -> Bool { is_rim_at(tab, -0.02, meters) }

@@ -5,7 +5,7 @@ import ../rules/evening { Evening, gathering_ticks }
 import ../rules/floor { grains_of }
 import ../rules/span { span }
 import ./brush { Pen }
-import ./camera { Camera }
+import ./camera { Camera, headroom_in }
 import ./color { hex }
 import ./grains
 import ./kernels { Kernels }
@@ -104,7 +104,7 @@ fn Scene.fit_window(edit self) {
   sharpness = min(window.device_pixel_ratio, (most_pixels / area).sqrt())
   width = (F64(css_width) * sharpness).to_int_clamped(1, 10_000)
   height = (F64(css_height) * sharpness).to_int_clamped(1, 10_000)
-  camera = Camera(F64(width), F64(height))
+  camera = Camera(F64(width), F64(height), headroom: headroom_in(css_width, css_height) * sharpness)
   if camera == @camera { return }
   @pen.canvas.width = width
   @pen.canvas.height = height

@@ -11,7 +11,13 @@ pub const upright_waist = vec2(middle, 1.28)
 pub const upright_hem = vec2(middle, 0.52)
 
 // `bow` is how far she leans forward from the waist, in radians.
-pub data Stance { waist: Vec2<F64>, hem: Vec2<F64>, bow: F64, far_foot: Vec2<F64>, near_foot: Vec2<F64> }
+pub data Stance {
+  waist: Vec2<F64>,
+  hem: Vec2<F64>,
+  bow: F64,
+  far_foot: Vec2<F64>,
+  near_foot: Vec2<F64>,
+}
 
 pub fn Stance.new(lip: LipHeight) -> Stance {
   (climb, stoop) = (span(2.1, 2.8).share(lip), 1.0 - span(1.4, 2.1).share(lip))

@@ -19,7 +19,14 @@ pub const player = Outfit { hair: "#2b1a16", scarf: "#c8402e", skirt: "#1f5560" 
 pub const grandmother = Outfit { hair: "#e8e4e0", scarf: "#3b4f94", skirt: "#7a2c3a" }
 
 // This is all of her but the near arm, which goes in front of the basket.
-pub fn paint(pen: Pen, outfit: Outfit, stance: Stance, far_hand: Vec2<F64>, wind_speed: F64, seconds: F64) {
+pub fn paint(
+  pen: Pen,
+  outfit: Outfit,
+  stance: Stance,
+  far_hand: Vec2<F64>,
+  wind_speed: F64,
+  seconds: F64,
+) {
   lean = grass.lean_in(wind_speed)
   paint_ladder(pen)
   paint_leg(pen, stance.hem, stance.far_foot, 0.05, shaded_skin)
@@ -44,7 +51,13 @@ pub fn paint(pen: Pen, outfit: Outfit, stance: Stance, far_hand: Vec2<F64>, wind
 
   pen.stroke_style = outfit.scarf
   paint_ribbon(pen, stance.waist + vec2(0.1, -0.01 - 0.1 * stance.bow), 0.5, lean, seconds)
-  paint_ribbon(pen, stance.waist + vec2(0.1, -0.02 - 0.1 * stance.bow), 0.36, lean * 0.85, seconds + 1.7)
+  paint_ribbon(
+    pen,
+    stance.waist + vec2(0.1, -0.02 - 0.1 * stance.bow),
+    0.36,
+    lean * 0.85,
+    seconds + 1.7,
+  )
 }
 
 pub fn paint_near_arm(pen: Pen, stance: Stance, hand: Vec2<F64>) {

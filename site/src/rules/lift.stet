@@ -1,5 +1,5 @@
-// How high the basket is held. It's counted in whole steps of one tick's travel, so that it comes to
-// rest exactly at each height.
+// How high the basket is held. It's counted in whole steps of one tick's travel, so that it comes
+// to rest exactly at each height.
 
 pub type Step = Int where -60 <= it <= 60
 
@@ -19,9 +19,7 @@ pub type Lift { pub readonly step: Step = 0, pub readonly asked: Height = :middl
 pub fn Lift.new() -> Lift { Lift {} }
 
 // Asks for the next height from the one that was last asked for.
-pub fn Lift.ask(edit self, direction: Direction) {
-  @asked = next_height(@asked, direction)
-}
+pub fn Lift.ask(edit self, direction: Direction) { @asked = next_height(@asked, direction) }
 
 table next_height(height: Height, direction: Direction) -> Height {
   :low  | :up   => :middle

@@ -8,6 +8,12 @@ strong { color: var(--gold) }
 
 button { flex: 1; min-height: 2.8rem; padding-inline: 0.5rem }
 
+/* On a small screen, this has to fit above the basket, or below the gauge. */
+@media (max-width: 700px) {
+  .choice { gap: 0.4rem; padding: 0.55rem 0.7rem }
+  p { font-size: 0.95rem }
+}
+
 @media (hover: none) {
   kbd { display: none }
 }

@@ -29,7 +29,7 @@ svg { display: block; width: 100%; height: 100%; border-radius: 1rem }
   background: white;
 }
 
-.breezes { position: relative; height: 0.8rem; margin-top: -0.2rem; color: var(--faded); font-size: 0.75rem; line-height: 1.3 }
+.breezes { position: relative; height: 0.8rem; color: var(--faded); font-size: 0.75rem; line-height: 1.3 }
 
 /* The breezes overlap a little, so Middle's mark is above the other two. */
 .breeze { position: absolute; display: flex; justify-content: center; border-top: 2px solid }
@@ -45,3 +45,10 @@ meter::-webkit-meter-bar { background: none }
 meter.thick { --fill: var(--ember) }
 meter::-webkit-meter-optimum-value { background: var(--fill); transition: none }
 meter::-moz-meter-bar { background: var(--fill) }
+
+@media (max-width: 700px) and (orientation: portrait) {
+  .gauge { grid-template-columns: 10rem 1fr; column-gap: 1rem }
+  .scale, .breezes { grid-column: 1 / -1 }
+  label { grid-area: 1 / 2; align-self: end }
+  meter { min-width: 0 }
+}

@@ -42,7 +42,12 @@ view Breezes(plan: Plan, asked: Height) {
   <div class="breezes">
     for height in Height.all.reversed() {
       (from, width) = stretch_of(plan, breeze_of(plan, height))
-      <div class="breeze {height.name}" aria-current={height == asked} style.left="{from}%" style.width="{width}%">
+      <div
+        class="breeze {height.name}"
+        aria-current={height == asked}
+        style.left="{from}%"
+        style.width="{width}%"
+      >
         <span>{words.name_of_height(height)}</span>
       </div>
     }

@@ -8,19 +8,22 @@ import ../sound
 import ../words
 import ./choice { Choice }
 import ./gauge { Gauge }
+import ./height_buttons { HeightButtons }
 
 pub view Hud() {
   live ledger = Ledger.of(game.evening.floor)
   live advice = words.advice(game.evening, grip.is_held)
 
   <div class="hud">
-    <Daylight/>
-    <Gauge
-      plan={game.evening.plan}
-      lift={game.evening.lift}
-      wind_speed={game.evening.wind.speed_at(0.0)}
-      tilt={game.evening.basket.tilt}
-    />
+    <div class="upwind">
+      <Daylight/>
+      <Gauge
+        plan={game.evening.plan}
+        lift={game.evening.lift}
+        wind_speed={game.evening.wind.speed_at(0.0)}
+        tilt={game.evening.basket.tilt}
+      />
+    </div>
     <dl class="figures panel">
       <div>
         <dt>"Heap purity"</dt>
@@ -32,6 +35,7 @@ pub view Hud() {
     </dl>
     if game.evening.phase == :resting { <Choice/> } else { <p class="advice panel">{@advice}</p> }
     <Controls/>
+    <HeightButtons/>
     <dl class="ledger panel">
       <Place name="In the basket" tally={@ledger.basket}/>
       <Place name="In the air" tally={@ledger.air}/>

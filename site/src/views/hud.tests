@@ -1,6 +1,8 @@
-import test_tabs { BrowserTab, css, wait }
+import test_tabs { BoundingBox, BrowserTab, css, wait }
 import ../paint/eye
-import ../player { fill_of, open_page, pour_out, shown_counts, spend, text_of, true_counts }
+import ../player {
+  fill_of, is_rim_at, open_page, pixel_of, pour_out, shown_counts, spend, text_of, true_counts,
+}
 import ../rules/evening { Evening }
 import ../rules/floor { grains_of }
 import ../rules/grain { Grain, Kind }
@@ -114,7 +116,7 @@ test "the gauge's scale has the crop's color inside its bracket, and not at eith
   expect seen[0] == "green" and seen[1] == name and seen[2] != name
 }
 
-test "nothing overlaps or runs off the screen, on a phone or a desktop" {
+test "nothing overlaps, covers the basket or runs off the screen, on a phone or a desktop" {
   set_time_limit(120s)
   tab = open_page()
   var twin = Evening(:wheat, 1)
@@ -123,15 +125,38 @@ test "nothing overlaps or runs off the screen, on a phone or a desktop" {
   expect_tidy(tab)
 }
 
+// All that the basket and its load sweep through, at any height or tilt.
+fn reach_of_basket(tab: BrowserTab) -> BoundingBox {
+  ((left, top), (right, bottom)) = (pixel_of(tab, -0.68, 3.2), pixel_of(tab, 0.15, 1.18))
+  BoundingBox { x: left, y: top, width: right - left, height: bottom - top }
+}
+
+test "at High and fully tipped, both ends of the basket are painted within that reach" {
+  set_time_limit(120s)
+  tab = open_page()
+  tab.press("up")
+  tab.key_down("space")
+  wait(3s)
+  for (width, height) in [(320, 568), (800, 370)] {
+    // With fewer pixels than a phone has, a slanting rim blurs into the sky.
+    tab.resize(width, height, pixel_ratio: 3.0)
+    wait(250ms)
+    expect is_rim_at(tab, -0.02, 2.812) and is_rim_at(tab, -0.535, 3.128)
+  }
+}
+
 fn expect_tidy(tab: BrowserTab) {
   for (width, height) in [
     (320, 568), (390, 844), (568, 320), (720, 1024), (720, 560), (1280, 720), (480, 320),
+    (800, 370), (360, 640), (360, 660), (375, 553), (700, 700), (701, 720), (1024, 768),
+    (1151, 501),
   ] {
     tab.resize(width, height)
-    boxes = tab.bounding_boxes(css(".hud > *"))
+    boxes = tab.bounding_boxes(css(".hud .panel, .controls, .heights")) + [reach_of_basket(tab)]
     for index, box in boxes {
-      expect box.x >= 0.0 and box.x + box.width <= F64(width) and box.y + box.height <= F64(height)
-      expect not boxes[..index].any(other => other.overlaps(box))
+      expect box.x >= 0.0 and box.x + box.width <= F64(width)
+      expect box.y >= 0.0 and box.y + box.height <= F64(height)
+      expect (width, boxes[..index].filter(other => other.overlaps(box))) == (width, [])
     }
   }
 }
