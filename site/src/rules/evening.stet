@@ -7,6 +7,7 @@ import ./floor { Floor, grains_of, is_joined_by, lies_undisturbed }
 import ./grain { Tally, census, census_ignores_order }
 import ./lift { Direction, Lift }
 import ./plan { Plan, Verdict }
+import ./weather { WindKind }
 import ./weighing { Weighing }
 import ./wind { Wind }
 
@@ -21,6 +22,7 @@ pub type WindNumber = Int where 1 <= it <= 999_999
 pub type Evening {
   pub readonly plan: Plan,
   pub readonly number: WindNumber,
+  pub readonly kind: WindKind,
   pub readonly wind: Wind,
   pub readonly floor: Floor,
   pub readonly basket: Basket,
@@ -38,8 +40,10 @@ pub type Evening {
   claim if @phase is :waiting | :weighed { @floor.air.is_empty() }
   claim if @ticks_left == 0 { @phase is :dusk | :weighed }
   claim if @phase == :dusk { @ticks_left == 0 }
-  // The best score, Grandmother's and the link all go by these two.
-  claim every method { @plan == old @plan and @number == old @number }
+  // The best score, Grandmother's and the link all go by these three.
+  claim every method {
+    @plan == old @plan and @number == old @number and @kind == old @kind
+  }
   claim every method { identical(@floor.harvest, old @floor.harvest) }
   claim every method { @ticks_left <= old @ticks_left }
   claim every method except [tick] {
@@ -59,19 +63,20 @@ pub type Evening {
     }
   }
 
-pub fn Evening.new(plan: Plan, number: WindNumber) -> Evening {
+pub fn Evening.new(plan: Plan, number: WindNumber, kind: WindKind = :usual) -> Evening {
   claim census(result.floor.harvest).0 == seed_count
     and census(result.floor.harvest).1 == husk_count
   claim result.floor.basket == result.floor.harvest
-  claim result.plan == plan and result.number == number and result.earlier_passes.is_empty()
-  claim result.phase == :waiting and result.ticks_left == plan.seconds * ticks_per_second
+  claim result.plan == plan and result.number == number and result.kind == kind
+  claim result.phase == :waiting and result.earlier_passes.is_empty()
+  claim result.ticks_left == ticks_per_second * if kind == :shifting { 50 } else { plan.seconds }
   claim result.lift.asked == :middle and result.lift.lip_height() == 2.1
 
   var rng = random.new(number)
-  wind = Wind(plan.weather, edit rng)
+  wind = Wind(plan.deal(kind, edit rng), edit rng)
   floor = Floor(plan.crop.thresh(edit rng))
-  ticks_left = plan.seconds * ticks_per_second
-  Evening { plan, number, wind, floor, basket: Basket(), lift: Lift(), ticks_left, rng }
+  ticks_left = plan.daylight(kind) * ticks_per_second
+  Evening { plan, number, kind, wind, floor, basket: Basket(), lift: Lift(), ticks_left, rng }
 }
 
 pub fn Evening.tick(edit self, is_held: Bool) {
@@ -235,5 +240,5 @@ pub fn Evening.seconds_left(self) -> Int { @ticks_left.ceil_div(ticks_per_second
 
 // This runs from 0 at the start to 1 at sunset.
 pub fn Evening.lateness(self) -> F64 {
-  1.0 - F64(@ticks_left) / F64(@plan.seconds * ticks_per_second)
+  1.0 - F64(@ticks_left) / F64(@plan.daylight(@kind) * ticks_per_second)
 }

@@ -160,14 +160,15 @@ fn make(edit evening: Evening, move: Move) {
 test "however it's played, an evening ends with every grain accounted for" (
   plan: Plan,
   number: WindNumber,
+  kind: WindKind,
   moves: List<Move>,
 ) {
   set_time_limit(120s)
-  var evening = Evening(plan, number)
+  var evening = Evening(plan, number, kind: kind)
   harvest = in_order(evening.floor.basket)
   evening.tick(true)
   for move in moves { make(edit evening, move) }
-  run(edit evening, false, plan.seconds + 6)
+  run(edit evening, false, plan.daylight(kind) + 6)
   floor = evening.floor
   expect evening.phase == :weighed
   expect in_order(floor.basket + grains_of(floor.mat + floor.blown)) == harvest

@@ -1,5 +1,6 @@
 import random
 import ./crop { Crop }
+import ./weather { Weather }
 import ./wind { top_speed }
 
 fn wheat_floor() -> Floor {
@@ -60,7 +61,7 @@ test "not even the hardest wind moves a grain that has landed" {
 
 test "a grain feels the wind where it is, and not the wind at the basket" {
   var rng = random.new(3)
-  var wind = Wind(:stormy, edit rng)
+  var wind = Wind(Weather.stormy.deal(edit rng), edit rng)
   var floor = Floor([Grain { kind: :husk, weight: 5000, drag: 8000 }])
   wind.advance(F64(each(0..20)))
   floor.spill(1, 2.1, edit rng)

@@ -2,7 +2,9 @@
 // beat in each wind. She goes by the wind on her face, so someone who watches the grass can do
 // better.
 import ./evening { Evening, WindNumber }
-import ./plan { Plan }
+import ./lift { Height }
+import ./plan { Plan, breeze_of }
+import ./weather { WindKind }
 import ./weighing { Weighing }
 
 // She keeps the basket at about this tilt.
@@ -13,11 +15,23 @@ const pure_enough = 970
 
 // Plays one tick.
 pub fn take_turn(edit evening: Evening) {
+  claim if evening.kind == :usual { evening.lift.asked == old evening.lift.asked }
+  claim (evening.lift.step - old evening.lift.step).abs() <= 1
+
   if evening.phase == :resting {
     if wants_another_pass(evening) { evening.pour_again() } else { evening.weigh() }
   }
 
+  if evening.kind == :shifting { follow_wind(edit evening) }
   evening.tick(evening.verdict() == :good and evening.basket.tilt < usual_tilt)
+}
+
+// She goes toward a height that suits the wind on her face, and waits out a lull at Middle.
+fn follow_wind(edit evening: Evening) {
+  (plan, speed, asked) = (evening.plan, evening.wind.speed_at(0.0), evening.lift.asked)
+  if breeze_of(plan, asked).has(speed) { return }
+  wanted = Height.all.first_where(height => breeze_of(plan, height).has(speed)) else :middle
+  if evening.lift.way_to(wanted) is some(direction) { evening.move_basket(direction) }
 }
 
 // An evening in which she has just got going.
@@ -27,8 +41,8 @@ pub fn at_work(plan: Plan, number: WindNumber) -> Evening {
   evening
 }
 
-pub fn play_through(plan: Plan, number: WindNumber) -> Weighing {
-  var evening = Evening(plan, number)
+pub fn play_through(plan: Plan, number: WindNumber, kind: WindKind = :usual) -> Weighing {
+  var evening = Evening(plan, number, kind: kind)
   while evening.phase != :weighed { take_turn(edit evening) }
   evening.weighing()
 }

@@ -48,6 +48,70 @@ test "ignoring the wind doesn't earn two stars, however often the heap is poured
   expect average(number => careless_score(plan, number, passes)) < 80
 }
 
+test "in the usual wind, Grandmother stays at Middle" {
+  var evening = Evening(every_plan(), 77)
+  while evening.phase != :weighed {
+    take_turn(edit evening)
+    expect evening.lift.lip_height() == 2.1
+  }
+}
+
+// Goes by the gauge at one height, and pours again if there's time.
+fn stayer_score(plan: Plan, number: WindNumber, height: Height, tilt: F64) -> Int {
+  var evening = Evening(plan, number, kind: :shifting)
+  if evening.lift.way_to(height) is some(direction) { evening.move_basket(direction) }
+
+  // The sun waits, so no daylight is spent before this height's first gust.
+  while not [0.0, 1.5].all(ahead => breeze_of(plan, height).has(evening.wind.speed_in(ahead))) {
+    evening.tick(false)
+  }
+
+  while evening.phase != :weighed {
+    evening.pour_again()
+    evening.tick(evening.verdict() == :good and evening.basket.tilt <= tilt)
+  }
+
+  evening.weighing().score()
+}
+
+// Moves for the gust that's a second or two away, and pours a thin stream.
+fn mover_score(plan: Plan, number: WindNumber, tilt: F64) -> Int {
+  var evening = Evening(plan, number, kind: :shifting)
+  while evening.phase != :weighed {
+    evening.weigh()
+    coming = Height.all.first_where(height => {
+      [1.0, 2.0].all(ahead => breeze_of(plan, height).has(evening.wind.speed_in(ahead)))
+    })
+
+    if coming is some(height) and evening.lift.way_to(height) is some(direction) {
+      evening.move_basket(direction)
+    }
+
+    is_good =
+      [0.0, 0.5].all(ahead => plan.judge(evening.lift, evening.wind.speed_in(ahead)) == :good)
+    evening.tick(is_good and evening.basket.tilt < tilt)
+  }
+
+  evening.weighing().score()
+}
+
+test "in a shifting wind, no one height averages 80, with a thin stream or a thick one" {
+  set_time_limit(180s)
+  (plan, height, tilt) = (every_plan(), Height.all[each(0..3)], each(0.7, 1.0))
+  expect average(number => stayer_score(plan, number, height, tilt)) < 80
+}
+
+test "in a shifting wind, Grandmother averages 80, and moving ahead of the gusts beats her with 92" {
+  set_time_limit(180s)
+  plan = every_plan()
+  hers = average(number => play_through(plan, number, kind: :shifting).score())
+  expect hers >= 80
+  for tilt in [0.5, 0.7] {
+    mine = average(number => mover_score(plan, number, tilt))
+    expect mine >= 92 and mine > hers
+  }
+}
+
 // These figures were taken before the basket had heights, and a friend's old link relies on them.
 test "in the usual wind, with the height untouched, an evening goes as it always has" {
   (plan, mine, total_drift, hers) = each(

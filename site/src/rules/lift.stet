@@ -28,6 +28,12 @@ table next_height(height: Height, direction: Direction) -> Height {
   _     | :down => :low
 }
 
+// The way to a height from the one that was last asked for, or none if it's that one.
+pub fn Lift.way_to(self, height: Height) -> Direction? {
+  if height == @asked { return none }
+  if height.step > @asked.step { Direction.up } else { Direction.down }
+}
+
 pub fn Lift.tick(edit self) {
   claim @follows(old self)
 

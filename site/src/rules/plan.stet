@@ -1,17 +1,33 @@
 // The five evenings that can be played.
+import random { Rng }
 import ./crop { Crop }
 import ./lift { Height, Lift, meters_at }
 import ./span { Span, span }
-import ./weather { Weather }
+import ./weather { Spell, Weather, WindKind, deal_shifting }
 
 // `breeze` is the range of wind speeds that cleans the crop well from the middle height, and
-// `seconds` is the daylight.
+// `seconds` is the daylight in its usual weather.
 pub table Plan | crop: Crop | weather: Weather | breeze: Span     | seconds: Size {
   wheat        | :wheat     | :gentle          | span(2.3, 3.3)   | 80
   rice         | :rice      | :fitful          | span(2.15, 3.1)  | 75
   millet       | :millet    | :light           | span(1.45, 2.15) | 70
   beans        | :beans     | :blustery        | span(4.4, 6.2)   | 65
   barley       | :barley    | :stormy          | span(2.5, 3.6)   | 60
+}
+
+pub const shifting_seconds = 50
+
+pub fn Plan.daylight(self, kind: WindKind) -> Size {
+  if kind == :shifting { shifting_seconds } else { @seconds }
+}
+
+// A shifting gust blows a little under the middle of a height's breeze. With its ripples, it then
+// suits that height throughout, and no other.
+pub fn Plan.deal(self, kind: WindKind, edit rng: Rng) -> List<Spell> {
+  match kind {
+    :usual => @weather.deal(edit rng)
+    :shifting => deal_shifting(Height.all.map(height => breeze_of(self, height).at(0.42)), edit rng)
+  }
 }
 
 // The longer a grain falls, the less wind it takes to carry it off the mat.

@@ -1,5 +1,6 @@
 // The gauge tells people what a wind will do, so these tests pour in it and see.
 import random
+import ./evening { Evening, WindNumber }
 import ./floor { Floor, grains_of }
 import ./grain { Tally }
 import ./weighing { Weighing }
@@ -55,6 +56,58 @@ test "wheat wants High at 2.0 m/s and Low at 3.8, and no height will do at 0.5" 
   expect Plan.wheat.judge(low, 3.8) == :good and poured_in(:wheat, 3.8, lift: low).score() >= 95
   expect Plan.wheat.judge(middle, 3.8) == :wild and poured_in(:wheat, 3.8).loss() > 300
   expect [low, middle, high].all(lift => Plan.wheat.judge(lift, 0.5) == :weak)
+}
+
+// For each tenth of a second of a shifting evening, the one height that its gust suits, if any. A
+// speed that's only passing suits it neither a second before nor a second after.
+fn heights_suited(plan: Plan, wind: Wind) -> List<Height?> {
+  List.filled_by(500, tenth => {
+    [earlier, now, later] = [-1.0, 0.0, 1.0].map(offset => {
+      speed = wind.speed_in(F64(tenth) / 10.0 + offset)
+      Height.all.filter(height => breeze_of(plan, height).has(speed))
+    }) else panic("there are three")
+
+    if now.size == 1 and (earlier == now or later == now) { now.first() } else { none }
+  })
+}
+
+test "whenever it's begun, a shifting evening suits each height about equally, with lulls between" (
+  plan: Plan,
+  number: WindNumber,
+  seconds_waited: u8,
+) {
+  var wind = Evening(plan, number, kind: :shifting).wind
+  wind.advance(F64(seconds_waited))
+  suited = heights_suited(plan, wind)
+  for height in Height.all { expect 65 <= suited.count(it => it == height) <= 105 }
+
+  var last_gust: Height? = none
+  for tenth, gust in suited {
+    if wind.speed_in(F64(tenth) / 10.0) < 0.8 { last_gust = none }
+    if gust is none { continue }
+    expect last_gust is none or last_gust == gust
+    last_gust = gust
+  }
+}
+
+fn order_of_gusts(number: WindNumber) -> List<Height> {
+  wind = Evening(:millet, number, kind: :shifting).wind
+  var order = List<Height>(), was_lull = false
+  for tenth, gust in heights_suited(:millet, wind) {
+    if wind.speed_in(F64(tenth) / 10.0) < 0.8 { was_lull = true }
+    if was_lull and gust is some(height) {
+      order.push(height)
+      was_lull = false
+    }
+  }
+
+  order
+}
+
+test "the wind's number decides the order of the shifting gusts" {
+  orders = List.filled_by(20, i => order_of_gusts(i + 1))
+  expect orders.all(order => order.size == 6) and Set.of(orders).size > 15
+  expect order_of_gusts(7) == orders[6]
 }
 
 expect Plan.wheat.next() == :rice and Plan.barley.next() is none

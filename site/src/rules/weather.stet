@@ -47,14 +47,30 @@ pub table Weather | lull_seconds: Span | gusts: List<Gust> {
   stormy          | span(2.0, 3.5)     | stormy_gusts
 }
 
+// Each crop has its usual weather, and can also be played in a wind that needs all three heights.
+pub type WindKind = usual | shifting
+
+// Six of these gusts and their lulls just fill a shifting evening, so wherever it begins, each height
+// gets its share.
+const shifting_gust_seconds = 5.2
+const shifting_lull_seconds = span(3.15, 3.35)
+
+pub fn Weather.deal(self, edit rng: Rng) -> List<Spell> { deal_hand(@gusts, @lull_seconds, edit rng) }
+
+// Two gusts at each of these speeds.
+pub fn deal_shifting(speeds: [F64], edit rng: Rng) -> List<Spell> {
+  gusts = (speeds + speeds).map(speed => gust(speed, shifting_gust_seconds))
+  deal_hand(gusts, shifting_lull_seconds, edit rng)
+}
+
 // Every gust once, with a lull before each.
-pub fn Weather.deal(self, edit rng: Rng) -> List<Spell> {
-  var gusts = @gusts, spells = List<Spell>()
+fn deal_hand(take gusts: List<Gust>, lull_seconds: Span, edit rng: Rng) -> List<Spell> {
+  var spells = List<Spell>()
   rng.shuffle(edit gusts)
   for next in gusts {
     spells.push(Spell {
       speed: lull_speeds.at(rng.float()),
-      seconds: @lull_seconds.at(rng.float()),
+      seconds: lull_seconds.at(rng.float()),
     })
 
     spells.append(next.spells(edit rng))

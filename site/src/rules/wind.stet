@@ -4,7 +4,7 @@
 // Places are in meters downwind of the basket, and speeds are in m/s.
 import math { tau }
 import random { Rng }
-import ./weather { Spell, Weather }
+import ./weather { Spell }
 
 // How fast the pattern travels. It's slower than the air, to give people time to see it coming.
 pub const gust_travel = 1.4
@@ -22,8 +22,8 @@ type Pattern = List<F64> where it.size > 0
 
 pub type Wind { pattern: Frozen<Pattern>, pub readonly seconds: F64 = 0.0 }
 
-pub fn Wind.new(weather: Weather, edit rng: Rng) -> Wind {
-  blended = blend(blend(sample(weather.deal(edit rng))))
+pub fn Wind.new(spells: [Spell], edit rng: Rng) -> Wind {
+  blended = blend(blend(sample(spells)))
   Wind { pattern: Frozen.of(ruffle(blended, edit rng)) }
 }
 

@@ -1,8 +1,10 @@
 import random
+import ./plan { Plan }
+import ./weather { Weather }
 
 fn wind_for(weather: Weather, seed: Int) -> Wind {
   var rng = random.new(seed)
-  Wind(weather, edit rng)
+  Wind(weather.deal(edit rng), edit rng)
 }
 
 // The speed at the basket, every tenth of a second for three minutes.
@@ -17,6 +19,13 @@ test "a gust that's seen upwind arrives unchanged" (weather: Weather, seed: u16,
 
 test "the wind never jumps or blows backward, even as it repeats" (weather: Weather, seed: u16) {
   speeds = speeds_of(wind_for(weather, seed))
+  expect speeds.all(speed => 0.0 < speed < top_speed)
+  for i in 1..speeds.size { expect (speeds[i] - speeds[i - 1]).abs() < 1.1 }
+}
+
+test "nor does a shifting one" (plan: Plan, seed: u16) {
+  var rng = random.new(seed)
+  speeds = speeds_of(Wind(plan.deal(:shifting, edit rng), edit rng))
   expect speeds.all(speed => 0.0 < speed < top_speed)
   for i in 1..speeds.size { expect (speeds[i] - speeds[i - 1]).abs() < 1.1 }
 }
