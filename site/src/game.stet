@@ -7,6 +7,7 @@ import ./rules/flight { tick_seconds }
 import ./rules/grandmother
 import ./rules/lift { Direction }
 import ./rules/plan { Plan }
+import ./rules/weather { WindKind }
 import ./rules/weighing { stars_for }
 import ./sound
 
@@ -21,14 +22,18 @@ pub var evening = linked_evening() else grandmother.at_work(:wheat, any_wind())
 // The crop that was played last, if any has been.
 pub var last_plan: Plan? = none
 
+// The kind of wind that's chosen on the first screen.
+pub var chosen_kind = WindKind.usual
+
 // Time that has passed, and doesn't yet make up a whole tick.
 var spare_seconds = 0.0
 
-// An address such as ?crop=rice&wind=123 goes straight to that evening.
+// An address such as ?crop=rice&wind=123&weather=shifting goes straight to that evening.
 fn linked_evening() -> Evening? {
   plan = try Plan.from_name(try router.query("crop"))
   number = try WindNumber.of(try (try router.query("wind")).to_int())
-  Evening(plan, number)
+  kind = WindKind.from_name(router.query("weather") else "usual") else :usual
+  Evening(plan, number, kind: kind)
 }
 
 // The address mustn't go on naming an evening that has been left.
@@ -62,7 +67,7 @@ fn follow_weighing() {
     :title => @evening = Evening(@evening.plan.next() else :wheat, any_wind())
     :playing => {
       score = @evening.weighing().score()
-      @screen = :scales(records.add(@evening.plan, score))
+      @screen = :scales(records.add(@evening.plan, @evening.kind, score))
       sound.chime(stars_for(score))
     }
     :paused | :scales(_) => {}
@@ -70,21 +75,24 @@ fn follow_weighing() {
 }
 
 // A linked evening keeps its wind for as long as its crop is played again.
-pub fn begin(plan: Plan) {
+pub fn begin(plan: Plan, kind: WindKind) {
   grip.release_all()
-  if linked_evening() is some(linked) and linked.plan == plan {
+  if linked_evening() is some(linked) and linked.plan == plan and linked.kind == kind {
     @evening = linked
   } else {
     forget_link()
-    @evening = Evening(plan, any_wind())
+    @evening = Evening(plan, any_wind(), kind: kind)
   }
 
   @screen = :playing
 }
 
+pub fn choose_kind(kind: WindKind) { @chosen_kind = kind }
+
 pub fn show_title() {
   forget_link()
   @last_plan = @evening.plan
+  @chosen_kind = @evening.kind
   @evening = grandmother.at_work(@evening.plan, any_wind())
   @screen = :title
 }

@@ -80,7 +80,8 @@ pub fn pour_until_choice(tab: BrowserTab) {
 // Where a point of the field is in the window, in pixels.
 pub fn pixel_of(tab: BrowserTab, x: F64, y: F64) -> (F64, F64) {
   canvas = tab.bounding_box(css("canvas"))
-  headroom = headroom_in(canvas.width.to_int_clamped(1, 9999), canvas.height.to_int_clamped(1, 9999))
+  headroom =
+    headroom_in(canvas.width.to_int_clamped(1, 9999), canvas.height.to_int_clamped(1, 9999))
   camera = Camera(canvas.width, canvas.height, headroom: headroom)
   ((x - camera.left) * camera.pixels_per_meter, (camera.top - y) * camera.pixels_per_meter)
 }

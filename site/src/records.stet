@@ -1,7 +1,8 @@
-// The best score for each crop, which is kept in the browser.
+// The best score for each crop and kind of wind, which is kept in the browser.
 import json { Json }
 import storage
 import ./rules/plan { Plan }
+import ./rules/weather { WindKind }
 import ./rules/weighing { Score }
 
 data Records { best: Map<Text, Score> = Map() }
@@ -9,13 +10,21 @@ Records is Json
 
 live saved = storage.slot("best-scores", Records {})
 
-pub fn best_for(plan: Plan) -> Score? { @saved.value.best.get(plan.name) }
+// The usual wind's scores keep the names that they had before there was another kind.
+fn name_for(plan: Plan, kind: WindKind) -> Text {
+  if kind == :usual { plan.name } else { "{plan.name}-{kind.name}" }
+}
+
+pub fn best_for(plan: Plan, kind: WindKind) -> Score? {
+  @saved.value.best.get(name_for(plan, kind))
+}
 
 // Returns whether the score beat an earlier one.
-pub fn add(plan: Plan, score: Score) -> Bool {
+pub fn add(plan: Plan, kind: WindKind, score: Score) -> Bool {
+  name = name_for(plan, kind)
   @saved.change(records => {
-    earlier = records.best.get(plan.name) else score
-    records.best[plan.name] = max(earlier, score)
+    earlier = records.best.get(name) else score
+    records.best[name] = max(earlier, score)
     score > earlier
   })
 }

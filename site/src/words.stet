@@ -2,9 +2,10 @@
 import ./rules/evening { Evening }
 import ./rules/lift { Height }
 import ./rules/plan { Plan, Verdict }
+import ./rules/weather { WindKind }
 import ./rules/weighing { Permille, Stars }
 
-// `sheen` is the color of the grass in the wind that suits the crop.
+// `sheen` is the color of the grass in the wind that suits the crop at Middle.
 pub data Story { title: Text, sheen: Text, blurb: Text }
 
 pub table story_of(plan: Plan) -> Story {
@@ -13,6 +14,21 @@ pub table story_of(plan: Plan) -> Story {
   :millet => Story { title: "Millet", sheen: "lime", blurb: "Tiny seed, for the lightest air." }
   :beans  => Story { title: "Beans", sheen: "silver", blurb: "Heavy pods need a hard wind." }
   :barley => Story { title: "Barley", sheen: "gold", blurb: "Be quick. A storm is coming." }
+}
+
+// A crop's own blurb may be about its usual weather.
+pub table blurb_of(plan: Plan, kind: WindKind) -> Text {
+  _       | :usual    => story_of(plan).blurb
+  :wheat  | :shifting => "Plump grain. Start here."
+  :rice   | :shifting => "A little lighter than wheat."
+  :millet | :shifting => "Tiny seed, for the lightest air."
+  :beans  | :shifting => "Heavy pods need a hard wind."
+  :barley | :shifting => "A little heavier than wheat."
+}
+
+pub table name_of_kind(kind: WindKind) -> Str {
+  :usual    => "Usual wind"
+  :shifting => "Shifting wind"
 }
 
 pub table name_of(verdict: Verdict) -> Str {

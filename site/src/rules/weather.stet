@@ -50,12 +50,14 @@ pub table Weather | lull_seconds: Span | gusts: List<Gust> {
 // Each crop has its usual weather, and can also be played in a wind that needs all three heights.
 pub type WindKind = usual | shifting
 
-// Six of these gusts and their lulls just fill a shifting evening, so wherever it begins, each height
-// gets its share.
+// Six of these gusts and their lulls just fill a shifting evening, so wherever it begins, each
+// height gets its share.
 const shifting_gust_seconds = 5.2
 const shifting_lull_seconds = span(3.15, 3.35)
 
-pub fn Weather.deal(self, edit rng: Rng) -> List<Spell> { deal_hand(@gusts, @lull_seconds, edit rng) }
+pub fn Weather.deal(self, edit rng: Rng) -> List<Spell> {
+  deal_hand(@gusts, @lull_seconds, edit rng)
+}
 
 // Two gusts at each of these speeds.
 pub fn deal_shifting(speeds: [F64], edit rng: Rng) -> List<Spell> {
@@ -68,10 +70,7 @@ fn deal_hand(take gusts: List<Gust>, lull_seconds: Span, edit rng: Rng) -> List<
   var spells = List<Spell>()
   rng.shuffle(edit gusts)
   for next in gusts {
-    spells.push(Spell {
-      speed: lull_speeds.at(rng.float()),
-      seconds: lull_seconds.at(rng.float()),
-    })
+    spells.push(Spell { speed: lull_speeds.at(rng.float()), seconds: lull_seconds.at(rng.float()) })
 
     spells.append(next.spells(edit rng))
   }

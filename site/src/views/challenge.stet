@@ -3,14 +3,16 @@ import browser
 import icons { Icon }
 import ../rules/evening { WindNumber }
 import ../rules/plan { Plan }
+import ../rules/weather { WindKind }
 
-pub view Challenge(plan: Plan, number: WindNumber) {
+pub view Challenge(plan: Plan, number: WindNumber, kind: WindKind) {
   var address = ""
   var was_copied: Bool? = none
 
   fn copy_link() {
     page = "{window.location.origin}{window.location.pathname}"
-    @address = "{page}?crop={plan.name}&wind={number}"
+    weather = if kind == :usual { "" } else { "&weather={kind.name}" }
+    @address = "{page}?crop={plan.name}&wind={number}{weather}"
     @was_copied = await Clipboard.write(@address)
   }
 

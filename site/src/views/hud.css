@@ -16,7 +16,7 @@
 
 h1, p, dl, dd { margin: 0 }
 
-dt, .pass { color: var(--faded); font-size: 0.8rem; font-weight: 400; white-space: nowrap }
+dt, .pass, .kind { color: var(--faded); font-size: 0.8rem; font-weight: 400; white-space: nowrap }
 
 /* At High, the basket reaches the top of the window, so these stop short of it. Its lip is 60% of
    the way across, and a meter is as long as camera.stet makes it. */
@@ -42,6 +42,8 @@ dt, .pass { color: var(--faded); font-size: 0.8rem; font-weight: 400; white-spac
 h1 { font-size: 1.4rem; line-height: 1.3 }
 
 .clock { grid-area: 1 / 2 / 3; display: flex; gap: 0.4rem; align-items: center; font-size: 1.5rem }
+.kind { grid-area: 2 / 2; color: var(--gold); text-align: end }
+.kind + .clock { grid-row: 1; line-height: 1 }
 .clock.late { color: var(--ember) }
 
 .figures { grid-area: figures; justify-self: end; display: flex; gap: 1.2rem }
@@ -105,5 +107,5 @@ h1 { font-size: 1.4rem; line-height: 1.3 }
   .advice { place-self: start center; font-size: 1rem }
   .hud > :global(.choice) { align-self: start }
   .ledger { justify-self: stretch; grid-template-columns: repeat(4, 1fr); font-size: 0.75rem }
-  dt, .pass { font-size: 0.75rem }
+  dt, .pass, .kind { font-size: 0.75rem }
 }

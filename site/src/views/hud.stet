@@ -51,6 +51,7 @@ view Daylight() {
   <section class="daylight panel">
     <h1>{words.story_of(game.evening.plan).title}</h1>
     <p class="pass">"Pass {game.evening.earlier_passes.size + 1}"</p>
+    if game.evening.kind == :shifting { <p class="kind">{words.name_of_kind(:shifting)}</p> }
     <p
       class="clock"
       class.late={seconds <= words.last_light_seconds}

@@ -4,12 +4,12 @@ h2, p, dl, dd { margin: 0 }
 
 h2 { outline: none }
 
-.rank { display: flex; gap: 0.7rem; align-items: center; font-size: 1.3rem }
+.rank { display: flex; flex-wrap: wrap; gap: 0 0.7rem; align-items: center; font-size: 1.3rem }
 .record { color: var(--gold); font-size: 0.85rem }
 
 .score { color: var(--gold); font: 4.6rem/1 var(--font-heading); font-variant-numeric: lining-nums }
 
-.rival, .unpoured, dt, dd { color: var(--faded); font-size: 0.85rem }
+.kind, .rival, .unpoured, dt, dd { color: var(--faded); font-size: 0.85rem }
 
 .scales { display: grid; grid-template-columns: 1fr 1fr; gap: 0.6rem }
 .scales > div { padding: 0.7rem 0.8rem; border-radius: var(--radius); background: rgb(255 244 222 / 0.06) }

@@ -7,6 +7,7 @@ import ../keys
 import ../rules/evening { Evening }
 import ../rules/grandmother
 import ../rules/plan { Plan }
+import ../rules/weather { WindKind }
 import ../rules/weighing { Permille, Score, Weighing, husk_penalty, star_scores, stars_for }
 import ../words
 import ./challenge { Challenge }
@@ -32,12 +33,17 @@ pub view Outcome(is_best: Bool) {
         <div>
           <p class="rank">
             <Stars score={@score}/>
+            if @evening.kind == :shifting {
+              <span class="kind">{words.name_of_kind(:shifting)}</span>
+            }
             if is_best { <span class="record">"Your best yet"</span> }
           </p>
           <h2 tabindex="-1" autofocus>{words.praise(stars_for(@score))}</h2>
           <Rival
             score={@score}
-            hers={grandmother.play_through(@evening.plan, @evening.number).score()}
+            hers={
+              grandmother.play_through(@evening.plan, @evening.number, kind: @evening.kind).score()
+            }
           />
         </div>
       </header>
@@ -52,22 +58,22 @@ pub view Outcome(is_best: Bool) {
       if not @evening.earlier_passes.is_empty() {
         <Passes passes={@evening.earlier_passes + [@weighing]}/>
       }
-      <Challenge plan={@evening.plan} number={@evening.number}/>
+      <Challenge plan={@evening.plan} number={@evening.number} kind={@evening.kind}/>
       <footer>
         <button on.click={game.show_title()}>"All crops"</button>
-        <Onward plan={@evening.plan} score={@score}/>
+        <Onward plan={@evening.plan} kind={@evening.kind} score={@score}/>
       </footer>
     </dialog.AlertDialog>
   </Grace>
 }
 
 // Once there's a star for this crop, the next one is the obvious way on.
-view Onward(plan: Plan, score: Score) {
+view Onward(plan: Plan, kind: WindKind, score: Score) {
   next = if stars_for(score) > 0 { plan.next() } else { none }
 
-  <button class.primary={next is none} on.click={game.begin(plan)}>"Play again"</button>
+  <button class.primary={next is none} on.click={game.begin(plan, kind)}>"Play again"</button>
   if next is some(onward) {
-    <button class="primary" on.click={game.begin(onward)}>"On to {onward.name}"</button>
+    <button class="primary" on.click={game.begin(onward, kind)}>"On to {onward.name}"</button>
   }
 }
 

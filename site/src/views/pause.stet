@@ -7,7 +7,7 @@ import ../rules/weighing { husk_penalty }
 import ../words
 
 pub view Pause() {
-  plan = game.evening.plan
+  (plan, kind) = (game.evening.plan, game.evening.kind)
 
   <dialog.Dialog
     aria-label="Paused"
@@ -39,7 +39,7 @@ pub view Pause() {
     <shortcuts.Sheet class="keys" commands={keys.commands}/>
     <footer>
       <button on.click={game.show_title()}>"All crops"</button>
-      <button on.click={game.begin(plan)}>"Start over"</button>
+      <button on.click={game.begin(plan, kind)}>"Start over"</button>
       <button class="primary" autofocus on.click={game.resume()}>"Carry on"</button>
     </footer>
   </dialog.Dialog>

@@ -3,8 +3,7 @@
   inset: 0;
   display: flex;
   flex-direction: column;
-  justify-content: space-between;
-  gap: 1rem;
+  gap: 0.6rem;
   padding: var(--edge);
   overflow-y: auto;
 }
@@ -14,6 +13,11 @@ hgroup { max-width: max(24rem, 36vw); padding: 2vh 0 0 2vw; color: var(--night) 
 h1 { margin: 0; font: 500 clamp(2.4rem, min(5.6vw, 10vh), 6rem)/1 var(--font-heading) }
 
 p { margin: 0.7em 0 0; color: inherit; font: clamp(1rem, 1.55vw, 1.6rem)/1.35 var(--font-heading) }
+
+/* This lines up with the first card. */
+.kinds { flex: none; align-self: start; margin: auto 0 0 max(0px, 50% - 41.2rem); background: rgb(31 26 46 / 0.93) }
+.kinds button { border: 0; background: none }
+.kinds button[aria-pressed=true], .kinds button[aria-pressed=true]:hover:enabled { background: var(--gold); color: var(--night) }
 
 section { display: grid; grid-template-columns: repeat(5, minmax(0, 16rem)); gap: 0.6rem; justify-content: center }
 
@@ -49,6 +53,7 @@ strong :global(svg) { color: var(--gold); fill: currentColor }
 @media (max-width: 700px) and (orientation: portrait) {
   .title { background: linear-gradient(rgb(31 26 46 / 0.6), transparent 40%) }
   hgroup { color: var(--cream) }
+  .kinds { margin: 0 0 auto 2vw }
   section { grid-template-columns: 1fr 1fr; gap: 0.4rem }
   button.crop { padding: 0.5rem 0.7rem }
   button.crop:first-child { grid-column: span 2 }
