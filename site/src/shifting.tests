@@ -59,6 +59,24 @@ test "a shifting evening has its own best and its own link, and the first screen
   expect text_of(tab, ".crop .score") == score
 }
 
+test "in a shifting wind, the advice on the page leads to each gust's height" {
+  set_time_limit(180s)
+  tab = open_page(address: "/?crop=millet&wind=4321&weather=shifting", width: 320, height: 240)
+  var reached = Set<Text>()
+  for _ in 0..60 {
+    wait(750ms)
+    match text_of(tab, ".advice") {
+      "Raise the basket." => tab.press("up")
+      "Lower the basket." => tab.press("down")
+      "Now! Hold Space, or press and hold anywhere." =>
+        reached.add(text_of(tab, ".breeze[aria-current=true]"))
+      else => {}
+    }
+  }
+
+  expect reached.size == 3
+}
+
 // Moves for each gust a second ahead, and pours while it's just right.
 fn play_a_second(tab: BrowserTab, edit twin: Evening) {
   while twin.lift.asked != :high and 0.8 < twin.wind.speed_in(1.5) < twin.plan.breeze.low {

@@ -69,11 +69,21 @@ pub table praise(stars: Stars) -> Str {
 
 pub fn advice(evening: Evening, is_held: Bool) -> Text {
   match evening.phase {
-    :waiting => "When the {story_of(evening.plan).sheen} grass reaches you, hold Space or press and hold anywhere."
+    :waiting => first_advice(evening)
     :pouring => pouring_advice(evening, is_held)
+    :gathering(_) if height_advice(evening) is some(move) => "Gathering the heap… {move}"
     :gathering(_) => "Gathering the heap…"
     :dusk => "The sun has set."
     :resting | :weighed => ""
+  }
+}
+
+fn first_advice(evening: Evening) -> Text {
+  if evening.verdict() == :good { return "Now! Hold Space, or press and hold anywhere." }
+  if height_advice(evening) is some(move) { return move }
+  match sheen_to_wait_for(evening) {
+    some(sheen) => "When the {sheen} grass reaches you, hold Space or press and hold anywhere."
+    none => "Wait for a good gust, then hold Space or press and hold anywhere."
   }
 }
 
@@ -86,11 +96,28 @@ fn pouring_advice(evening: Evening, is_held: Bool) -> Text {
   match evening.verdict() {
     :weak if is_held => "Let go. The husks are falling with the seed."
     :wild if is_held => "Let go! The seed is blowing away."
-    :weak | :wild => "Wait for {story_of(evening.plan).sheen} grass."
+    :weak | :wild if height_advice(evening) is some(move) => move
+    :weak | :wild if sheen_to_wait_for(evening) is some(sheen) => "Wait for {sheen} grass."
+    :weak | :wild => "Wait for a good gust."
     :good if not is_held => "Now! Hold to pour."
     :good if evening.basket.tilt >= thick_tilt => "A thick stream hides husks. Ease off to thin it."
     :good => "That's it. Watch for what's coming."
   }
+}
+
+fn height_advice(evening: Evening) -> Text? {
+  height = try evening.plan.better_height(evening.lift, evening.wind)
+  match evening.lift.way_to(height) {
+    some(:up) => "Raise the basket."
+    some(:down) => "Lower the basket."
+    none => "The basket is on its way."
+  }
+}
+
+// A crop's color is right only at Middle, and in a shifting wind it's just one gust in three.
+fn sheen_to_wait_for(evening: Evening) -> Text? {
+  is_at_middle = evening.lift.asked == :middle and evening.lift.step == 0
+  if evening.kind == :usual and is_at_middle { story_of(evening.plan).sheen } else { none }
 }
 
 expect [0, 7, 965, 1000].map(share => percent(share)) == ["0.0%", "0.7%", "96.5%", "100.0%"]

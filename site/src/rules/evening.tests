@@ -173,3 +173,10 @@ test "however it's played, an evening ends with every grain accounted for" (
   expect evening.phase == :weighed
   expect in_order(floor.basket + grains_of(floor.mat + floor.blown)) == harvest
 }
+
+// An evening that hasn't begun, or has, in a wind that never changes.
+pub fn in_steady_wind(speed: F64, has_poured: Bool) -> Evening {
+  var evening = Evening { ..Evening(:wheat, 1), wind: Wind.steady(speed) }
+  evening.tick(has_poured)
+  evening
+}

@@ -4,6 +4,7 @@ import ./crop { Crop }
 import ./lift { Height, Lift, meters_at }
 import ./span { Span, span }
 import ./weather { Spell, Weather, WindKind, deal_shifting }
+import ./wind { Wind }
 
 // `breeze` is the range of wind speeds that cleans the crop well from the middle height, and
 // `seconds` is the daylight in its usual weather.
@@ -62,6 +63,15 @@ pub type Verdict = weak | good | wild
 pub fn Plan.judge(self, lift: Lift, wind_speed: F64) -> Verdict {
   breeze = @breeze_for(lift)
   if wind_speed < breeze.low { :weak } else if wind_speed > breeze.high { :wild } else { :good }
+}
+
+// If the gust that's blowing suits only other heights than the basket's, this is the nearest of
+// them. A speed that the wind is just passing through doesn't count.
+pub fn Plan.better_height(self, lift: Lift, wind: Wind) -> Height? {
+  speeds = [wind.speed_at(0.0), try wind.spell_speed()]
+  if speeds.any(speed => @judge(lift, speed) == :good) { return none }
+  suited = Height.all.filter(height => speeds.all(speed => breeze_of(self, height).has(speed)))
+  suited.min_by(height => (height.step - lift.asked.step).abs())
 }
 
 pub fn Plan.next(self) -> Plan? { Plan.all.get(Int(self) + 1) }

@@ -17,17 +17,26 @@ const samples_per_second = 20.0
 // A change from one spell to the next takes about twice this many samples.
 const blend_samples = 18
 
+// This is a little longer than such a change.
+const shortest_lasting_seconds = 2.2
+
 // The speeds that pass the basket, one after another. The pattern repeats when it runs out.
 type Pattern = List<F64> where it.size > 0
 
-pub type Wind { pattern: Frozen<Pattern>, pub readonly seconds: F64 = 0.0 }
+// The spell that each of those speeds was blended from.
+type Spells = List<Spell> where it.size > 0
+
+pub type Wind { pattern: Frozen<Pattern>, spells: Frozen<Spells>, pub readonly seconds: F64 = 0.0 }
 
 pub fn Wind.new(spells: [Spell], edit rng: Rng) -> Wind {
-  blended = blend(blend(sample(spells)))
-  Wind { pattern: Frozen.of(ruffle(blended, edit rng)) }
+  samples = sample(spells)
+  blended = blend(blend(samples.map(spell => spell.speed)))
+  Wind { pattern: Frozen.of(ruffle(blended, edit rng)), spells: Frozen.of(samples) }
 }
 
-pub fn Wind.steady(speed: F64) -> Wind { Wind { pattern: Frozen.of([speed]) } }
+pub fn Wind.steady(speed: F64) -> Wind {
+  Wind { pattern: Frozen.of([speed]), spells: Frozen.of([Spell { speed, seconds: 3600.0 }]) }
+}
 
 pub fn Wind.advance(edit self, seconds: F64) { @seconds += seconds }
 
@@ -45,9 +54,19 @@ pub fn Wind.speed_at(self, x: F64) -> F64 {
 // The speed that will reach the basket after this many seconds.
 pub fn Wind.speed_in(self, seconds: F64) -> F64 { @speed_at(-seconds * gust_travel) }
 
-fn sample(spells: [Spell]) -> List<F64> {
+// The speed that the wind at the basket is keeping to, or is nearest to in a change. It's none in a
+// spell so short that the wind only passes through it.
+pub fn Wind.spell_speed(self) -> F64? {
+  index = (@seconds * samples_per_second).to_int_clamped(-1_000_000_000, 1_000_000_000)
+
+  // Each of the two blends looks ahead by half of its length.
+  spell = @spells[(index + blend_samples - 1).floor_mod(@spells.size)]
+  if spell.seconds < shortest_lasting_seconds { none } else { spell.speed }
+}
+
+fn sample(spells: [Spell]) -> List<Spell> {
   spells.flat_map(spell => {
-    List.filled((spell.seconds * samples_per_second).to_int_clamped(1, 10_000), spell.speed)
+    List.filled((spell.seconds * samples_per_second).to_int_clamped(1, 10_000), spell)
   })
 }
 

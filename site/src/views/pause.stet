@@ -24,7 +24,18 @@ pub view Pause() {
       <li>
         <strong>"Read the grass. "</strong>
         "Gusts come from the left. As the wind rises, the grass leans and turns from green to "
-        "lime, gold, silver and violet. Pour {plan.name} in {words.story_of(plan).sheen}."
+        "lime, gold, silver and violet."
+        if kind == :usual {
+          " At Middle, pour {plan.name} in {words.story_of(plan).sheen}."
+        }
+      </li>
+      <li>
+        <strong>"Raise and lower. "</strong>
+        "The basket has three heights, and the gauge marks each one's breeze. Go High in light air "
+        "and Low in a hard wind."
+        if kind == :shifting {
+          " This wind needs all three, so move before each gust arrives."
+        }
       </li>
       <li>
         <strong>"Pour again, or weigh. "</strong>

@@ -57,6 +57,15 @@ test "an evening can be started over, or given up without a score" {
   expect tab.count(css(".crop")) == 5 and tab.count(css(".crop .score")) == 0
 }
 
+test "the pause menu explains the heights, and names a color only for Middle in the usual wind" {
+  set_time_limit(120s)
+  (weather, names_color) = each(("usual", true), ("shifting", false))
+  tab = open_page(address: "/?crop=millet&wind=1&weather={weather}")
+  tab.press("p")
+  expect tab.has_text(css("dialog"), "Go High in light air and Low in a hard wind.")
+  expect tab.has_text(css("dialog"), "At Middle, pour millet in lime.") == names_color
+}
+
 test "a long press of Escape leaves the game paused" {
   set_time_limit(120s)
   tab = open_page()
