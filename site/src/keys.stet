@@ -6,7 +6,7 @@ import ./sound
 
 pub type Shortcut = raise | lower | pour_again | weigh | pause | sound
 
-pub const commands: List<Command<Shortcut>> = [
+pub live commands: List<Command<Shortcut>> = [
   Command { id: :raise, label: "Raise the basket", keys: "up" },
   Command { id: :lower, label: "Lower the basket", keys: "down" },
   Command { id: :pour_again, label: "Pour the heap again", keys: "a" },
@@ -49,7 +49,7 @@ pub fn press(event: KeyEvent) {
     return
   }
 
-  shortcut = @listener.press(event, commands) else return
+  shortcut = @listener.press(event, @commands) else return
   @did_move_basket = shortcut is :raise | :lower
   match shortcut {
     :raise => game.move_basket(:up)
@@ -67,7 +67,7 @@ pub fn press_in_pause(event: KeyEvent) {
 
   // Here the arrows are left to scroll the menu.
   if event.repeat or event.key is "ArrowUp" | "ArrowDown" { return }
-  shortcut = @listener.press(event, commands) else return
+  shortcut = @listener.press(event, @commands) else return
   match shortcut {
     :pause => game.resume()
     :sound => sound.toggle()

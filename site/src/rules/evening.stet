@@ -129,6 +129,9 @@ pub fn Evening.tick(edit self, is_held: Bool) {
   // Whatever else is going on, the basket moves on toward the height that's asked for.
   claim @lift.follows(old @lift)
 
+  // So it never jumps, or goes faster than 0.7 m a second.
+  claim (@lift.lip_height() - old @lift.lip_height()).abs() < 0.7 / 60.0 + 1e-6
+
   // The wind never stalls or changes its gusts. Whatever is in the air flies in that very wind, by
   // day and at dusk, and so does what has just been poured from where the lip now is.
   claim identical(@wind, (old @wind).after(tick_seconds))

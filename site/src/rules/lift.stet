@@ -49,5 +49,11 @@ pub spec fn Lift.follows(self, earlier: Lift) -> Bool {
 
 pub fn Lift.lip_height(self) -> LipHeight { meters_at(@step) }
 
-// Sixty steps come to 0.7 m.
-pub fn meters_at(step: Step) -> LipHeight { F64(1260 + 7 * step) / 600.0 }
+pub fn meters_at(step: Step) -> LipHeight {
+  // The claims use this too, so it's pinned down by itself.
+  claim (result - (2.1 + 0.7 * F64(step) / 60.0)).abs() < 1e-9
+
+  F64(1260 + 7 * step) / 600.0
+}
+
+expect Height.all.map(height => meters_at(height.step)) == [1.4, 2.1, 2.8]
