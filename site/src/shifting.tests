@@ -59,6 +59,17 @@ test "a shifting evening has its own best and its own link, and the first screen
   expect text_of(tab, ".crop .score") == score
 }
 
+test "leaving the result of a linked shifting evening brings up the first screen on that kind" {
+  set_time_limit(120s)
+  tab = open_page(address: "/?crop=rice&wind=3&weather=shifting")
+  pour_until_choice(tab)
+  tab.press("w")
+  wait(1s)
+  if each(true, false) { tab.press("escape") } else { tab.click("All crops") }
+  wait(500ms)
+  expect chosen(tab) == "Shifting wind" and tab.count(css(".crop .score")) == 1
+}
+
 test "in a shifting wind, the advice on the page leads to each gust's height" {
   set_time_limit(180s)
   tab = open_page(address: "/?crop=millet&wind=4321&weather=shifting", width: 320, height: 240)

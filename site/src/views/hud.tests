@@ -6,6 +6,7 @@ import ../player {
 import ../rules/evening { Evening }
 import ../rules/floor { grains_of }
 import ../rules/grain { Grain, Kind }
+import ../rules/weather { WindKind }
 
 with test_tabs
 
@@ -117,9 +118,10 @@ test "the gauge's scale has the crop's color inside its bracket, and not at eith
 }
 
 test "nothing overlaps, covers the basket or runs off the screen, on a phone or a desktop" {
-  set_time_limit(120s)
-  tab = open_page()
-  var twin = Evening(:wheat, 1)
+  set_time_limit(300s)
+  kind = each(WindKind.usual, WindKind.shifting)
+  tab = open_page(address: "/?crop=millet&wind=1&weather={kind.name}")
+  var twin = Evening(:millet, 1, kind: kind)
   expect_tidy(tab)
   pour_out(tab, edit twin)
   expect_tidy(tab)
