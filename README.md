@@ -22,8 +22,8 @@ It's written in Stet, whose pages are experimental. It has only been tried in Ch
   last word.
 - **Raise the basket in light air, and lower it in a hard wind,** with Up and Down, or the Raise and
   Lower buttons.
-- **Judge the edges.** The very top of a breeze costs seed, even while the gauge says "Just right". A
-  steady pour there loses 14% to 28% of it, depending on the crop.
+- **Judge the edges.** The very top of a breeze costs seed, even while the gauge says "Just right". At
+  Middle, a steady pour there loses 14% to 28% of it, depending on the crop.
 - **When the basket is empty,** pour the heap again (A), which takes three seconds to gather, or
   weigh it (W). At sunset, whatever is still in the basket is weighed with the heap, husks and all.
 - **The score** is 100, less 1 for each percent of the seed that's lost and 4 for each percent of the
@@ -34,15 +34,15 @@ It's written in Stet, whose pages are experimental. It has only been tried in Ch
 and ignore the mouse and fingers.** A press that begins in that second, or began before it, does
 nothing to them, however late it's lifted, and doesn't close the result. The game can't know what a
 tap was meant for, so one that begins after that second presses the button, even if you meant to pour.
-The sun keeps setting meanwhile. The keyboard, the pause menu, the first screen, and the pause and
-sound buttons are never delayed. The choice stays up behind the pause menu, so a pause neither stops
-its second nor starts another.
+The sun keeps setting meanwhile. The keyboard, the pause menu, the first screen, and the Raise, Lower,
+pause and sound buttons are never delayed. The choice stays up behind the pause menu, so a pause
+neither stops its second nor starts another.
 
 P or Escape pauses, and M switches the sound. Best scores are kept in your browser. An address such
 as `?crop=millet&wind=4321` always gives the same gusts and the same grain, and the result has a
 button that copies one. A shifting evening's ends with `&weather=shifting`, and any other value means
-the usual wind. If the browser refuses, it shows the whole address for you to select. Start
-over and Play again keep a link's wind, until you leave for another crop or the first screen.
+the usual wind. If the browser refuses to copy, the result shows the whole address for you to select.
+Start over and Play again keep a link's wind, until you leave for another crop or the first screen.
 Without a link, every evening has a new wind.
 
 The sound starts as a key or the mouse button goes down to pour. A browser may allow it only once a
@@ -59,13 +59,13 @@ so each height has its own breeze for each crop. Lulls suit none.
   in a pause. Moving doesn't start the sun.
 - Raise and Lower act as they're touched, even while another finger pours, and are never delayed. As
   with the pause and sound buttons, Enter presses the one that has the focus, and Space still pours.
-- She dips the basket to gather the heap, but never below Low.
+- To gather the heap she dips the basket by up to one height, never below Low, and lifts it again.
 - The gauge marks and names the three breezes. Its bracket and its verdict are for wherever the basket
   is, even between two heights.
 - The advice says "Raise the basket." or "Lower the basket." while a gust blows that suits only another
-  height, and not for a speed that's passing as one rises or dies. "Let go" and "Last light" come
-  first, and it isn't said of an empty basket or after sunset. Once you've asked for the right height,
-  it says that the basket is on its way, so that you don't press once too often.
+  height, and not for a speed that's passing as one rises or dies. A surge counts as a gust. "Let go"
+  and "Last light" come first, and it isn't said of an empty basket or after sunset. Once you've asked
+  for the right height, it says that the basket is on its way, so that you don't press once too often.
 - The advice names a color only in the usual wind, with the basket at Middle.
 
 ### Shifting wind
@@ -99,15 +99,30 @@ by the wind on her face.
   the spot where it's drawn. Each flying grain is stamped once, at its own position.
 - Only tested: that a step of flight obeys Newton's law. Flights are compared with a finer, separate
   model, in steady winds and through whole evenings' gusts. Other tests check how much a thick
-  stream shelters its husks, and that gusts cross the field unchanged.
+  stream shelters its husks, at each height, and that gusts cross the field unchanged.
 - Only tested: that the page paints the evening that's being played, that no row of grass is left out,
   and what the stamps look like. Tests read the canvas's pixels for the grass's five colors, from the
   farthest rows to the nearest, and for the way that it leans. They check that each crop's card and
-  gauge have the color of the middle of its breeze, and that this color never lasts a second at the
-  basket in a wind that's too weak or too wild.
+  gauge have the color of the middle of its breeze at Middle, and that in the usual wind this color
+  never lasts a second at the basket while it's too weak or too wild there.
 - The physics is simplified for play. Gravity is 6 m/s², gusts travel more slowly than the air in
   them, and grains don't bounce or collide. A flight takes 60 steps a second. Against a model that's
   200 times as fine, up to 1% of lone grains land on the other side of the mat's edge.
+
+**The basket never jumps, and moving it does nothing to grain that has left it.**
+- Proved: an evening begins at Middle, and the lip stays between 1.4 m and 2.8 m. In every tick it goes
+  0.7/60 m straight toward the height that was last asked for, until it's there, and nothing else moves
+  it. Asking changes only what's asked for, by one height or none at either end, so it moves no grain
+  and doesn't start the sun.
+- Proved: a grain sets out within 4 cm each way of where the lip is in that tick, and its flight from
+  then on doesn't depend on the basket. Whenever grain can leave, the basket is painted once, and is
+  asked to have its lip just there.
+- Only tested: that the painted basket is where it's asked to be, stays within her reach, and never
+  jumps or goes below Low as she gathers. So are the keys, the buttons and the pause, and that no panel
+  covers the basket, in 15 sizes of window. The pause menu and the result may cover it.
+- Only tested: that with the height untouched in the usual wind, each crop gives the counts and scores
+  that it did before there were heights, for you and for Grandmother. It's proved that she asks for no
+  other height there.
 
 **A second pass contains exactly what landed on the mat in the first.**
 - Proved: a grain joins the heap if it comes down within the mat's edges, and in no other way. It
@@ -137,9 +152,11 @@ of several thousand tonnes would cause. Indexes and sums that aren't proved safe
 runs, and none of the rules above rests on such a check. The proofs about painting also assume that
 pages behave as Stet's experimental model says.
 
-Tests also play whole evenings, to check that watching the wind come beats Grandmother on average,
-that going by the grass's color alone averages three stars, and that ignoring the wind doesn't average
-two.
+Tests also play whole evenings. In the usual wind, they check that watching the wind come beats
+Grandmother on average, that going by the grass's color alone averages three stars, and that ignoring
+the wind doesn't average two. In a shifting one, they check that no one height averages 80, that
+Grandmother does, and that moving ahead of the gusts averages 92 and beats her. The breezes, the
+gauge, the advice and each height's share of the shifting gusts are only tested too.
 
 It's proved that whatever takes hold of the basket first asks the browser to start the sound. That
 it then reaches the speakers, and doesn't when it's switched off, is only tested, by measuring it.
@@ -149,14 +166,18 @@ Nobody has listened to it.
 
 | In site/src | What's there |
 |-|-|
-| rules/ | The grain, the wind, the floor, the evening and the weighing, with the claims about them. There are no vars or views. |
+| rules/ | The grain, the wind, the basket's height, the floor, the evening and the weighing, with the claims about them. There are no vars or views. |
 | paint/ | The canvas, from the sky to the grass. It reads an evening and never changes it, and has the claims about what's stamped where. |
-| views/ | The title, the gauge, the counts, the choice, the pause menu and the result. `Grace` gives the buttons in it their first second. |
+| views/ | The title, the gauge, the counts, Raise and Lower, the choice, the pause menu and the result. `Grace` gives the buttons in it their first second. |
 | app, game, grip, keys, presses, records, sound, words | The frame loop, the state, the input, what's saved, and the page's words. |
 
 The page uses Stet's look, icons, dialogs, tooltips, shortcuts and data table. Space and Escape are
 handled by hand, since a shortcut can't be held, and Escape mustn't close the menu that it opens. The
 running counts are a description list and not a data table, since they're four labeled readings that
 a press has to pass through. Stet has no part for charts, so the one here is plain SVG.
+
+At High, the basket reaches the top of a wide window, so views/hud.css keeps the panels beside it. In a
+narrow, upright one they span the top, and paint/camera.stet leaves room for them. Each repeats a few of
+the other's figures, and a test in views/hud.tests holds them together.
 
 The scripts in test/ check what a page test can't: a clipboard that refuses, and what's heard.
