@@ -26,6 +26,8 @@ It's written in Stet, whose pages are experimental. It has only been tried in Ch
   Middle, a steady pour there loses 14% to 28% of it, depending on the crop.
 - **When the basket is empty,** pour the heap again (A), which takes three seconds to gather, or
   weigh it (W). At sunset, whatever is still in the basket is weighed with the heap, husks and all.
+- **Stop when you like.** From your first pour until sunset, W ends the evening, and so does Weigh now
+  in the pause menu, which tells you first what you'd score.
 - **The score** is 100, less 1 for each percent of the seed that's lost and 4 for each percent of the
   sack that's husk, both by weight. Stars come at 60, 80 and 92. Grandmother plays the same wind, so
   there's always a score to beat.
@@ -47,6 +49,22 @@ Without a link, every evening has a new wind.
 
 The sound starts as a key or the mouse button goes down to pour. A browser may allow it only once a
 finger has lifted, so after a link is opened, the first hold by finger may be silent.
+
+### Stopping early
+
+W and Weigh now bring up the result at once, and nothing more is poured, even if you're still holding.
+It's an ordinary result, with its stars, best score, link and first second. Pour again still needs an
+empty basket, and Grandmother never stops early.
+
+- Whatever is in the basket goes into the sack with the heap, and the result says how many that was,
+  unless it was none. It says that the sun set only if it did.
+- Grain that's in the air counts where it's going to land, in the wind that's coming, just as if you had
+  let go and waited. It goes on falling behind the result.
+- While she's gathering, you get the score that the choice showed, and no pass is added to the table.
+  She puts the heap back behind the result. Once she has gathered it all, the new pass counts as one.
+- The pause menu's score is the very one that Weigh now gives, and looking at it changes nothing. That
+  line and the buttons stay in view while the help scrolls. W works there too.
+- Before the first pour and after sunset, W does nothing, and the menu has neither the line nor the button.
 
 ### The three heights
 
