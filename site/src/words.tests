@@ -161,7 +161,7 @@ test "the crop's color never lasts a second in a wind that's too weak or too wil
 fn score_by_color(plan: Plan, number: WindNumber) -> Int {
   var evening = Evening(plan, number)
   while evening.phase != :weighed {
-    evening.weigh()
+    if evening.phase == :resting { evening.weigh() }
     is_right = looks_right(evening, 0.0) and looks_right(evening, 0.5)
     evening.tick(is_right and evening.basket.tilt < 0.7)
   }

@@ -5,7 +5,7 @@ fn careless_score(plan: Plan, number: WindNumber, passes: Int) -> Int {
   var evening = Evening(plan, number)
   while evening.phase != :weighed {
     if evening.earlier_passes.size + 1 < passes { evening.pour_again() }
-    evening.weigh()
+    if evening.phase == :resting { evening.weigh() }
     evening.tick(true)
   }
 
@@ -16,7 +16,7 @@ fn careless_score(plan: Plan, number: WindNumber, passes: Int) -> Int {
 fn watchful_score(plan: Plan, number: WindNumber) -> Int {
   var evening = Evening(plan, number)
   while evening.phase != :weighed {
-    evening.weigh()
+    if evening.phase == :resting { evening.weigh() }
     is_good =
       [0.0, 0.5].all(ahead => plan.judge(evening.lift, evening.wind.speed_in(ahead)) == :good)
     evening.tick(is_good and evening.basket.tilt < 0.7)
@@ -78,7 +78,7 @@ fn stayer_score(plan: Plan, number: WindNumber, height: Height, tilt: F64) -> In
 fn mover_score(plan: Plan, number: WindNumber, tilt: F64) -> Int {
   var evening = Evening(plan, number, kind: :shifting)
   while evening.phase != :weighed {
-    evening.weigh()
+    if evening.phase == :resting { evening.weigh() }
     coming = Height.all.first_where(height => {
       [1.0, 2.0].all(ahead => breeze_of(plan, height).has(evening.wind.speed_in(ahead)))
     })
@@ -125,7 +125,7 @@ test "in the usual wind, with the height untouched, an evening goes as it always
   var evening = Evening(plan, 77), ticks = 0
   while evening.phase != :weighed {
     if evening.earlier_passes.is_empty() { evening.pour_again() }
-    evening.weigh()
+    if evening.phase == :resting { evening.weigh() }
     evening.tick(ticks % 300 < 200)
     ticks += 1
   }
