@@ -62,11 +62,11 @@ fn is_still() -> Bool {
 }
 
 fn follow_weighing() {
-  if @evening.phase != :weighed { return }
+  if not @evening.is_over() { return }
   match @screen {
     :title => @evening = Evening(@evening.plan.next() else :wheat, any_wind())
     :playing => {
-      score = @evening.weighing().score()
+      score = @evening.at_the_scales().weighing().score()
       @screen = :scales(records.add(@evening.plan, @evening.kind, score))
       sound.chime(stars_for(score))
     }

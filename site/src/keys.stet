@@ -10,7 +10,7 @@ pub live commands: List<Command<Shortcut>> = [
   Command { id: :raise, label: "Raise the basket", keys: "up" },
   Command { id: :lower, label: "Lower the basket", keys: "down" },
   Command { id: :pour_again, label: "Pour the heap again", keys: "a" },
-  Command { id: :weigh, label: "Weigh the heap", keys: "w" },
+  Command { id: :weigh, label: "Stop and weigh", keys: "w" },
   Command { id: :pause, label: "Pause", keys: "p" },
   Command { id: :sound, label: "Sound on or off", keys: "m" },
 ]

@@ -13,8 +13,16 @@ import ./wind { Wind }
 
 pub const gathering_ticks = 3 * ticks_per_second
 
-// The sun waits until the first tip of the basket. At dusk, the last grains are still falling.
-pub type Phase = waiting | pouring | resting | gathering(ticks_done: Size) | dusk | weighed
+// The sun waits until the first tip of the basket. At dusk, the last grains are still falling, and
+// so they are in an evening that was stopped early.
+pub type Phase =
+  | waiting
+  | pouring
+  | resting
+  | gathering(ticks_done: Size)
+  | dusk
+  | stopping
+  | weighed
 
 // The number picks the order of the gusts and the sizes of the grains.
 pub type WindNumber = Int where 1 <= it <= 999_999
@@ -83,6 +91,9 @@ pub fn Evening.tick(edit self, is_held: Bool) {
   // Grain leaves the basket only while it's held, and never after sunset.
   claim if not is_held or old @ticks_left == 0 { @floor.basket.size >= old @floor.basket.size }
 
+  // Nor does any leave once the evening has been stopped.
+  claim if old @phase == :stopping { @floor.basket == old @floor.basket }
+
   // And while it's held by day, some always does.
   claim if is_held and old @phase is :waiting | :pouring and not (old @floor.basket).is_empty() {
     @floor.basket.size < old @floor.basket.size
@@ -91,8 +102,9 @@ pub fn Evening.tick(edit self, is_held: Bool) {
   // Nothing but a pour starts the evening, however long it's waited for.
   claim (@phase == :waiting) == (old @phase == :waiting and not is_held)
 
-  // Once the first grain is poured, every tick takes daylight until there's none left.
-  spec is_sun_still = old @phase is :dusk | :weighed or (old @phase == :waiting and not is_held)
+  // Once the first grain is poured, every tick takes daylight until the evening ends.
+  spec is_sun_still =
+    old @phase is :dusk | :stopping | :weighed or (old @phase == :waiting and not is_held)
   claim @ticks_left == old @ticks_left - if is_sun_still { 0 } else { 1 }
 
   // A gathering always moves on, and ends in another pass. Only then is a pass recorded.
@@ -107,14 +119,14 @@ pub fn Evening.tick(edit self, is_held: Bool) {
   }
 
   // The choice comes as soon as a pass has settled, and is left to the player until sunset. The
-  // scales come as soon as the air is clear at dusk.
+  // scales come as soon as the air is clear, at dusk or after a stop.
   claim if old @phase == :pouring and @ticks_left > 0 {
     @phase == if @floor.is_settled() { Phase.resting } else { Phase.pouring }
   }
 
   claim if old @phase == :resting and @ticks_left > 0 { @phase == :resting }
   claim if old @phase != :weighed {
-    (@phase == :weighed) == (old @phase == :dusk and @floor.air.is_empty())
+    (@phase == :weighed) == (old @phase is :dusk | :stopping and @floor.air.is_empty())
   }
 
   // The basket is only ever refilled with the heap, and with all of it.
@@ -164,7 +176,7 @@ pub fn Evening.tick(edit self, is_held: Bool) {
       @floor.gather()
       @phase = :pouring
     }
-    :dusk => {
+    :dusk | :stopping => {
       @floor.blow(@wind)
       if @floor.air.is_empty() { @phase = :weighed }
       return
@@ -205,18 +217,32 @@ pub fn Evening.pour_again(edit self) {
   if @can_pour_again() { @phase = :gathering(0) }
 }
 
+pub fn Evening.can_weigh(self) -> Bool { @phase is :pouring | :resting | :gathering(_) }
+
 pub fn Evening.weigh(edit self) {
   // Asking at the wrong time costs nothing, and asking at the right one only ends the evening.
-  claim if old @phase == :resting {
-    identical(self, Evening { ..old self, phase: :weighed })
-  } else {
+  claim if old @phase == :waiting or old @ticks_left == 0 or old @is_over() {
     identical(self, old self)
+  } else {
+    @is_over() and identical(self, Evening { ..old self, phase: @phase })
   }
 
-  if @phase == :resting { @phase = :weighed }
+  if @can_weigh() {
+    @phase = if @phase == :resting { :weighed } else { :stopping }
+  }
 }
 
-// Whatever is still in the basket at sunset goes into the sack as it is, along with the heap.
+// Whether it's time for the result, which doesn't wait for the grain after an early stop.
+pub fn Evening.is_over(self) -> Bool { @phase is :stopping | :weighed }
+
+// How an evening that's over will stand once its last grains have come down.
+pub fn Evening.at_the_scales(self) -> Evening {
+  var evening = self
+  while evening.phase == :stopping { evening.tick(false) }
+  evening
+}
+
+// Whatever is still in the basket at the end goes into the sack as it is, along with the heap.
 pub fn Evening.weighing(self) -> Weighing {
   claim result.kept == Tally.of(@floor.basket + grains_of(@floor.mat))
   claim result.lost == Tally.of(grains_of(@floor.blown))

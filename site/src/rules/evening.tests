@@ -20,12 +20,47 @@ test "the wind blows from the start, but the sun waits for the first tip" {
   expect evening.seconds_left() == 70
 }
 
-test "the heap can't be gathered or weighed in the middle of a pass" {
+test "the heap can't be gathered in the middle of a pass" {
   var evening = Evening(:wheat, 1)
   run(edit evening, true, 3)
   evening.pour_again()
-  evening.weigh()
   expect evening.phase == :pouring
+}
+
+test "after a stop nothing more is poured, and the grain in the air lands as if she had let go" {
+  var evening = Evening(:wheat, 77)
+  run(edit evening, true, 8)
+  var patient = copy evening
+  run(edit patient, false, 5)
+
+  evening.weigh()
+  expect evening.is_over() and evening.floor.air.size > 200
+  expect evening.at_the_scales().floor == patient.floor
+  run(edit evening, true, 5)
+  expect evening.phase == :weighed and evening.floor == patient.floor
+  expect evening.seconds_left() == 72
+}
+
+test "a stop at any point of the gathering weighs the same heap, and adds no pass" {
+  var evening = after_one_pass()
+  heap = evening.weighing()
+  evening.pour_again()
+  for _ in 0..each(0, 1, 90, gathering_ticks) { evening.tick(true) }
+  evening.weigh()
+  run(edit evening, true, 5)
+  expect evening.phase == :weighed and evening.weighing() == heap
+  expect evening.earlier_passes.is_empty() and evening.floor.basket.is_empty()
+}
+
+test "an evening can be stopped in its last tick of daylight, and not in the next" {
+  ticks_left = each(1, 0)
+  var evening = Evening(:wheat, 1)
+  evening.tick(true)
+  while evening.ticks_left > ticks_left { evening.tick(evening.ticks_left < 60) }
+  evening.weigh()
+  expect evening.is_over() == (ticks_left == 1)
+  run(edit evening, true, 6)
+  expect evening.phase == :weighed and evening.ticks_left == ticks_left
 }
 
 test "gathering takes daylight, and asking twice doesn't start it over" {

@@ -16,8 +16,8 @@ import ./landing { Landing }
 import ./stars { Stars }
 
 pub view Outcome(is_best: Bool) {
-  // The wind goes on blowing behind the dialog, so this keeps the evening as it was when weighed.
-  var evening = game.evening
+  // The wind goes on blowing behind the dialog, so this keeps the evening as it's weighed.
+  var evening = game.evening.at_the_scales()
   live weighing = @evening.weighing()
   live score = @weighing.score()
 
@@ -51,7 +51,8 @@ pub view Outcome(is_best: Bool) {
       <Landing landed={@evening.floor.mat + @evening.floor.blown}/>
       if not @evening.floor.basket.is_empty() {
         <p class="unpoured">
-          "The sun set with {@evening.floor.basket.size.with_commas()} still in the basket, "
+          if @evening.ticks_left == 0 { "The sun set" } else { "You stopped" }
+          " with {@evening.floor.basket.size.with_commas()} still in the basket, "
           "and they went into the sack as they were."
         </p>
       }

@@ -45,7 +45,6 @@ test "a second pass starts with just what was on the mat, and both passes are li
   pour_out(tab, edit twin)
   tab.press("a")
   tab.press("a")
-  tab.press("w")
   twin.pour_again()
   spend(tab, edit twin, 4)
   expect shown_counts(tab) == [1396, 256, 0, 0, 0, 0, 4, 744] and text_of(tab, ".pass") == "Pass 2"
@@ -92,13 +91,15 @@ test "at sunset, the basket is weighed as it is" {
   tab.key_down("space")
   wait(250ms)
   tab.key_up("space")
-  tab.press("w")
   tab.press("a")
   wait(70s)
   expect tab.has_text(css(".advice"), "Last light!") and text_of(tab, ".clock") == "0:10"
   unpoured = in_basket(tab)
   wait(11s)
-  expect tab.has_text(css(".unpoured"), "with {unpoured.with_commas()} still in the basket")
+  expect tab.has_text(
+    css(".unpoured"),
+    "The sun set with {unpoured.with_commas()} still in the basket",
+  )
   expect tab.has_text(css(".purity"), "1,400 seeds kept") and tab.is_visible("One for the chickens")
 }
 
