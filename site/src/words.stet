@@ -74,7 +74,7 @@ pub fn advice(evening: Evening, is_held: Bool) -> Text {
     :gathering(_) if height_advice(evening) is some(move) => "Gathering the heap… {move}"
     :gathering(_) => "Gathering the heap…"
     :dusk => "The sun has set."
-    :resting | :stopping | :weighed => ""
+    :resting | :stopping(_) | :weighed => ""
   }
 }
 

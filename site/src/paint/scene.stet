@@ -80,17 +80,23 @@ fn paint_winnowing(pen: Pen, kernels: Kernels, evening: Evening, outfit: Outfit)
 }
 
 fn gathering_progress(evening: Evening) -> F64 {
-  if evening.phase is :gathering(done) { F64(done) / F64(gathering_ticks) } else { 0.0 }
+  match evening.phase {
+    :gathering(done) | :stopping(done) => F64(done) / F64(gathering_ticks)
+    else => 0.0
+  }
 }
 
 // Whenever grain can leave it, the basket's lip is drawn just where the rules have it.
 spec fn shows_lip(evening: Evening, pose: Pose) -> Bool {
-  evening.phase is :gathering(_) or identical(pose.lip, vec2(0.0, evening.lift.lip_height()))
+  evening.phase is :gathering(_) | :stopping(1..)
+    or identical(pose.lip, vec2(0.0, evening.lift.lip_height()))
 }
 
 fn pose_of(evening: Evening) -> Pose {
   (height, angle) = (evening.lift.lip_height(), 0.55 * evening.basket.tilt.sqrt())
-  if evening.phase is not :gathering(_) { return Pose { lip: vec2(0.0, height), angle } }
+  if evening.phase is not :gathering(_) | :stopping(1..) {
+    return Pose { lip: vec2(0.0, height), angle }
+  }
 
   // She dips the basket to take in the heap, as far as the height below, and then lifts it again.
   progress = gathering_progress(evening)

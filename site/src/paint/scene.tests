@@ -26,3 +26,20 @@ test "the basket that's drawn never jumps, stays between Low and High, and is wi
 
   expect evening.earlier_passes.size == 1
 }
+
+test "nor does it jump if the evening is stopped as she gathers, and the heap goes back on the mat" {
+  var evening = Evening(:wheat, 1)
+  while evening.phase != :resting { evening.tick(true) }
+  evening.pour_again()
+  for _ in 0..each(0, 20, 90, 160, gathering_ticks) { evening.tick(false) }
+  var before = pose_of(evening).lip, progress = gathering_progress(evening)
+  evening.weigh()
+  for _ in 0..=gathering_ticks {
+    evening.tick(false)
+    expect (pose_of(evening).lip - before).length() < 0.05
+    expect 0.0 <= progress - gathering_progress(evening) < 0.01
+    (before, progress) = (pose_of(evening).lip, gathering_progress(evening))
+  }
+
+  expect evening.phase == :weighed and before == vec2(0.0, 2.1) and progress == 0.0
+}

@@ -13,15 +13,15 @@ import ./wind { Wind }
 
 pub const gathering_ticks = 3 * ticks_per_second
 
-// The sun waits until the first tip of the basket. At dusk, the last grains are still falling, and
-// so they are in an evening that was stopped early.
+// The sun waits until the first tip of the basket. At dusk, the last grains are still falling. So
+// they are after an early stop, or else she's putting back as much of the heap as she had gathered.
 pub type Phase =
   | waiting
   | pouring
   | resting
   | gathering(ticks_done: Size)
   | dusk
-  | stopping
+  | stopping(ticks_gathered: Size)
   | weighed
 
 // The number picks the order of the gusts and the sizes of the grains.
@@ -42,6 +42,7 @@ pub type Evening {
   rng: Rng,
 }
   claim if @phase is :resting | :gathering(_) { @floor.is_settled() }
+  claim if @phase is :stopping(gathered) and gathered > 0 { @floor.is_settled() }
   // The sun never sets on a heap that's half gathered.
   claim if @phase is :gathering(done) { done <= gathering_ticks < done + @ticks_left - 1 }
   // Nothing is weighed while it's still in the air.
@@ -92,7 +93,7 @@ pub fn Evening.tick(edit self, is_held: Bool) {
   claim if not is_held or old @ticks_left == 0 { @floor.basket.size >= old @floor.basket.size }
 
   // Nor does any leave once the evening has been stopped.
-  claim if old @phase == :stopping { @floor.basket == old @floor.basket }
+  claim if old @phase is :stopping(_) { @floor.basket == old @floor.basket }
 
   // And while it's held by day, some always does.
   claim if is_held and old @phase is :waiting | :pouring and not (old @floor.basket).is_empty() {
@@ -104,7 +105,7 @@ pub fn Evening.tick(edit self, is_held: Bool) {
 
   // Once the first grain is poured, every tick takes daylight until the evening ends.
   spec is_sun_still =
-    old @phase is :dusk | :stopping | :weighed or (old @phase == :waiting and not is_held)
+    old @phase is :dusk | :stopping(_) | :weighed or (old @phase == :waiting and not is_held)
   claim @ticks_left == old @ticks_left - if is_sun_still { 0 } else { 1 }
 
   // A gathering always moves on, and ends in another pass. Only then is a pass recorded.
@@ -126,7 +127,7 @@ pub fn Evening.tick(edit self, is_held: Bool) {
 
   claim if old @phase == :resting and @ticks_left > 0 { @phase == :resting }
   claim if old @phase != :weighed {
-    (@phase == :weighed) == (old @phase is :dusk | :stopping and @floor.air.is_empty())
+    (@phase == :weighed) == (old @phase is :dusk | :stopping(0) and @floor.air.is_empty())
   }
 
   // The basket is only ever refilled with the heap, and with all of it.
@@ -176,7 +177,11 @@ pub fn Evening.tick(edit self, is_held: Bool) {
       @floor.gather()
       @phase = :pouring
     }
-    :dusk | :stopping => {
+    :stopping(gathered) if gathered > 0 => {
+      @phase = :stopping(gathered - 1)
+      return
+    }
+    :dusk | :stopping(_) => {
       @floor.blow(@wind)
       if @floor.air.is_empty() { @phase = :weighed }
       return
@@ -217,8 +222,6 @@ pub fn Evening.pour_again(edit self) {
   if @can_pour_again() { @phase = :gathering(0) }
 }
 
-pub fn Evening.can_weigh(self) -> Bool { @phase is :pouring | :resting | :gathering(_) }
-
 pub fn Evening.weigh(edit self) {
   // Asking at the wrong time costs nothing, and asking at the right one only ends the evening.
   claim if old @phase == :waiting or old @ticks_left == 0 or old @is_over() {
@@ -227,18 +230,21 @@ pub fn Evening.weigh(edit self) {
     @is_over() and identical(self, Evening { ..old self, phase: @phase })
   }
 
-  if @can_weigh() {
-    @phase = if @phase == :resting { :weighed } else { :stopping }
+  match @phase {
+    :pouring => @phase = :stopping(0)
+    :gathering(done) => @phase = :stopping(done)
+    :resting => @phase = :weighed
+    :waiting | :dusk | :stopping(_) | :weighed => {}
   }
 }
 
 // Whether it's time for the result, which doesn't wait for the grain after an early stop.
-pub fn Evening.is_over(self) -> Bool { @phase is :stopping | :weighed }
+pub fn Evening.is_over(self) -> Bool { @phase is :stopping(_) | :weighed }
 
 // How an evening that's over will stand once its last grains have come down.
 pub fn Evening.at_the_scales(self) -> Evening {
   var evening = self
-  while evening.phase == :stopping { evening.tick(false) }
+  while evening.phase is :stopping(_) { evening.tick(false) }
   evening
 }
 
