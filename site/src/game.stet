@@ -65,12 +65,12 @@ fn follow_weighing() {
   if not @evening.is_over() { return }
   match @screen {
     :title => @evening = Evening(@evening.plan.next() else :wheat, any_wind())
-    :playing => {
+    :playing | :paused => {
       score = @evening.at_the_scales().weighing().score()
       @screen = :scales(records.add(@evening.plan, @evening.kind, score))
       sound.chime(stars_for(score))
     }
-    :paused | :scales(_) => {}
+    :scales(_) => {}
   }
 }
 

@@ -69,9 +69,10 @@ pub fn press_in_pause(event: KeyEvent) {
   if event.repeat or event.key is "ArrowUp" | "ArrowDown" { return }
   shortcut = @listener.press(event, @commands) else return
   match shortcut {
+    :weigh => game.weigh()
     :pause => game.resume()
     :sound => sound.toggle()
-    :raise | :lower | :pour_again | :weigh => {}
+    :raise | :lower | :pour_again => {}
   }
 }
 

@@ -1,6 +1,7 @@
 // Ending an evening before the basket is empty.
-import test_tabs { BrowserTab, css, wait }
-import ./player { open_page, pour_until_choice, shown_counts, text_of }
+import test_tabs { BrowserTab, becomes_true, css, wait }
+import ./player { open_page, pour_until_choice, shown_counts, spend, text_of, true_counts }
+import ./rules/evening { Evening }
 
 with test_tabs
 
@@ -44,12 +45,20 @@ test "someone who thinks better of a second pass can weigh it unpoured" {
   expect tab.has_text(css(".rival"), "Grandmother scored 93 in")
 }
 
-test "W brings up the same result at once, whether or not the stream has landed" {
-  set_time_limit(120s)
+type Way = key | key_in_menu | button
+
+test "every way to stop brings up the same result at once, whether or not the stream has landed" {
+  set_time_limit(240s)
   tab = after_eight_seconds()
   is_settled = each(true, false)
   if is_settled { let_it_settle(tab) } else { expect shown_counts(tab)[2] > 100 }
-  tab.press("w")
+  way = each(Way.key, Way.key_in_menu, Way.button)
+  if way != :key {
+    tab.press("p")
+    expect tab.is_visible("Weighed now, this would score 63.")
+  }
+
+  if way == :button { tab.click("Weigh now") } else { tab.press("w") }
   expect_result_of_eight_seconds(tab)
   expect tab.stored(:local, "best-scores") == `{"best":{"wheat":63}}`
 
@@ -59,7 +68,94 @@ test "W brings up the same result at once, whether or not the stream has landed"
   expect tab.screen() == shown
   tab.click("Play again")
   wait(1s)
-  expect shown_counts(tab) == [1400, 1000, 0, 0, 0, 0, 0, 0]
+  expect_nothing_to_weigh(tab)
+  expect shown_counts(tab) == [1400, 1000, 0, 0, 0, 0, 0, 0] and text_of(tab, ".clock") == "1:20"
+}
+
+// This leaves the game paused.
+fn expect_nothing_to_weigh(tab: BrowserTab) {
+  tab.press("w")
+  expect tab.count(css("dialog")) == 0
+  tab.press("p")
+  tab.press("w")
+  expect text_of(tab, "dialog button") == "All crops|Start over|Carry on"
+  expect not tab.has_text(css("dialog"), "would score")
+}
+
+test "someone who carries on plays until sunset, and after that it's too late to stop" {
+  set_time_limit(240s)
+  tab = after_eight_seconds()
+  let_it_settle(tab)
+  tab.press("p")
+  tab.click("Carry on")
+  expect text_of(tab, ".clock") == "1:07"
+
+  // Grain that's poured in the last second is still falling at dusk.
+  has_late_pour = each(false, true)
+  wait(66s)
+  expect text_of(tab, ".clock") == "0:01"
+  if has_late_pour {
+    tab.key_down("space")
+    wait(1s)
+    expect text_of(tab, ".advice") == "The sun has set."
+    expect_nothing_to_weigh(tab)
+    tab.click("Carry on")
+  }
+
+  expect becomes_true(5s, () => tab.count(css(".outcome")) == 1)
+  expect text_of(tab, ".unpoured").starts_with("The sun set with")
+  if not has_late_pour {
+    expect text_of(tab, ".score, .unpoured")
+      == "63|The sun set with 250 still in the basket, and they went into the sack as they were."
+  }
+}
+
+test "opening the menu again and again, with grain in the air, changes nothing" {
+  set_time_limit(120s)
+  tab = open_page(address: wheat_77)
+  var twin = Evening(:wheat, 77)
+  for _ in 0..6 {
+    spend(tab, edit twin, 1, is_held: true)
+    tab.press("p")
+    expect tab.is_visible("Weigh now")
+    wait(1s)
+    tab.press("p")
+  }
+
+  spend(tab, edit twin, 2)
+  expect shown_counts(tab) == true_counts(twin) and text_of(tab, ".clock") == "1:12"
+}
+
+test "at the choice, Weigh now gives just what Weigh it does" {
+  set_time_limit(120s)
+  tab = open_page(address: wheat_77)
+  pour_until_choice(tab)
+  tab.press("p")
+  expect tab.is_visible("Weighed now, this would score 69.")
+  tab.click("Weigh now")
+  shown = tab.screen()
+  expect text_of(tab, ".score") == "69" and tab.count(css(".unpoured")) == 0
+
+  tab.visit(wheat_77)
+  pour_until_choice(tab)
+  wait(1s)
+  tab.click("Weigh it")
+  expect tab.screen() == shown
+}
+
+test "a key that's held on Weigh now does nothing to the result, which has the focus" {
+  set_time_limit(120s)
+  (tab, key) = (open_page(), each("enter", "space", "w"))
+  tab.key_down("space")
+  wait(1s)
+  tab.key_up("space")
+  tab.click("Pause and help")
+  tab.focus("Weigh now")
+  tab.key_down(key)
+  tab.key_repeat(key)
+  tab.key_up(key)
+  wait(1s)
+  expect tab.is_focused(css(".outcome h2"))
 }
 
 test "W while she's gathering gives the score that the choice showed, and no table" {

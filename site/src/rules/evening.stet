@@ -8,7 +8,7 @@ import ./grain { Tally, census, census_ignores_order }
 import ./lift { Direction, Lift }
 import ./plan { Plan, Verdict }
 import ./weather { WindKind }
-import ./weighing { Weighing }
+import ./weighing { Score, Weighing }
 import ./wind { Wind }
 
 pub const gathering_ticks = 3 * ticks_per_second
@@ -246,6 +246,13 @@ pub fn Evening.at_the_scales(self) -> Evening {
   var evening = self
   while evening.phase is :stopping(_) { evening.tick(false) }
   evening
+}
+
+// This tries it on a copy, and is none before the first pour and at dusk.
+pub fn Evening.score_if_weighed(self) -> Score? {
+  var trial = copy self
+  trial.weigh()
+  if trial.is_over() { trial.at_the_scales().weighing().score() } else { none }
 }
 
 // Whatever is still in the basket at the end goes into the sack as it is, along with the heap.

@@ -209,6 +209,27 @@ test "however it's played, an evening ends with every grain accounted for" (
   expect in_order(floor.basket + grains_of(floor.mat + floor.blown)) == harvest
 }
 
+test "however it's played, a stop gives the score that was offered, even to someone still holding" (
+  plan: Plan,
+  number: WindNumber,
+  kind: WindKind,
+  moves: List<Move>,
+) {
+  set_time_limit(120s)
+  var evening = Evening(plan, number, kind: kind)
+  evening.tick(true)
+  for move in moves {
+    if move != :weigh { make(edit evening, move) }
+  }
+
+  (offered, unpoured) = (evening.score_if_weighed(), evening.floor.basket.size)
+  expect (offered is none) == (evening.phase == :dusk)
+  evening.weigh()
+  run(edit evening, true, 6)
+  expect evening.phase == :weighed and evening.floor.basket.size == unpoured
+  if offered is some(score) { expect evening.weighing().score() == score }
+}
+
 // An evening that hasn't begun, or has, in a wind that never changes.
 pub fn in_steady_wind(speed: F64, has_poured: Bool) -> Evening {
   var evening = Evening { ..Evening(:wheat, 1), wind: Wind.steady(speed) }

@@ -5,6 +5,10 @@ strong { color: var(--gold) }
 
 .keys { padding-top: 0.7rem; border-top: 1px solid var(--hairline); font-size: 0.85rem }
 
+.offer { display: flex; flex: 0 0 100%; gap: 0.8rem; align-items: center; justify-content: space-between }
+.offer p { margin: 0 }
+.offer button { flex: none }
+
 @media (hover: none), (max-height: 500px) {
   .keys { display: none }
 }

@@ -42,6 +42,11 @@ pub view Pause() {
         "Whatever lands on the mat can have another pass before sunset. The rest is gone."
       </li>
       <li>
+        <strong>"Stop when you like. "</strong>
+        "From your first pour until sunset, you can weigh with W or from this menu. Whatever is in "
+        "the basket goes into the sack, husks and all."
+      </li>
+      <li>
         <strong>"Aim for 100. "</strong>
         "Each percent of your seed that's lost costs 1 point, and each percent of husk in the "
         "sack costs {husk_penalty}."
@@ -49,6 +54,12 @@ pub view Pause() {
     </ul>
     <shortcuts.Sheet class="keys" commands={keys.commands}/>
     <footer>
+      if game.evening.score_if_weighed() is some(score) {
+        <div class="offer">
+          <p id="offer">"Weighed now, this would score " <strong>"{score}"</strong> "."</p>
+          <button aria-describedby="offer" on.click={game.weigh()}>"Weigh now"</button>
+        </div>
+      }
       <button on.click={game.show_title()}>"All crops"</button>
       <button on.click={game.begin(plan, kind)}>"Start over"</button>
       <button class="primary" autofocus on.click={game.resume()}>"Carry on"</button>

@@ -66,6 +66,13 @@ test "the pause menu explains the heights, and names a color only for Middle in 
   expect tab.has_text(css("dialog"), "At Middle, pour millet in lime.") == names_color
 }
 
+test "the pause menu explains how to stop early" {
+  set_time_limit(120s)
+  tab = open_page()
+  tab.press("p")
+  expect tab.has_text(css("dialog"), "until sunset, you can weigh with W or from this menu.")
+}
+
 test "a long press of Escape leaves the game paused" {
   set_time_limit(120s)
   tab = open_page()
