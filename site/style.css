@@ -41,13 +41,14 @@ canvas { position: absolute; inset: 0; width: 100%; height: 100%; touch-action: 
 .panel { padding: 0.55rem 0.9rem; border-radius: 0.9rem; background: rgb(31 26 46 / 0.8) }
 
 dialog {
+  --inset: clamp(0.8rem, 3.5vw, 1.5rem);
   display: flex;
   flex-direction: column;
   width: min(32rem, 100vw - 1rem);
   max-width: none;
   max-height: calc(100dvh - 1rem);
   gap: 0.9rem;
-  padding: clamp(0.8rem, 3.5vw, 1.5rem);
+  padding: var(--inset);
   border: 1px solid var(--hairline);
   background: var(--night);
   color: var(--cream);

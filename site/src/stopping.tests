@@ -1,6 +1,8 @@
 // Ending an evening before the basket is empty.
 import test_tabs { BrowserTab, becomes_true, css, wait }
-import ./player { open_page, pour_until_choice, shown_counts, spend, text_of, true_counts }
+import ./player {
+  open_on_touch_screen, open_page, pour_until_choice, shown_counts, spend, text_of, true_counts,
+}
 import ./rules/evening { Evening }
 
 with test_tabs
@@ -167,4 +169,70 @@ test "W while she's gathering gives the score that the choice showed, and no tab
   wait(2s)
   tab.press("w")
   expect text_of(tab, ".score") == "69" and tab.count(css(".unpoured, table")) == 0
+}
+
+fn expect_offer_in_view(tab: BrowserTab) {
+  menu = tab.bounding_box(css("dialog"))
+  boxes = tab.bounding_boxes(css(".offer p, dialog button"))
+  expect boxes.size == 5
+  for index, box in boxes {
+    expect menu.x <= box.x and box.x + box.width <= menu.x + menu.width
+    expect menu.y <= box.y and box.y + box.height <= menu.y + menu.height
+    expect not boxes[..index].any(other => other.overlaps(box))
+  }
+}
+
+test "on a phone, an evening is stopped from the menu, and the result is an ordinary one" {
+  set_time_limit(180s)
+  tab = open_on_touch_screen("/?crop=barley&wind=5&weather=shifting", 320, 568)
+  tab.finger_down(css("canvas"), 250.0, 330.0)
+  expect becomes_true(20s, () => tab.count(css(".choice")) == 1)
+  tab.finger_up()
+  wait(2s)
+  tab.tap("Pour again")
+  wait(4s)
+  expect not tab.is_visible("Weigh now")
+  tab.tap("Pause and help")
+  expect tab.is_visible("Weighed now, this would score 67.")
+  for (width, height) in [(320, 568), (800, 370), (320, 568)] {
+    tab.resize(width, height)
+    expect_offer_in_view(tab)
+  }
+
+  tab.tap("Weigh now")
+  tab.tap("All crops")
+  expect text_of(tab, ".score") == "67" and text_of(tab, ".unpoured") == stopped_with("1,605")
+  wait(1s)
+  tab.tap("All crops")
+  expect text_of(tab, `.kinds [aria-pressed="true"]`) == "Shifting wind"
+  expect text_of(tab, "#best-barley .score") == "67" and tab.count(css(".crop .score")) == 1
+}
+
+test "in any window, the menu's score and buttons are in view, and all its help can be reached" {
+  set_time_limit(180s)
+  tab = open_page(address: "/?crop=barley&wind=5&weather=shifting")
+  tab.key_down("space")
+  wait(1s)
+  tab.key_up("space")
+  for (width, height) in [
+    (320, 568), (800, 370), (360, 640), (390, 844), (568, 320), (480, 320), (720, 560), (1280, 720),
+  ] {
+    tab.resize(width, height)
+    pause_button = tab.bounding_box("Pause and help")
+    tab.press("p")
+    wait(250ms)
+    expect_offer_in_view(tab)
+    (menu, title) = (tab.bounding_box(css("dialog")), tab.bounding_box(css("dialog h2")))
+    expect 0.0 <= menu.y <= title.y and menu.y + menu.height <= F64(height)
+    expect not tab.overflows_horizontally(css("dialog, dialog *"))
+
+    // A second tap that's meant for the pause button mustn't end the evening.
+    expect (width, tab.bounding_box("Weigh now").overlaps(pause_button)) == (width, false)
+
+    tab.scroll_by(css("dialog"), 0.0, 2000.0)
+    expect_offer_in_view(tab)
+    help = tab.bounding_box(css("dialog ul"))
+    expect help.y + help.height <= tab.bounding_box(css("dialog footer")).y
+    tab.press("p")
+  }
 }

@@ -5,7 +5,18 @@ strong { color: var(--gold) }
 
 .keys { padding-top: 0.7rem; border-top: 1px solid var(--hairline); font-size: 0.85rem }
 
-.offer { display: flex; flex: 0 0 100%; gap: 0.8rem; align-items: center; justify-content: space-between }
+/* The score and the buttons stay in view, and the help scrolls under them. */
+footer {
+  position: sticky;
+  bottom: calc(-1 * var(--inset));
+  margin-bottom: calc(-1 * var(--inset));
+  padding-block: 0.6rem var(--inset);
+  border-top: 1px solid var(--hairline);
+  background: var(--night);
+}
+
+/* Weigh now can't be undone, so it stands clear of Carry on. */
+.offer { display: flex; flex: 0 0 100%; gap: 0.8rem; align-items: center; justify-content: space-between; margin-bottom: 0.5rem }
 .offer p { margin: 0 }
 .offer button { flex: none }
 
