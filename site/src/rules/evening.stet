@@ -41,8 +41,7 @@ pub type Evening {
   pub readonly earlier_passes: List<Weighing> = [],
   rng: Rng,
 }
-  claim if @phase is :resting | :gathering(_) { @floor.is_settled() }
-  claim if @phase is :stopping(gathered) and gathered > 0 { @floor.is_settled() }
+  claim if @phase is :resting | :gathering(_) | :stopping(1..) { @floor.is_settled() }
   // The sun never sets on a heap that's half gathered.
   claim if @phase is :gathering(done) { done <= gathering_ticks < done + @ticks_left - 1 }
   // Nothing is weighed while it's still in the air.
@@ -57,6 +56,13 @@ pub type Evening {
   claim every method { @ticks_left <= old @ticks_left }
   claim every method except [tick] {
     identical(@floor, old @floor) and identical(@wind, old @wind)
+  }
+  // An evening is stopped early only by asking to weigh, and one that's over never starts again.
+  claim every method except [weigh] {
+    if @phase is :stopping(_) { old @phase is :stopping(_) }
+  }
+  claim every method {
+    if old @is_over() { @is_over() }
   }
   // The basket never jumps. Only time moves it, a step in a tick.
   claim every method except [tick] { @lift.step == old @lift.step }
@@ -230,6 +236,11 @@ pub fn Evening.weigh(edit self) {
     @is_over() and identical(self, Evening { ..old self, phase: @phase })
   }
 
+  // The score that was offered is the very one that's given.
+  claim if (old self).score_if_weighed() is some(offered) {
+    @is_over() and @at_the_scales().weighing().score() == offered
+  }
+
   match @phase {
     :pouring => @phase = :stopping(0)
     :gathering(done) => @phase = :stopping(done)
@@ -243,6 +254,15 @@ pub fn Evening.is_over(self) -> Bool { @phase is :stopping(_) | :weighed }
 
 // How an evening that's over will stand once its last grains have come down.
 pub fn Evening.at_the_scales(self) -> Evening {
+  // Nothing is left in the air, and no more is poured, no pass added and no daylight spent.
+  claim if @is_over() { result.phase == :weighed and result.floor.air.is_empty() }
+  claim result.floor.basket == @floor.basket and identical(result.floor.harvest, @floor.harvest)
+  claim result.earlier_passes == @earlier_passes and result.ticks_left == @ticks_left
+  claim result.plan == @plan and result.number == @number and result.kind == @kind
+
+  // With nothing in the air, everything is weighed just where it is.
+  claim if @floor.air.is_empty() { identical(result.floor, @floor) }
+
   var evening = self
   while evening.phase is :stopping(_) { evening.tick(false) }
   evening
@@ -250,6 +270,11 @@ pub fn Evening.at_the_scales(self) -> Evening {
 
 // This tries it on a copy, and is none before the first pour and at dusk.
 pub fn Evening.score_if_weighed(self) -> Score? {
+  claim (result is none) == (@phase is :waiting | :dusk)
+
+  // So while she's gathering, it's the score that the choice showed.
+  claim if result is some(score) and @floor.air.is_empty() { score == @weighing().score() }
+
   var trial = copy self
   trial.weigh()
   if trial.is_over() { trial.at_the_scales().weighing().score() } else { none }

@@ -18,6 +18,10 @@ pub fn take_turn(edit evening: Evening) {
   claim if evening.kind == :usual { evening.lift.asked == old evening.lift.asked }
   claim (evening.lift.step - old evening.lift.step).abs() <= 1
 
+  // She never stops early. Her evening ends at the choice between passes, or at dusk.
+  claim if old evening.phase is :waiting | :pouring | :gathering(_) { not evening.is_over() }
+  claim if evening.phase is :stopping(_) { old evening.phase is :stopping(_) }
+
   if evening.phase == :resting {
     if wants_another_pass(evening) { evening.pour_again() } else { evening.weigh() }
   }
