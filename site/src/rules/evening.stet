@@ -236,6 +236,8 @@ pub fn Evening.weigh(edit self) {
     @is_over() and identical(self, Evening { ..old self, phase: @phase })
   }
 
+  claim if old @phase == :resting { @phase == :weighed }
+
   // The score that was offered is the very one that's given.
   claim if (old self).score_if_weighed() is some(offered) {
     @is_over() and @at_the_scales().weighing().score() == offered
