@@ -109,10 +109,10 @@ by the wind on her face.
 
 **Each grain's flight follows its own weight and drag, in the wind that the grass shows.**
 - Proved: a grain slides gently off the basket's lip, just as any other would have. In every tick, by
-  day or at dusk, each grain in the air takes one step of flight in the evening's wind at its own
-  position, and nothing else moves it. A seed and a husk of the same weight and drag take the same
-  step. The share of the air's pull that shelter lets through is always above 0 and at most 1. The
-  wind moves on with every tick, and its gusts never change.
+  day, at dusk or after an early stop, each grain in the air takes one step of flight in the evening's
+  wind at its own position, and nothing else moves it. A seed and a husk of the same weight and drag
+  take the same step. The share of the air's pull that shelter lets through is always above 0 and at
+  most 1. The wind moves on with every tick, and its gusts never change.
 - Proved: when an evening is painted, every tuft that's stamped is asked to show that same wind, at
   the spot where it's drawn. Each flying grain is stamped once, at its own position.
 - Only tested: that a step of flight obeys Newton's law. Flights are compared with a finer, separate
@@ -136,8 +136,9 @@ by the wind on her face.
   then on doesn't depend on the basket. Whenever grain can leave, the basket is painted once, and is
   asked to have its lip just there.
 - Only tested: that the painted basket is where it's asked to be, stays within her reach, and never
-  jumps or goes below Low as she gathers. So are the keys, the buttons and the pause, and that no panel
-  covers the basket, in 15 sizes of window. The pause menu and the result may cover it.
+  jumps or goes below Low as she gathers, or jumps if she's stopped halfway. So are the keys, the
+  buttons and the pause, and that no panel covers the basket, in 15 sizes of window. The pause menu and
+  the result may cover it.
 - Only tested: that with the height untouched in the usual wind, each crop gives the counts and scores
   that it did before there were heights, for you and for Grandmother. It's proved that she asks for no
   other height there.
@@ -147,7 +148,8 @@ by the wind on her face.
   stays just where it landed until the heap is gathered, and what has blown away stays away. The
   basket is only ever refilled with the whole heap and nothing else, which leaves the mat bare.
 - Proved: asking for another pass brings one, if the last has settled, there's a heap, and over four
-  seconds of daylight are left. Gathering takes daylight, and always ends before sunset.
+  seconds of daylight are left, unless you stop first. Gathering takes daylight, and always ends before
+  sunset.
 - Only tested: that the button and the key ask for it, and that the mat and the heap are painted where
   the rules have them.
 
@@ -158,12 +160,24 @@ by the wind on her face.
   husk never lowers the score.
 - Proved: grain leaves the basket only while it's held, and never after sunset. During a pass, holding
   a basket that isn't empty always pours some. The sun waits for the first pour, and from then on
-  every tick takes daylight, until sunset or the weighing. Asking to weigh too soon changes nothing.
+  every tick takes daylight, until sunset or until you ask to weigh.
 - Only tested: the figures, table and chart on the page, the saved best scores, the links, the pause,
   and that keys and fingers hold and release the basket. So is the rule that a key that's still down
   does nothing to a menu or a result that comes up.
 - Only tested: that every button of the choice and the result ignores a press that began before its
   first second was over, and takes the next one, by mouse and by finger.
+
+**Stopping early gives the score that was offered, and not stopping changes nothing.**
+- Proved: from the first pour until sunset, asking to weigh ends the evening for good, and at any other
+  time it changes nothing. After a stop nothing more is poured, no pass is added and the sun doesn't set.
+  The basket is weighed with the heap, and nothing is weighed in the air.
+- Proved: the rules offer a score in just that time, and it's the very one that stopping then gives.
+  With nothing in the air, as when she's gathering, it's the score of the grain as it lies.
+- Proved: only asking to weigh stops an evening early, and Grandmother never does.
+- Only tested: that the menu, the result and the best score show that score, that W and the button ask to
+  weigh, and the result's line about the basket. So is it that grain in the air counts where it would
+  have landed anyway, that opening the menu changes nothing, and that its line and buttons are in view,
+  in 8 sizes of window.
 
 The proofs are about calls that return. They don't rule out a panic, such as the overflow that a sack
 of several thousand tonnes would cause. Indexes and sums that aren't proved safe are checked as the game
