@@ -99,100 +99,103 @@ by the wind on her face.
 
 ## The rules that it keeps
 
+The game moves in ticks, 60 to the second. The proofs are about what happens to the grain, the basket
+and the score in those ticks. **The page around them is only tested:** that keys, buttons and fingers
+ask for the right thing, and that the right evening, counts and scores are shown and saved. The few
+things that are proved about the picture and the sound are named below.
+
 **The counts of seeds and husks never change, wherever they land.**
-- Proved: an evening begins with 1,400 seeds and 1,000 husks in the basket. From then on, the basket,
-  the air, the mat and the ground beyond it hold exactly those grains between them, each with its own
-  weight and drag. Each place's running count is of just what's there. The counts add up to the
-  harvest, and so do the kept and the lost at the weighing.
-- Only tested: that the page shows those counts, each in its right place, and that every grain comes
-  down in the end.
+- Proved: an evening begins with 1,400 seeds and 1,000 husks in the basket. From then on, each of those
+  grains is in the basket, in the air, on the mat or blown away, and keeps its own weight and drag.
+- Proved: each place's count is of just what's there. The four counts add up to the harvest, and so do
+  the kept and the lost at the weighing.
+- Only tested: that every grain comes down in the end.
 
 **Each grain's flight follows its own weight and drag, in the wind that the grass shows.**
-- Proved: a grain slides gently off the basket's lip, just as any other would have. In every tick, by
-  day, at dusk or after an early stop, each grain in the air takes one step of flight in the evening's
-  wind at its own position, and nothing else moves it. A seed and a husk of the same weight and drag
-  take the same step. The share of the air's pull that shelter lets through is always above 0 and at
-  most 1. The wind moves on with every tick, and its gusts never change.
-- Proved: when an evening is painted, every tuft that's stamped is asked to show that same wind, at
-  the spot where it's drawn. Each flying grain is stamped once, at its own position.
-- Only tested: that a step of flight obeys Newton's law. Flights are compared with a finer, separate
-  model, in steady winds and through whole evenings' gusts. Other tests check how much a thick
-  stream shelters its husks, at each height, and that gusts cross the field unchanged.
-- Only tested: that the page paints the evening that's being played, that no row of grass is left out,
-  and what the stamps look like. Tests read the canvas's pixels for the grass's five colors, from the
-  farthest rows to the nearest, and for the way that it leans. They check that each crop's card and
-  gauge have the color of the middle of its breeze at Middle, and that in the usual wind this color
-  never lasts a second at the basket while it's too weak or too wild there.
+- Proved: every grain slides gently off the basket's lip, in a way that doesn't depend on which grain it is.
+- Proved: each grain in the air takes one step of flight in every tick, even after sunset or an early
+  stop, and nothing else moves it. The step is worked out for the evening's wind where that grain is.
+  A seed and a husk of the same weight and drag take the same step.
+- Only tested: what that step does with the grain's weight, its drag and the wind. Flights are compared
+  with a finer, separate model of Newton's law, in steady winds and through whole evenings' gusts.
+- Proved: the wind moves on in every tick, and nothing that you do changes its gusts. A thick stream
+  never strengthens the wind on a grain, or shuts it out altogether.
+- Only tested: how much a thick stream shelters its husks at each height, and that gusts cross the field
+  unchanged.
+- Proved: the code that draws a tuft of grass is always given that same wind, at the spot where the tuft
+  stands. The code that draws a grain is given each flying grain once, at its own position.
+- Only tested: what those drawings look like, and that no row of grass is left out. Tests read the
+  canvas's pixels for the grass's lean and its five colors, from the farthest rows to the nearest. They
+  check that each crop's card and gauge have the color of its breeze at Middle. In the usual wind, that
+  color never lasts a second at the basket while it's too weak or too wild there.
 - The physics is simplified for play. Gravity is 6 m/s², gusts travel more slowly than the air in
-  them, and grains don't bounce or collide. A flight takes 60 steps a second. Against a model that's
-  200 times as fine, up to 1% of lone grains land on the other side of the mat's edge.
+  them, and grains don't bounce or collide. Against a model with steps 200 times as fine, up to 1% of
+  lone grains land on the other side of the mat's edge.
 
 **The basket never jumps, and moving it does nothing to grain that has left it.**
-- Proved: an evening begins at Middle, and the lip stays between 1.4 m and 2.8 m. In every tick it goes
-  0.7/60 m straight toward the height that was last asked for, until it's there, and nothing else moves
-  it. Asking changes only what's asked for, by one height or none at either end, so it moves no grain
-  and doesn't start the sun.
-- Proved: a grain sets out within 4 cm each way of where the lip is in that tick, and its flight from
-  then on doesn't depend on the basket. Whenever grain can leave, the basket is painted once, and is
-  asked to have its lip just there.
-- Only tested: that the painted basket is where it's asked to be, stays within her reach, and never
-  jumps or goes below Low as she gathers, or jumps if she's stopped halfway. So are the keys, the
-  buttons and the pause, and that no panel covers the basket, in 15 sizes of window. The pause menu and
-  the result may cover it.
-- Only tested: that with the height untouched in the usual wind, each crop gives the counts and scores
-  that it did before there were heights, for you and for Grandmother. It's proved that she asks for no
-  other height there.
+- Proved: an evening begins at Middle, and the lip stays between 1.4 m and 2.8 m. It moves at 0.7 m a
+  second, straight to the height that was last asked for, and nothing else moves it.
+- Proved: Raise and Lower each ask for the next height, if there is one. They move no grain, and don't
+  start the sun.
+- Proved: a grain sets out within 4 cm each way of the lip, and its flight from then on doesn't depend
+  on the basket. Whenever grain can leave, the code that draws the basket is given the lip's true place.
+- Only tested: that the basket is drawn there, and stays within her reach. Her dip to gather the heap is
+  only in the picture, and tests check that it never goes below Low or jumps, even if she's stopped halfway.
+- Only tested: that no panel covers the basket, in 15 sizes of window that are each at least 320 px both
+  ways. The pause menu and the result may cover it.
+- Proved: in the usual wind, Grandmother never asks for another height.
+- Only tested: that if you stay at Middle in the usual wind, each crop gives the counts and scores that it
+  did before there were heights, for you and for Grandmother.
 
 **A second pass contains exactly what landed on the mat in the first.**
 - Proved: a grain joins the heap if it comes down within the mat's edges, and in no other way. It
-  stays just where it landed until the heap is gathered, and what has blown away stays away. The
-  basket is only ever refilled with the whole heap and nothing else, which leaves the mat bare.
-- Proved: asking for another pass brings one, if the last has settled, there's a heap, and over four
+  stays just where it landed until the heap is gathered, and what has blown away stays away.
+- Proved: the basket is only ever refilled with the whole heap and nothing else, which leaves the mat bare.
+- Proved: Pour again brings another pass if the last one has all landed, there's a heap, and over four
   seconds of daylight are left, unless you stop first. Gathering takes daylight, and always ends before
   sunset.
-- Only tested: that the button and the key ask for it, and that the mat and the heap are painted where
-  the rules have them.
+- Only tested: that the mat and the heap are drawn where the rules have them.
 
 **The weighing is fair.**
 - Proved: purity and loss are the true shares by weight, rounded against you by less than 0.1%. The
   score and the stars follow from them as "How to play" says, with the score rounded down and never
-  below 0. Only a sack with all of the seed and no husk scores 100, and keeping more seed or less
-  husk never lowers the score.
+  below 0. An empty sack scores 0.
+- Proved: only a sack with all of the seed and no husk scores 100, and keeping more seed or less husk
+  never lowers the score.
 - Proved: grain leaves the basket only while it's held, and never after sunset. During a pass, holding
-  a basket that isn't empty always pours some. The sun waits for the first pour, and from then on
-  every tick takes daylight, until sunset or until you ask to weigh.
-- Only tested: the figures, table and chart on the page, the saved best scores, the links, the pause,
-  and that keys and fingers hold and release the basket. So is the rule that a key that's still down
-  does nothing to a menu or a result that comes up.
-- Only tested: that every button of the choice and the result ignores a press that began before its
-  first second was over, and takes the next one, by mouse and by finger.
+  a basket that isn't empty always pours some.
+- Proved: the sun waits for the first pour. From then on every tick takes daylight, until sunset or until
+  you ask to weigh.
+- Only tested: the result's table and chart, the links and the pause. Tests also check that a key that's
+  still down does nothing to a menu or a result that comes up, and that the buttons of the choice and the
+  result ignore the mouse and fingers for their first second.
 
-**Stopping early gives the score that was offered, and not stopping changes nothing.**
+**Stopping early gives the score that the pause menu offered.**
 - Proved: from the first pour until sunset, asking to weigh ends the evening for good, and at any other
   time it changes nothing. After a stop nothing more is poured, no pass is added and the sun doesn't set.
-  The basket is weighed with the heap, and nothing is weighed in the air.
-- Proved: the rules offer a score in just that time, and it's the very one that stopping then gives.
-  With nothing in the air, as when she's gathering, it's the score of the grain as it lies.
-- Proved: only asking to weigh stops an evening early, and Grandmother never does.
-- Only tested: that the menu, the result and the best score show that score, that W and the button ask to
-  weigh, and the result's line about the basket. So is it that grain in the air counts where it would
-  have landed anyway, that opening the menu changes nothing, and that its line and buttons are in view,
-  in 8 sizes of window.
+  The basket is weighed with the heap, and no grain is left uncounted in the air.
+- Proved: for as long as you can stop, there's a score to offer, and it's the very one that stopping then
+  gives. With nothing in the air, as when she's gathering, it's the score of the grain as it lies.
+- Proved: only asking to weigh stops an evening early, and Grandmother never stops early.
+- Only tested: that grain in the air counts where it would have landed anyway, and that opening the menu
+  changes nothing. Tests also read the result's line about the basket, and check that the menu's score
+  and buttons are in view in 8 sizes of window.
 
-The proofs are about calls that return. They don't rule out a panic, such as the overflow that a sack
+**The sound starts when you pour.**
+- Proved: the game's code for starting the sound is called before any press takes hold of the basket.
+- Only tested, by measuring it: that the sound then plays, and doesn't when it's switched off. Nobody
+  has listened to it.
+
+The proofs don't rule out that the game hangs, or stops with an error, such as the overflow that a sack
 of several thousand tonnes would cause. Indexes and sums that aren't proved safe are checked as the game
-runs, and none of the rules above rests on such a check. The proofs about painting also assume that
-pages behave as Stet's experimental model says.
+runs, and none of the rules above rests on such a check. The proofs about the picture and the sound also
+assume that pages behave as Stet's experimental model says.
 
 Tests also play whole evenings. In the usual wind, they check that watching the wind come beats
 Grandmother on average, that going by the grass's color alone averages three stars, and that ignoring
 the wind doesn't average two. In a shifting one, they check that no one height averages 80, that
 Grandmother does, and that moving ahead of the gusts averages 92 and beats her. The breezes, the
 gauge, the advice and each height's share of the shifting gusts are only tested too.
-
-It's proved that whatever takes hold of the basket first asks the browser to start the sound. That
-it then reaches the speakers, and doesn't when it's switched off, is only tested, by measuring it.
-Nobody has listened to it.
 
 ## The code
 
