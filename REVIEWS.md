@@ -50,3 +50,57 @@ It doesn't name these, though an owner could fairly want them as they are.
    "−400.0 points". Its score of 0 is right.
 6. **Some keys do nothing where a player might try them.** M doesn't switch the sound on the first screen or
    the result. W does nothing with Shift down, or when the keyboard's layout is Russian.
+
+## 2027-01-09, a second look, at d52e7f8
+
+The code is the same as in the review above, so I looked where that one didn't: at zoom, the browser's
+settings, other tabs, leaving and coming back, and long visits. I drove the built page in Chromium, with
+emulated touch, and tried no real phone or screen reader. I found two bugs, both in what a player can see
+and reach, and none in the counts, the flight, the second pass or the weighing.
+
+**Tried, and found right**
+- Grandmother's evening in 10,000 winds for each crop and kind, as native code. All 100,000 ended, and she
+  scored from 82 to 97, so there was always a score to beat.
+- Bursts of P, Escape, W and Enter, keys after the focused button is disabled or gone, tabbing out of the
+  page, a mouse let go over a button or outside the window, and 40 taps of Space of 40 ms each.
+- A double tap on the pause button in 18 sizes of window. It never pressed a button of the menu.
+- Best scores and the sound's switch across tabs, a reload as the result comes up, leaving and coming Back
+  in the middle of a pour, a frozen tab, turning the phone while pouring, and a real loss of the canvas.
+- A processor slowed six times, 15 minutes of game time on the first screen, and 45 short evenings in a row.
+
+### Bugs
+
+1. **A touch player who zooms in on a menu can't zoom out in the game, and trying pours the grain.**
+   - Input: on a touch screen at 390 by 750, open `?crop=wheat&wind=77`, pour for a second, and tap the
+     pause button. Spread two fingers on the help, to about 2.5 times. Drag to Carry on, and tap it. Then
+     pinch to zoom out, or drag to see the rest.
+   - Right answer: the player gets the whole field back, or can at least pause. SPEC.md has them watch
+     the gusts approach and pour the heap again, and the ticket says "Let me stop when I like."
+   - What it did: it stayed zoomed on the bottom right corner, with the basket, the gauge, the clock and
+     the pause button out of view, and the sun setting. A pinch, a drag and a double tap all left the view
+     as it was. The pinch poured 202 grains, and the drag 170. Pour again and Weigh it came up out of view
+     too, so I had to wait for sunset. The same pinch does zoom out in the menu and on the result. Zooming
+     in on the first screen and then tapping a crop leads to the same trap.
+
+2. **With larger text set in the browser, Lower and some of the figures run off a narrow window.**
+   - Input: set the browser's default font size to 24 px (Chromium's "Very large"), and open
+     `?crop=wheat&wind=77` on a touch screen at 360 by 700. Raise the basket, and pour.
+   - Right answer: the buttons and the counts are in view, or can be scrolled to. A finger has no other
+     way to lower the basket, and README.md has the panels clear of the basket.
+   - What it did: it says "Lower the basket.", but only 13 px of that 136 px button are in the window,
+     with none of its label, and a swipe doesn't scroll to it. Seed lost, the Blown away counts and the
+     stream's meter are out of view, and the advice covers the top of the basket. With a 20 px font, 42 px
+     of Lower are cut off. Wide windows suffer less: at 1024 by 768 it took a 32 px font to push Weigh it
+     partly out. A phone's own setting for larger text may work another way, and I couldn't try one.
+
+### For the owner to decide
+
+All of these are small.
+
+1. **The basket can go on pouring after the left button is let go.** Hold the left button, press the right
+   one too, and lift the left. It pours until the right one lifts, which was 50 grains in half a second.
+2. **The result's chart is hard to read in a light high-contrast theme.** With forced colors, the dialog
+   turns white, and the husks' bars and the labels stay pale. The figures can still be read.
+3. **Two windows that weigh at the same instant keep only one of the two best scores.** A tenth of a second
+   apart, both were kept. Leaving a window pauses it, so I could only do this with the focus faked.
+4. **Each evening leaves about 110 KB and 200 or more page nodes behind,** until the page is reloaded.
