@@ -37,6 +37,8 @@ function connect(chromium) {
 }
 
 class Page {
+  has_touch_screen = false
+
   constructor(origin, send) {
     this.origin = origin
     this.send = send
@@ -85,6 +87,27 @@ class Page {
   }
 
   key(type, key) { return this.send("Input.dispatchKeyEvent", { type, key }) }
+
+  texts(selector) { return this.run(it => [...document.querySelectorAll(it)].map(each => each.textContent), selector) }
+
+  async frames(count) {
+    for (let frame = 0; frame < count; frame++) await this.run(() => new Promise(requestAnimationFrame))
+  }
+
+  resize(width, height) {
+    return this.send("Emulation.setDeviceMetricsOverride", { width, height, deviceScaleFactor: 1, mobile: this.has_touch_screen })
+  }
+
+  // This comes before the window is given its size.
+  add_touch_screen() {
+    this.has_touch_screen = true
+    return this.send("Emulation.setTouchEmulationEnabled", { enabled: true, maxTouchPoints: 5 })
+  }
+
+  // Each point is a finger, in pixels from the corner of what's in view.
+  touch(type, points = []) {
+    return this.send("Input.dispatchTouchEvent", { type, touchPoints: points.map((point, id) => ({ ...point, id })) })
+  }
 }
 
 // Each call has a new browser, with a window of 320 by 568.
@@ -110,7 +133,7 @@ export async function with_page(steps) {
     const { sessionId } = await send("Target.attachToTarget", { targetId, flatten: true })
     const page = new Page(origin, (method, params) => send(method, params, sessionId))
     await page.send("Page.enable")
-    await page.send("Emulation.setDeviceMetricsOverride", { width: 320, height: 568, deviceScaleFactor: 1, mobile: false })
+    await page.resize(320, 568)
     await steps(page)
   }
 
