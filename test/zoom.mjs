@@ -8,6 +8,7 @@ import { with_page } from "./support/page.mjs"
 const link = "/?crop=wheat&wind=77"
 const full_basket = ["1,400 seeds", "1,000 husks"]
 const pause_button = "[aria-label='Pause and help']"
+const carry_on = "dialog .primary"
 
 const view_of = page => page.run(() => {
   const { scale, offsetLeft, offsetTop, width, height } = visualViewport
@@ -73,6 +74,51 @@ async function pour(page) {
   await page.frames(2)
 }
 
+// What a finger on the field could change.
+const state_of = page => page.run(() => ({
+  basket: document.querySelector(".ledger div").textContent,
+  height: document.querySelector(".breeze[aria-current=true]").textContent,
+  sound: document.querySelector("[aria-label=Sound]").ariaPressed,
+  panels: document.querySelectorAll("dialog, .choice").length,
+}))
+
+// A selector for each thing that a finger can land on.
+const parts_of = page => page.run(() => [...document.querySelectorAll("canvas, .hud .panel, .hud button")].map(part => {
+  let path = ""
+  for (let it = part; it.localName !== "main"; it = it.parentNode) {
+    path = ` > :nth-child(${[...it.parentNode.children].indexOf(it) + 1})${path}`
+  }
+  return `main${path}`
+}))
+
+// One finger rests on the part, and the other slides toward it from far off.
+async function pinch_at(page, part) {
+  const [point, { height }] = [await reach(page, part), await view_of(page)]
+  const apart = share => [point, { x: point.x, y: point.y + (point.y < height / 2 ? share : -share) * height }]
+  await slide(page, apart(0.45), apart(0.05))
+}
+
+// Both fingers land on the part, and one slides away.
+async function spread_at(page, part) {
+  const { x, y } = await reach(page, part)
+  await slide(page, [{ x: x - 8, y }, { x: x + 8, y }], [{ x: x - 8, y }, { x, y: y < 375 ? y + 350 : y - 350 }])
+}
+
+async function set_zoom(page, pageScaleFactor) {
+  await page.send("Emulation.setPageScaleFactor", { pageScaleFactor })
+  await page.frames(3)
+}
+
+// However far it's zoomed, and wherever the fingers land, dragging and pinching only move the view.
+async function expect_way_back(page) {
+  const before = await state_of(page)
+  for (const [index, part] of (await parts_of(page)).entries()) {
+    await set_zoom(page, [2.5, 1.1, 1.6][index % 3])
+    await pinch_at(page, part)
+    assert.deepEqual([part, (await view_of(page)).scale, await state_of(page)], [part, 1, before])
+  }
+}
+
 await with_page(async page => {
   await page.add_touch_screen()
   await page.resize(390, 750)
@@ -83,7 +129,7 @@ await with_page(async page => {
   await page.shows("dialog")
   const at_pause = await basket_of(page)
   await zoom_in(page)
-  await tap(page, "dialog .primary")
+  await tap(page, carry_on)
   await page.shows("main:not(:has(dialog))")
   await zoom_out(page)
   assert.deepEqual(await basket_of(page), at_pause)
@@ -97,4 +143,39 @@ await with_page(async page => {
   await zoom_out(page)
   await sleep(1500)
   assert.deepEqual([await page.texts(".clock"), await basket_of(page)], [["1:20"], full_basket])
+  await expect_way_back(page)
+  assert.deepEqual(await page.texts(".clock"), ["1:20"])
+
+  // While it's zoomed, each button can be dragged to, and takes a tap once.
+  await set_zoom(page, 2.5)
+  await tap(page, ".heights button:last-child")
+  await tap(page, ".heights button:first-child")
+  await tap(page, "[aria-label=Sound]")
+  await tap(page, pause_button)
+  await page.shows("dialog")
+  assert.deepEqual(await state_of(page), { basket: `In the basket${full_basket.join("")}`, height: "Middle", sound: "false", panels: 1 })
+
+  // The keyboard pours at any zoom.
+  await tap(page, carry_on)
+  await page.key("keyDown", " ")
+  await page.shows(".choice :not(.dimmed) > button")
+  await page.key("keyUp", " ")
+  await expect_way_back(page)
+
+  // With no zoom, no part of the field gives any.
+  for (const part of await parts_of(page)) {
+    await spread_at(page, part)
+    assert.deepEqual([part, (await view_of(page)).scale], [part, 1])
+    if (await page.run(() => !!document.querySelector("dialog"))) await tap(page, carry_on)
+  }
+
+  await page.key("keyDown", "w")
+  await page.key("keyUp", "w")
+  await page.shows(":not(.dimmed) > .outcome")
+  await zoom_in(page)
+  await tap(page, ".outcome footer button:nth-child(2)")
+  await page.shows(".hud")
+  await sleep(1000)
+  await zoom_out(page)
+  assert.deepEqual(await basket_of(page), full_basket)
 })
