@@ -50,6 +50,15 @@ Without a link, every evening has a new wind.
 The sound starts as a key or the mouse button goes down to pour. A browser may allow it only once a
 finger has lifted, so after a link is opened, the first hold by finger may be silent.
 
+### Zoom
+
+The first screen, the pause menu and the result zoom, for reading. With no zoom, fingers on the field
+pour, and never zoom it. If you come back to the field zoomed in, pinch to see all of it.
+
+- Until you do, fingers only pinch and drag the view. They don't pour or start the sun, and the advice
+  says why once one has tried. A sun that was already setting goes on.
+- The buttons still take a tap, as it lifts, and the mouse and the keyboard still pour.
+
 ### Stopping early
 
 W and Weigh now bring up the result at once, and nothing more is poured, even if you're still holding.
@@ -75,8 +84,8 @@ so each height has its own breeze for each crop. Lulls suit none.
 - Each press asks for the next height from the one last asked for, and does nothing past either end.
   A held key counts once. The basket moves at 0.7 m a second and turns back at once, at any time but
   in a pause. Moving doesn't start the sun.
-- Raise and Lower act as they're touched, even while another finger pours, and are never delayed. As
-  with the pause and sound buttons, Enter presses the one that has the focus, and Space still pours.
+- With no zoom, Raise and Lower act as they're touched, even while another finger pours. As with the
+  pause and sound buttons, Enter presses the one that has the focus, and Space still pours.
 - To gather the heap she dips the basket by up to one height, never below Low, and lifts it again.
 - The gauge marks and names the three breezes. Its bracket and its verdict are for wherever the basket
   is, even between two heights.
@@ -204,7 +213,7 @@ gauge, the advice and each height's share of the shifting gusts are only tested 
 | rules/ | The grain, the wind, the basket's height, the floor, the evening and the weighing, with the claims about them. There are no vars or views. |
 | paint/ | The canvas, from the sky to the grass. It reads an evening and never changes it, and has the claims about what's stamped where. |
 | views/ | The title, the gauge, the counts, Raise and Lower, the choice, the pause menu and the result. `Grace` gives the buttons in it their first second. |
-| app, game, grip, keys, presses, records, sound, words | The frame loop, the state, the input, what's saved, and the page's words. |
+| app, game, grip, keys, presses, records, sound, words, zoom | The frame loop, the state, the input, what's saved, and the page's words. |
 
 The page uses Stet's look, icons, dialogs, tooltips, shortcuts and data table. Space and Escape are
 handled by hand, since a shortcut can't be held, and Escape mustn't close the menu that it opens. The
@@ -215,4 +224,4 @@ At High, the basket reaches the top of a wide window, so views/hud.css keeps the
 narrow, upright one they span the top, and paint/camera.stet leaves room for them. Each repeats a few of
 the other's figures, and a test in views/hud.tests holds them together.
 
-The scripts in test/ check what a page test can't: a clipboard that refuses, and what's heard.
+The scripts in test/ check what a page test can't: a clipboard that refuses, what's heard, and zoom.

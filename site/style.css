@@ -36,7 +36,10 @@ main {
   -webkit-tap-highlight-color: transparent;
 }
 
-canvas { position: absolute; inset: 0; width: 100%; height: 100%; touch-action: none; cursor: pointer }
+/* Otherwise, the browser could take two fingers for a pinch, and cancel the one that's pouring. */
+main.steady { touch-action: none }
+
+canvas { position: absolute; inset: 0; width: 100%; height: 100%; cursor: pointer }
 
 .panel { padding: 0.55rem 0.9rem; border-radius: 0.9rem; background: rgb(31 26 46 / 0.8) }
 

@@ -5,7 +5,6 @@ import assert from "node:assert/strict"
 import { setTimeout as sleep } from "node:timers/promises"
 import { with_page } from "./support/page.mjs"
 
-const link = "/?crop=wheat&wind=77"
 const full_basket = ["1,400 seeds", "1,000 husks"]
 const pause_button = "[aria-label='Pause and help']"
 const carry_on = "dialog .primary"
@@ -91,7 +90,8 @@ const parts_of = page => page.run(() => [...document.querySelectorAll("canvas, .
   return `main${path}`
 }))
 
-// One finger rests on the part, and the other slides toward it from far off.
+// One finger rests on the part, and the other slides toward it. Chromium stops counting at 125 px
+// apart, so this undoes a zoom of up to 2.4.
 async function pinch_at(page, part) {
   const [point, { height }] = [await reach(page, part), await view_of(page)]
   const apart = share => [point, { x: point.x, y: point.y + (point.y < height / 2 ? share : -share) * height }]
@@ -113,17 +113,22 @@ async function set_zoom(page, pageScaleFactor) {
 async function expect_way_back(page) {
   const before = await state_of(page)
   for (const [index, part] of (await parts_of(page)).entries()) {
-    await set_zoom(page, [2.5, 1.1, 1.6][index % 3])
+    await set_zoom(page, [2.2, 1.1, 1.6][index % 3])
     await pinch_at(page, part)
     assert.deepEqual([part, (await view_of(page)).scale, await state_of(page)], [part, 1, before])
   }
 }
 
-await with_page(async page => {
+// After a pinch, Chromium sends no emulated touches to the tab's next page, so each visit has a browser.
+const on_phone = (address, steps) => with_page(async page => {
   await page.add_touch_screen()
   await page.resize(390, 750)
+  await page.visit(address)
+  await page.skip_painting()
+  await steps(page)
+})
 
-  await page.visit(link)
+await on_phone("/?crop=wheat&wind=77", async page => {
   await pour(page)
   await tap(page, pause_button)
   await page.shows("dialog")
@@ -134,8 +139,9 @@ await with_page(async page => {
   await zoom_out(page)
   assert.deepEqual(await basket_of(page), at_pause)
   await pour(page)
+})
 
-  await page.visit("/")
+await on_phone("/", async page => {
   await zoom_in(page)
   await tap(page, "[aria-label='Winnow wheat']")
   await page.shows(".hud")
@@ -145,6 +151,13 @@ await with_page(async page => {
   assert.deepEqual([await page.texts(".clock"), await basket_of(page)], [["1:20"], full_basket])
   await expect_way_back(page)
   assert.deepEqual(await page.texts(".clock"), ["1:20"])
+
+  // A slight zoom is easy to miss, so a finger that can't pour is told why.
+  await set_zoom(page, 1.1)
+  await tap(page, "canvas")
+  assert.deepEqual(await page.texts(".advice"), ["Pinch to zoom out, and then pour."])
+  await zoom_out(page)
+  assert.doesNotMatch((await page.texts(".advice"))[0], /Pinch/)
 
   // While it's zoomed, each button can be dragged to, and takes a tap once.
   await set_zoom(page, 2.5)

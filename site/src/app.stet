@@ -11,6 +11,7 @@ import ./views/hud { Hud }
 import ./views/outcome { Outcome }
 import ./views/pause { Pause }
 import ./views/title { Title }
+import ./zoom
 
 // Any press that takes hold of the basket may be the first of a visit, so it has to start the
 // sound.
@@ -41,6 +42,7 @@ fn animate(canvas: HTMLCanvasElement) {
 view Page() {
   <main
     class="dark"
+    class.steady={game.screen == :playing and not zoom.is_zoomed}
     on.pointerdown={presses.go_down(event)}
     on.pointerup={
       sound.wake()
@@ -58,7 +60,7 @@ view Page() {
       aria-label="A woman holds a basket of grain above a mat, in a field of windblown grass."
       on.mount={await animate(element)}
       on.pointerdown={
-        if event.button != 0 { return }
+        if event.button != 0 or zoom.takes(event) { return }
         sound.wake()
         grip.hold(:pointer(event.id))
       }

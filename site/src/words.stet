@@ -67,6 +67,8 @@ pub table praise(stars: Stars) -> Str {
   3 => "Fit for the harvest feast"
 }
 
+pub const zoom_advice: Text = "Pinch to zoom out, and then pour."
+
 pub fn advice(evening: Evening, is_held: Bool) -> Text {
   match evening.phase {
     :waiting => first_advice(evening)

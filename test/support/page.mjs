@@ -94,6 +94,13 @@ class Page {
     for (let frame = 0; frame < count; frame++) await this.run(() => new Promise(requestAnimationFrame))
   }
 
+  // Without a GPU, painting takes most of each frame.
+  skip_painting() {
+    return this.run(() => {
+      for (const name of ["drawImage", "fill", "fillRect", "stroke"]) CanvasRenderingContext2D.prototype[name] = () => {}
+    })
+  }
+
   resize(width, height) {
     return this.send("Emulation.setDeviceMetricsOverride", { width, height, deviceScaleFactor: 1, mobile: this.has_touch_screen })
   }

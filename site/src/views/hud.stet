@@ -6,13 +6,18 @@ import ../rules/grain { Tally }
 import ../rules/ledger { Ledger }
 import ../sound
 import ../words
+import ../zoom
 import ./choice { Choice }
 import ./gauge { Gauge }
 import ./height_buttons { HeightButtons }
 
 pub view Hud() {
   live ledger = Ledger.of(game.evening.floor)
-  live advice = words.advice(game.evening, grip.is_held)
+  live advice = if zoom.is_in_the_way {
+    words.zoom_advice
+  } else {
+    words.advice(game.evening, grip.is_held)
+  }
 
   <div class="hud">
     <div class="upwind">
