@@ -1,5 +1,5 @@
-import test_tabs { css, wait }
-import ../player { in_basket, open_page, shown_counts, text_of }
+import test_tabs { css, role, wait }
+import ../player { in_basket, open_on_touch_screen, open_page, shown_counts, text_of }
 
 with test_tabs
 
@@ -102,4 +102,44 @@ test "the pause menu takes a click at once" {
   tab.click("Carry on")
   wait(1s)
   expect tab.count(css("dialog")) == 0 and text_of(tab, ".clock") == "1:18"
+}
+
+test "while one finger pours, another can switch the sound and pause" {
+  set_time_limit(120s)
+  tab = open_on_touch_screen("/?crop=wheat&wind=77", 390, 750)
+  tab.finger_down(css("canvas"), 100.0, 400.0)
+  wait(1s)
+  tab.finger_down("Sound", 22.0, 22.0, finger: 2)
+  tab.finger_up(finger: 2)
+  expect tab.attribute("Sound", "aria-pressed") == "false"
+  before = in_basket(tab)
+  wait(500ms)
+  expect in_basket(tab) < before
+
+  tab.finger_down("Pause and help", 22.0, 22.0, finger: 2)
+  tab.finger_up(finger: 2)
+  expect tab.is_visible("Carry on")
+  (clock, left) = (text_of(tab, ".clock"), in_basket(tab))
+  tab.finger_up()
+  wait(2s)
+  expect tab.is_visible("Carry on") and text_of(tab, ".clock") == clock and in_basket(tab) == left
+  tab.tap("Carry on")
+  wait(1s)
+  expect not tab.is_visible("Carry on") and in_basket(tab) == left
+}
+
+test "one press of Escape pauses while a tooltip shows, and the next carries on" {
+  set_time_limit(120s)
+  tab = open_page(address: "/?crop=wheat&wind=77", width: 1280, height: 720)
+  tab.key_down("space")
+  wait(1s)
+  tab.key_up("space")
+  tab.hover("Sound")
+  wait(500ms)
+  expect tab.is_visible(role(:tooltip))
+  tab.press("escape")
+  expect tab.is_visible("Carry on")
+  wait(500ms)
+  tab.press("escape")
+  expect not tab.is_visible("Carry on")
 }
