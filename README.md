@@ -40,7 +40,11 @@ The sun keeps setting meanwhile. The keyboard, the pause menu, the first screen,
 pause and sound buttons are never delayed. The choice stays up behind the pause menu, so a pause
 neither stops its second nor starts another.
 
-P or Escape pauses, and M switches the sound. Best scores are kept in your browser. An address such
+P or Escape pauses, even while a tooltip shows, and M switches the sound. The pause and sound buttons
+take a tap even while another finger pours. A pause lets go of the basket, and lifting a finger that was
+already down does nothing to the menu.
+
+Best scores are kept in your browser. An address such
 as `?crop=millet&wind=4321` always gives the same gusts and the same grain, and the result has a
 button that copies one. A shifting evening's ends with `&weather=shifting`, and any other value means
 the usual wind. If the browser refuses to copy, the result shows the whole address for you to select.
@@ -216,8 +220,8 @@ gauge, the advice and each height's share of the shifting gusts are only tested 
 | app, game, grip, keys, presses, records, sound, words, zoom | The frame loop, the state, the input, what's saved, and the page's words. |
 
 The page uses Stet's look, icons, dialogs, tooltips, shortcuts and data table. Space and Escape are
-handled by hand, since a shortcut can't be held, and Escape mustn't close the menu that it opens. The
-running counts are a description list and not a data table, since they're four labeled readings that
+handled by hand, since a shortcut can't be held, and Escape mustn't close the menu that it opens, or be
+used up by a tooltip. The running counts are a description list and not a data table, since they're four labeled readings that
 a press has to pass through. Stet has no part for charts, so the one here is plain SVG.
 
 At High, the basket reaches the top of a wide window, so views/hud.css keeps the panels beside it. In a

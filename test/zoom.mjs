@@ -167,9 +167,22 @@ await on_phone("/", async page => {
   await tap(page, pause_button)
   await page.shows("dialog")
   assert.deepEqual(await state_of(page), { basket: `In the basket${full_basket.join("")}`, height: "Middle", sound: "false", panels: 1 })
+  await tap(page, carry_on)
+
+  // The pause button takes one while another finger rests on the field, or has just dragged it.
+  for (const dragged of [0, 30]) {
+    await reach(page, pause_button)
+    const resting = { x: 120 + dragged, y: 100 }
+    await page.touch("touchStart", [{ x: 120, y: 100 }])
+    if (dragged) await page.touch("touchMove", [resting])
+    await page.frames(3)
+    await page.touch("touchStart", [resting, await reach(page, pause_button)])
+    await page.touch("touchEnd")
+    await page.shows("dialog")
+    await tap(page, carry_on)
+  }
 
   // The keyboard pours at any zoom.
-  await tap(page, carry_on)
   await page.key("keyDown", " ")
   await page.shows(".choice :not(.dimmed) > button")
   await page.key("keyUp", " ")

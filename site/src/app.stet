@@ -43,12 +43,15 @@ view Page() {
   <main
     class="dark"
     class.steady={game.screen == :playing and not zoom.is_zoomed}
+    on.mount={keys.hear_escape()}
     on.pointerdown={presses.go_down(event)}
     on.pointerup={
       sound.wake()
       presses.come_up(event)
     }
     on.pointercancel={presses.come_up(event)}
+    // As a finger lifts from the field, it would click whatever part of the menu is now under it.
+    on.touchend={if game.screen == :paused { event.prevent_default() }}
     on.keydown={
       sound.wake()
       keys.press(event)

@@ -1,4 +1,5 @@
 // The keyboard. Space is held to pour, and the other keys are ordinary shortcuts.
+import browser
 import widgets/shortcuts { Command }
 import ./game
 import ./grip
@@ -31,6 +32,17 @@ pub fn disarm_repeat(event: KeyEvent) {
   }
 }
 
+// A tooltip keeps Escape from the page, so this listens ahead of it.
+pub fn hear_escape() {
+  window.on_keydown(event => {
+    if event.key != "Escape" or event.repeat or game.screen != :playing { return }
+
+    // Otherwise, the same press would close the menu that it opens.
+    event.prevent_default()
+    game.pause()
+  }, capture: true)
+}
+
 pub fn press(event: KeyEvent) {
   disarm_repeat(event)
   if game.screen != :playing { return }
@@ -42,13 +54,6 @@ pub fn press(event: KeyEvent) {
   }
 
   if event.repeat { return }
-  if event.key == "Escape" {
-    // Otherwise, the same press would close the menu that it opens.
-    event.prevent_default()
-    game.pause()
-    return
-  }
-
   shortcut = @listener.press(event, @commands) else return
   @did_move_basket = shortcut is :raise | :lower
   match shortcut {

@@ -1,5 +1,5 @@
 import test_tabs { css, role, wait }
-import ../player { in_basket, open_on_touch_screen, open_page, shown_counts, text_of }
+import ../player { first_wind, in_basket, open_on_touch_screen, open_page, shown_counts, text_of }
 
 with test_tabs
 
@@ -141,5 +141,19 @@ test "one press of Escape pauses while a tooltip shows, and the next carries on"
   expect tab.is_visible("Carry on")
   wait(500ms)
   tab.press("escape")
+  expect not tab.is_visible("Carry on")
+}
+
+test "a finger that slides off the pause button doesn't pause, and a tap beside the menu carries on" {
+  set_time_limit(120s)
+  tab = open_on_touch_screen(first_wind, 480, 320)
+  tab.finger_down("Pause and help", 22.0, 22.0)
+  tab.finger_move(css("canvas"), 200.0, 170.0)
+  tab.finger_up()
+  expect not tab.is_visible("Carry on")
+  tab.tap("Pause and help")
+  expect tab.is_visible("Carry on")
+  tab.finger_down(css("dialog"), -25.0, 100.0)
+  tab.finger_up()
   expect not tab.is_visible("Carry on")
 }
