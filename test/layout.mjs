@@ -1,0 +1,89 @@
+#!/usr/bin/env node
+// In each size of window and text that README.md names, everything on the field is wholly in view,
+// with nothing over anything else or over the basket. A page test can't set the browser's text size.
+import assert from "node:assert/strict"
+import { with_page } from "./support/page.mjs"
+
+// This runs in the page, and says what's wrong with the field as it is.
+function find_faults() {
+  const all = (selector, within = document) => [...within.querySelectorAll(selector)]
+  const name_of = element => element.ariaLabel ?? (element.classList[0] || element.textContent)
+  const thing = element => ({ name: name_of(element), box: element.getBoundingClientRect() })
+  const faults = []
+
+  // A line of text is measured by its middle half, since its box has room to spare.
+  const texts_in = element => [element, ...all("*", element)]
+    .flatMap(it => [...it.childNodes].filter(node => node instanceof Text))
+    .flatMap(node => {
+      const range = new Range()
+      range.selectNode(node)
+      return [...range.getClientRects()]
+        .map(({ x, y, width, height }) => ({ name: node.data, box: new DOMRect(x, y + height / 4, width, height / 2) }))
+    })
+
+  function check(outer, things) {
+    for (const [index, { name, box }] of things.entries()) {
+      const beyond = Math.max(outer.box.left - box.left, box.right - outer.box.right, outer.box.top - box.top, box.bottom - outer.box.bottom)
+      if (beyond > 0.1) faults.push(`${name} runs out of ${outer.name}`)
+      for (const other of things.slice(0, index)) {
+        const across = Math.min(box.right, other.box.right) - Math.max(box.left, other.box.left)
+        const down = Math.min(box.bottom, other.box.bottom) - Math.max(box.top, other.box.top)
+        if (across > 0.1 && down > 0.1) faults.push(`${name} is over ${other.name}`)
+      }
+    }
+  }
+
+  // All that the basket and its load sweep through, in meters, as the canvas was last told to draw them.
+  const canvas = document.querySelector("canvas")
+  const camera = new DOMMatrix().scale(canvas.clientWidth / canvas.width).multiply(canvas.getContext("2d").getTransform())
+  const [from, to] = [{ x: -0.68, y: 3.2 }, { x: 0.15, y: 1.18 }].map(point => camera.transformPoint(point))
+  const basket = { name: "the basket", box: new DOMRect(from.x, from.y, to.x - from.x, to.y - from.y) }
+
+  const parts = all(".hud .panel, .controls button, .heights button")
+  check({ name: "the window", box: thing(canvas).box }, [basket, ...parts.map(thing)])
+  for (const part of all(".hud .panel, .hud button")) {
+    const buttons = all("button", part)
+    check(thing(part), [...texts_in(part), ...all("svg, meter", part).map(thing)])
+    check(thing(part), buttons.map(thing))
+  }
+
+  if (document.querySelector("meter").clientWidth < 30) faults.push("the stream's meter is squeezed")
+  return faults
+}
+
+async function faults_at(page, width, height, text_sizes) {
+  await page.resize(width, height)
+  await page.frames(2)
+  const faults = []
+  for (const standard of text_sizes) {
+    await page.send("Page.setFontSizes", { fontSizes: { standard } })
+    faults.push(...(await page.run(find_faults)).map(fault => `${width} by ${height}, at ${standard} px: ${fault}`))
+  }
+
+  return faults
+}
+
+const height_of = page => page.texts(".breeze[aria-current=true]")
+
+async function tap(page, selector) {
+  await page.touch("touchStart", [await page.middle_of(selector)])
+  await page.touch("touchEnd")
+}
+
+async function expect_phones_tidy(page) {
+  assert.deepEqual([...await faults_at(page, 390, 750, [20, 24]), ...await faults_at(page, 360, 700, [20, 24])], [])
+}
+
+await with_page(async page => {
+  await page.add_touch_screen()
+  await page.visit("/?crop=wheat&wind=77")
+  await page.skip_painting()
+  await tap(page, ".heights button:first-child")
+  await page.key("keyDown", " ")
+  await expect_phones_tidy(page)
+  assert.deepEqual(await height_of(page), ["High"])
+  await tap(page, ".heights button:last-child")
+  assert.deepEqual(await height_of(page), ["Middle"])
+  await page.shows(".choice :not(.dimmed) > button")
+  await expect_phones_tidy(page)
+})
