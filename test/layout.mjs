@@ -4,8 +4,8 @@
 import assert from "node:assert/strict"
 import { with_page } from "./support/page.mjs"
 
-// This runs in the page, and says what's wrong with the field as it is.
-function find_faults() {
+// This runs in the page, and says what's wrong with the field, and how large each thing's text is.
+function survey() {
   const all = (selector, within = document) => [...within.querySelectorAll(selector)]
   const name_of = element => element.ariaLabel ?? (element.classList[0] || element.textContent)
   const thing = element => ({ name: name_of(element), box: element.getBoundingClientRect() })
@@ -48,16 +48,24 @@ function find_faults() {
   }
 
   if (document.querySelector("meter").clientWidth < 30) faults.push("the stream's meter is squeezed")
-  return faults
+  return { faults, text_sizes: all(".hud *").map(it => parseFloat(getComputedStyle(it).fontSize)) }
 }
 
-async function faults_at(page, width, height, text_sizes) {
+async function measure(page, standard) {
+  await page.send("Page.setFontSizes", { fontSizes: { standard } })
+  return page.run(survey)
+}
+
+async function faults_at(page, width, height, larger_sizes) {
   await page.resize(width, height)
   await page.frames(2)
   const faults = []
-  for (const standard of text_sizes) {
-    await page.send("Page.setFontSizes", { fontSizes: { standard } })
-    faults.push(...(await page.run(find_faults)).map(fault => `${width} by ${height}, at ${standard} px: ${fault}`))
+  let usual
+  for (const size of [16, ...larger_sizes]) {
+    const found = await measure(page, size)
+    usual ??= found
+    if (found.text_sizes.some((it, at) => it < usual.text_sizes[at])) found.faults.push("some text has shrunk")
+    faults.push(...found.faults.map(fault => `${width} by ${height}, at ${size} px: ${fault}`))
   }
 
   return faults
@@ -80,10 +88,62 @@ await with_page(async page => {
   await page.skip_painting()
   await tap(page, ".heights button:first-child")
   await page.key("keyDown", " ")
+  await page.shows("meter:not([value='0'])")
+  await page.key("keyUp", " ")
   await expect_phones_tidy(page)
   assert.deepEqual(await height_of(page), ["High"])
   await tap(page, ".heights button:last-child")
   assert.deepEqual(await height_of(page), ["Middle"])
+  await page.key("keyDown", " ")
   await page.shows(".choice :not(.dimmed) > button")
   await expect_phones_tidy(page)
 })
+
+const fits = ([width, height]) => [[320, 480], [480, 320]].some(least => width >= least[0] && height >= least[1])
+
+// The styles change between each of these pairs, and are tightest beside them.
+const widths = [320, 359, 360, 480, 568, 700, 701, 1150, 1151, 1920]
+const heights = [320, 480, 500, 501, 659, 660, 1080]
+
+// These are spread evenly between, with more of them small.
+const scattered = Array.from({ length: 40 }, (_, index) =>
+  [[0.7549, 320, 2000], [0.5698, 320, 1300]].map(([step, least, most]) => Math.round(least * (most / least) ** (index * step % 1))))
+
+const windows = [...widths.flatMap(width => heights.map(height => [width, height])), ...scattered].filter(fits)
+
+// A pause keeps the field as it is, and then each reading is given its longest text.
+async function expect_all_tidy(page) {
+  await page.key("keyDown", "p")
+  await page.shows("dialog")
+  await page.run(() => {
+    const longest = {
+      ".figures dd": "100.0%", ".seeds": "1,400 seeds", ".husks": "1,000 husks", ".verdict": "Too weak",
+      ".advice": "When the silver grass reaches you, hold Space or press and hold anywhere.",
+    }
+    for (const [selector, text] of Object.entries(longest)) {
+      for (const element of document.querySelectorAll(selector)) element.firstChild.data = text
+    }
+  })
+
+  const faults = []
+  for (const [index, [width, height]] of windows.entries()) faults.push(...await faults_at(page, width, height, [17 + index % 7, 24]))
+  assert.deepEqual(faults, [])
+
+  // Where there's room, the text does grow.
+  await page.resize(1920, 1080)
+  const [usual, large] = [await measure(page, 16), await measure(page, 24)]
+  assert.deepEqual(large.text_sizes.filter((it, at) => it < 1.49 * usual.text_sizes[at]), [])
+}
+
+// A touch screen has larger text on its buttons, and no keys.
+await Promise.all([true, false].flatMap(is_touch => [true, false].map(is_choosing => with_page(async page => {
+  if (is_touch) await page.add_touch_screen()
+  await page.visit("/?crop=barley&wind=5&weather=shifting")
+  await page.skip_painting()
+  if (is_choosing) {
+    await page.key("keyDown", " ")
+    await page.shows(".choice :not(.dimmed) > button")
+  }
+
+  await expect_all_tidy(page)
+}))))
