@@ -54,6 +54,13 @@ Without a link, every evening has a new wind.
 The sound starts as a key or the mouse button goes down to pour. A browser may allow it only once a
 finger has lifted, so after a link is opened, the first hold by finger may be silent.
 
+### Sizes of window and text
+
+Every button and reading on the field is wholly in view, with none over another or over the basket, in
+any window that's at least 320 by 480 or 480 by 320, with the browser's text from 16 to 24 px. The
+field's text grows with the browser's only where there's room, which on a phone is hardly at all, and is
+never smaller than it is at 16 px in that window. The first screen, the pause menu and the result may scroll.
+
 ### Zoom
 
 The first screen, the pause menu and the result zoom, for reading. With no zoom, fingers on the field
@@ -154,8 +161,8 @@ things that are proved about the picture and the sound are named below.
   on the basket. Whenever grain can leave, the code that draws the basket is given the lip's true place.
 - Only tested: that the basket is drawn there, and stays within her reach. Her dip to gather the heap is
   only in the picture, and tests check that it never goes below Low or jumps, even if she's stopped halfway.
-- Only tested: that no panel covers the basket, in 15 sizes of window that are each at least 320 px both
-  ways. The pause menu and the result may cover it.
+- Only tested: that the field's panels fit, and that none covers the basket, in over 100 of the sizes of
+  window named above, with text from 16 to 24 px. The pause menu and the result may cover it.
 - Proved: in the usual wind, Grandmother never asks for another height.
 - Only tested: that if you stay at Middle in the usual wind, each crop gives the counts and scores that it
   did before there were heights, for you and for Grandmother.
@@ -228,4 +235,5 @@ At High, the basket reaches the top of a wide window, so views/hud.css keeps the
 narrow, upright one they span the top, and paint/camera.stet leaves room for them. Each repeats a few of
 the other's figures, and a test in views/hud.tests holds them together.
 
-The scripts in test/ check what a page test can't: a clipboard that refuses, what's heard, and zoom.
+The scripts in test/ check what a page test can't: a clipboard that refuses, what's heard, zoom, and
+the browser's size of text.

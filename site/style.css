@@ -9,11 +9,14 @@
   --gold: #ffcb66;
   --ember: #ff9c80;
   --hairline: rgb(255 244 222 / 0.16);
-  --edge: clamp(0.5rem, 1.6vmin, 1.2rem);
+  --rem: 1rem;
   --radius: 0.7rem;
   --font-heading: "Iowan Old Style", "Palatino Linotype", Palatino, Georgia, serif;
   background: var(--night);
 }
+
+/* The field has a --rem of its own, in hud.css. */
+:root, .hud { --edge: clamp(0.5 * var(--rem), 1.6vmin, 1.2 * var(--rem)) }
 
 @media (max-width: 359px), (max-width: 700px) and (max-height: 659px) {
   :root { font-size: 14px; --font-size: 1rem }
@@ -41,7 +44,11 @@ main.steady { touch-action: none }
 
 canvas { position: absolute; inset: 0; width: 100%; height: 100%; cursor: pointer }
 
-.panel { padding: 0.55rem 0.9rem; border-radius: 0.9rem; background: rgb(31 26 46 / 0.8) }
+.panel {
+  padding: calc(0.55 * var(--rem)) calc(0.9 * var(--rem));
+  border-radius: calc(0.9 * var(--rem));
+  background: rgb(31 26 46 / 0.8);
+}
 
 dialog {
   --inset: clamp(0.8rem, 3.5vw, 1.5rem);
@@ -62,7 +69,7 @@ dialog > * { flex: none; margin: 0 }
 dialog h2 { font: 600 clamp(1.25rem, 4.5vw, 1.5rem)/1.25 var(--font-heading) }
 dialog footer { display: flex; flex-wrap: wrap; gap: 0.5rem; justify-content: end }
 
-button { min-height: 2.6rem }
+button { min-height: calc(2.6 * var(--rem)) }
 button:not(.primary) { border: 1px solid var(--hairline); background: #39324d; color: var(--cream) }
 button:not(.primary):hover:enabled { background: #4a4263 }
 button kbd { border: 1px solid; color: inherit; background: none; opacity: 0.7 }

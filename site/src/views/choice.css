@@ -1,17 +1,17 @@
-.choice { display: grid; gap: 0.7rem; padding: 0.9rem; pointer-events: auto; animation: rise 0.3s ease-out }
+.choice { display: grid; gap: calc(0.7 * var(--rem)); padding: calc(0.9 * var(--rem)); pointer-events: auto; animation: rise 0.3s ease-out }
 
-p { margin: 0; font: 1.05rem/1.35 var(--font-heading); text-align: center }
+p { margin: 0; font: calc(1.05 * var(--rem))/1.35 var(--font-heading); text-align: center }
 
 strong { color: var(--gold) }
 
-.buttons { display: flex; flex-wrap: wrap; gap: 0.5rem }
+.buttons { display: flex; flex-wrap: wrap; gap: calc(0.5 * var(--rem)) }
 
-button { flex: 1; min-height: 2.8rem; padding-inline: 0.5rem }
+button { flex: 1; min-height: calc(2.8 * var(--rem)); padding-inline: calc(0.5 * var(--rem)) }
 
 /* On a small screen, this has to fit above the basket, or below the gauge. */
 @media (max-width: 700px) {
-  .choice { gap: 0.4rem; padding: 0.55rem 0.7rem }
-  p { font-size: 0.95rem }
+  .choice { gap: calc(0.4 * var(--rem)); padding: calc(0.55 * var(--rem)) calc(0.7 * var(--rem)) }
+  p { font-size: calc(0.95 * var(--rem)) }
 }
 
 @media (hover: none) {

@@ -1,6 +1,6 @@
-.heights { display: flex; flex-direction: column; gap: 0.4rem; pointer-events: auto }
+.heights { display: flex; flex-direction: column; gap: calc(0.4 * var(--rem)); pointer-events: auto }
 
-button { min-width: 72px; height: 48px; padding-inline: 0.7rem; border-radius: 24px }
+button { min-width: 72px; height: 48px; padding-inline: calc(0.7 * var(--rem)); border-radius: 24px }
 
 @media (max-width: 700px) and (orientation: portrait) {
   .heights { flex-direction: row }

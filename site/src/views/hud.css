@@ -1,22 +1,27 @@
 /* A press goes through all of this to the picture, so that anywhere tips the basket. */
 .hud {
+  /* Nothing here can scroll, so it's all measured in --rem and never in rem. Past 16 px, that follows
+     the browser's text only as far as each layout's --most-rem, which is what it has room for. */
+  --rem: min(1rem, max(16px, var(--most-rem)));
+  --most-rem: min(100vw / 53, 100dvh / 28);
   position: absolute;
   inset: 0;
   display: grid;
   grid-template:
     "upwind upwind figures" auto
     ". advice heights" 1fr
-    "controls advice ledger" auto / 1fr minmax(13rem, 22rem) 1fr;
-  gap: 0.6rem;
+    "controls advice ledger" auto / 1fr minmax(calc(13 * var(--rem)), calc(22 * var(--rem))) 1fr;
+  gap: calc(0.6 * var(--rem));
   align-items: start;
   padding: var(--edge);
   pointer-events: none;
+  font-size: min(1em, var(--rem));
   font-variant-numeric: tabular-nums;
 }
 
 h1, p, dl, dd { margin: 0 }
 
-dt, .pass, .kind { color: var(--faded); font-size: 0.8rem; font-weight: 400; white-space: nowrap }
+dt, .pass, .kind { color: var(--faded); font-size: calc(0.8 * var(--rem)); font-weight: 400; white-space: nowrap }
 
 /* At High, the basket reaches the top of the window, so these stop short of it. Its lip is 60% of
    the way across, and a meter is as long as camera.stet makes it. */
@@ -24,36 +29,36 @@ dt, .pass, .kind { color: var(--faded); font-size: 0.8rem; font-weight: 400; whi
   grid-area: upwind;
   display: flex;
   flex-wrap: wrap;
-  gap: 0.6rem;
+  gap: calc(0.6 * var(--rem));
   align-items: start;
   justify-content: space-between;
   width: calc(60vw - 0.9 * min(100vw / 4.9, 100dvh / 4.5) - var(--edge));
 }
 
-.upwind > :global(.gauge) { flex: 1 15rem; max-width: 22rem }
+.upwind > :global(.gauge) { flex: 1 calc(15 * var(--rem)); max-width: calc(22 * var(--rem)) }
 
 .daylight {
   display: grid;
   grid-template-columns: auto auto;
-  column-gap: 1.4rem;
+  column-gap: calc(1.4 * var(--rem));
   align-items: center;
 }
 
-h1 { font-size: 1.4rem; line-height: 1.3 }
+h1 { font-size: calc(1.4 * var(--rem)); line-height: 1.3 }
 
-.clock { grid-area: 1 / 2 / 3; display: flex; gap: 0.4rem; align-items: center; font-size: 1.5rem }
+.clock { grid-area: 1 / 2 / 3; display: flex; gap: calc(0.4 * var(--rem)); align-items: center; font-size: calc(1.5 * var(--rem)) }
 .kind { grid-area: 2 / 2; color: var(--gold); text-align: end }
 .kind + .clock { grid-row: 1; line-height: 1 }
 .clock.late { color: var(--ember) }
 
-.figures { grid-area: figures; justify-self: end; display: flex; gap: 1.2rem }
-.figures dd { min-width: 4.6rem; font-size: 1.4rem; line-height: 1.3 }
+.figures { grid-area: figures; justify-self: end; display: flex; gap: calc(1.2 * var(--rem)) }
+.figures dd { min-width: calc(4.6 * var(--rem)); font-size: calc(1.4 * var(--rem)); line-height: 1.3 }
 
-.advice { grid-area: advice; place-self: end center; font: 1.1rem/1.35 var(--font-heading); text-align: center }
+.advice { grid-area: advice; place-self: end center; font: calc(1.1 * var(--rem))/1.35 var(--font-heading); text-align: center }
 
 .hud > :global(.choice) { grid-area: advice; align-self: end }
 
-.controls { grid-area: controls; place-self: end start; display: flex; gap: 0.4rem; pointer-events: auto }
+.controls { grid-area: controls; place-self: end start; display: flex; gap: calc(0.4 * var(--rem)); pointer-events: auto }
 .controls button { width: 44px; height: 44px; padding: 0; border-radius: 50% }
 
 .hud > :global(.heights) { grid-area: heights; place-self: end }
@@ -62,8 +67,8 @@ h1 { font-size: 1.4rem; line-height: 1.3 }
   grid-area: ledger;
   place-self: end;
   display: grid;
-  grid-template-columns: repeat(4, 5.6rem);
-  font-size: 0.8rem;
+  grid-template-columns: repeat(4, calc(5.6 * var(--rem)));
+  font-size: calc(0.8 * var(--rem));
   line-height: 1.35;
   white-space: nowrap;
 }
@@ -72,6 +77,7 @@ h1 { font-size: 1.4rem; line-height: 1.3 }
 
 @media (max-width: 1150px) {
   .hud {
+    --most-rem: min(100vw / 42.5, 100dvh / 28);
     grid-template:
       "upwind figures" min-content
       "upwind controls" 1fr
@@ -79,33 +85,35 @@ h1 { font-size: 1.4rem; line-height: 1.3 }
       "advice ledger" auto / minmax(0, 1fr) auto;
   }
 
-  .hud > :global(.choice) { justify-self: center; width: min(100%, 22rem) }
+  .hud > :global(.choice) { justify-self: center; width: min(100%, calc(22 * var(--rem))) }
   .controls { place-self: start end }
 }
 
 /* Here the panels span the window, and the camera leaves them room above the basket. */
 @media (max-width: 700px) and (orientation: portrait) {
   .hud {
+    /* The panels are 17.5 rem deep. The basket reaches 3.2 m above the ground, which is 73% of the way down. */
+    --most-rem: min(100vw / 22.5, (73dvh - 3.2 * 100vw / 4.9) / 17.5);
     grid-template:
       "daylight figures" auto
       "gauge gauge" auto
       "advice advice" 1fr
       "controls controls" auto
       "ledger ledger" auto / 1fr auto;
-    gap: 0.4rem;
+    gap: calc(0.4 * var(--rem));
   }
 
   .upwind { display: contents }
   .upwind > :global(.gauge) { grid-area: gauge; max-width: none }
-  .daylight { grid-area: daylight; column-gap: 0.5rem }
+  .daylight { grid-area: daylight; column-gap: calc(0.5 * var(--rem)) }
   .controls { place-self: end start }
   .hud > :global(.heights) { grid-area: controls }
-  .clock { justify-self: end; font-size: 1.15rem }
-  h1, .figures dd { font-size: 1.15rem }
-  .figures { gap: 0.6rem }
-  .figures dd { min-width: 3.6rem }
-  .advice { place-self: start center; font-size: 1rem }
+  .clock { justify-self: end; font-size: calc(1.15 * var(--rem)) }
+  h1, .figures dd { font-size: calc(1.15 * var(--rem)) }
+  .figures { gap: calc(0.6 * var(--rem)) }
+  .figures dd { min-width: calc(3.6 * var(--rem)) }
+  .advice { place-self: start center; font-size: var(--rem) }
   .hud > :global(.choice) { align-self: start }
-  .ledger { justify-self: stretch; grid-template-columns: repeat(4, 1fr); font-size: 0.75rem }
-  dt, .pass, .kind { font-size: 0.75rem }
+  .ledger { justify-self: stretch; grid-template-columns: repeat(4, 1fr); font-size: calc(0.75 * var(--rem)) }
+  dt, .pass, .kind { font-size: calc(0.75 * var(--rem)) }
 }
