@@ -1,5 +1,5 @@
 // Helpers for the page tests.
-import test_tabs { BrowserTab, becomes_true, css, open_blank_tab, wait }
+import test_tabs { BoundingBox, BrowserTab, becomes_true, css, open_blank_tab, wait }
 import ./paint/camera { Camera, headroom_in }
 import ./paint/color { Color }
 import ./rules/evening { Evening }
@@ -84,6 +84,12 @@ pub fn pixel_of(tab: BrowserTab, x: F64, y: F64) -> (F64, F64) {
     headroom_in(canvas.width.to_int_clamped(1, 9999), canvas.height.to_int_clamped(1, 9999))
   camera = Camera(canvas.width, canvas.height, headroom: headroom)
   ((x - camera.left) * camera.pixels_per_meter, (camera.top - y) * camera.pixels_per_meter)
+}
+
+// All that the basket and its load sweep through, at any height or tilt.
+pub fn reach_of_basket(tab: BrowserTab) -> BoundingBox {
+  ((left, top), (right, bottom)) = (pixel_of(tab, -0.68, 3.2), pixel_of(tab, 0.15, 1.18))
+  BoundingBox { x: left, y: top, width: right - left, height: bottom - top }
 }
 
 // Whether the basket's dark rim is painted within a pixel of this point of the field.

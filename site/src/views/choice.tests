@@ -1,5 +1,8 @@
-import test_tabs { css, wait }
-import ../player { open_on_touch_screen, open_page, pour_out, pour_until_choice, text_of }
+import test_tabs { becomes_true, css, wait }
+import ../player {
+  open_on_touch_screen, open_page, pour_out, pour_until_choice, reach_of_basket, shown_counts,
+  text_of,
+}
 import ../rules/evening { Evening }
 
 with test_tabs
@@ -60,4 +63,24 @@ test "the choice stays up behind the pause menu, and has no new first second aft
   tab.press("p")
   tab.click("Weigh it")
   expect text_of(tab, ".score") == "69"
+}
+
+test "on a small phone on its side, the choice and the counts are in view, and a finger pours again" {
+  set_time_limit(120s)
+  (width, height) = each((568, 232), (640, 256))
+  tab = open_on_touch_screen("/?crop=wheat&wind=77", width, height)
+  tab.finger_down(css("canvas"), 300.0, 130.0)
+  expect becomes_true(20s, () => tab.count(css(".choice")) == 1)
+  tab.finger_up()
+  expect tab.has_text(css(".choice"), "This heap would score 69.")
+  wait(2s)
+  for box in tab.bounding_boxes(css(".choice p, .choice button, .ledger")) {
+    expect box.x >= 0.0 and box.x + box.width <= F64(width)
+    expect box.y >= 0.0 and box.y + box.height <= F64(height)
+    expect not box.overlaps(reach_of_basket(tab))
+  }
+
+  tab.tap("Pour again")
+  wait(4s)
+  expect text_of(tab, ".pass") == "Pass 2" and shown_counts(tab)[..2] == [1399, 275]
 }

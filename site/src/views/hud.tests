@@ -1,7 +1,8 @@
-import test_tabs { BoundingBox, BrowserTab, css, wait }
+import test_tabs { BrowserTab, css, wait }
 import ../paint/eye
 import ../player {
-  fill_of, is_rim_at, open_page, pixel_of, pour_out, shown_counts, spend, text_of, true_counts,
+  fill_of, is_rim_at, open_page, pour_out, reach_of_basket, shown_counts, spend, text_of,
+  true_counts,
 }
 import ../rules/evening { Evening }
 import ../rules/floor { grains_of }
@@ -125,12 +126,6 @@ test "nothing overlaps, covers the basket or runs off the screen, on a phone or 
   expect_tidy(tab)
   pour_out(tab, edit twin)
   expect_tidy(tab)
-}
-
-// All that the basket and its load sweep through, at any height or tilt.
-fn reach_of_basket(tab: BrowserTab) -> BoundingBox {
-  ((left, top), (right, bottom)) = (pixel_of(tab, -0.68, 3.2), pixel_of(tab, 0.15, 1.18))
-  BoundingBox { x: left, y: top, width: right - left, height: bottom - top }
 }
 
 test "at High and fully tipped, both ends of the basket are painted within that reach" {
