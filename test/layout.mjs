@@ -99,15 +99,15 @@ await with_page(async page => {
   await expect_phones_tidy(page)
 })
 
-const fits = ([width, height]) => [[320, 480], [480, 320]].some(least => width >= least[0] && height >= least[1])
+const fits = ([width, height]) => [[320, 480], [480, 320], [568, 232]].some(least => width >= least[0] && height >= least[1])
 
 // The styles change between each of these pairs, and are tightest beside them.
 const widths = [320, 359, 360, 480, 568, 700, 701, 1150, 1151, 1920]
-const heights = [320, 480, 500, 501, 659, 660, 1080]
+const heights = [232, 289, 290, 320, 480, 500, 501, 659, 660, 1080]
 
 // These are spread evenly between, with more of them small.
 const scattered = Array.from({ length: 40 }, (_, index) =>
-  [[0.7549, 320, 2000], [0.5698, 320, 1300]].map(([step, least, most]) => Math.round(least * (most / least) ** (index * step % 1))))
+  [[0.7549, 320, 2000], [0.5698, 232, 1300]].map(([step, least, most]) => Math.round(least * (most / least) ** (index * step % 1))))
 
 const windows = [...widths.flatMap(width => heights.map(height => [width, height])), ...scattered].filter(fits)
 
@@ -128,6 +128,11 @@ async function expect_all_tidy(page) {
   const faults = []
   for (const [index, [width, height]] of windows.entries()) faults.push(...await faults_at(page, width, height, [17 + index % 7, 24]))
   assert.deepEqual(faults, [])
+
+  // Even in a window that's too small for the rest, the pause button is clear.
+  for (const [width, height] of [[280, 400], [320, 320], [360, 320], [480, 232], [568, 180]]) {
+    assert.deepEqual((await faults_at(page, width, height, [24])).filter(fault => fault.includes("Pause and help")), [])
+  }
 
   // Where there's room, the text does grow.
   await page.resize(1920, 1080)

@@ -216,6 +216,7 @@ test "in any window, the menu's score and buttons are in view, and all its help 
   tab.key_up("space")
   for (width, height) in [
     (320, 568), (800, 370), (360, 640), (390, 844), (568, 320), (480, 320), (720, 560), (1280, 720),
+    (568, 232), (640, 256),
   ] {
     tab.resize(width, height)
     pause_button = tab.bounding_box("Pause and help")
