@@ -57,7 +57,7 @@ finger has lifted, so after a link is opened, the first hold by finger may be si
 ### Sizes of window and text
 
 Every button and reading on the field is wholly in view, with none over another or over the basket, in
-any window that's at least 320 by 480 or 480 by 320, with the browser's text from 16 to 24 px. The
+any window that's at least 320 by 480, 480 by 320 or 568 by 232, with the browser's text from 16 to 24 px. The
 field's text grows with the browser's only where there's room, which on a phone is hardly at all, and is
 never smaller than it is at 16 px in that window. The first screen, the pause menu and the result may scroll.
 
@@ -199,7 +199,7 @@ things that are proved about the picture and the sound are named below.
 - Proved: only asking to weigh stops an evening early, and Grandmother never stops early.
 - Only tested: that grain in the air counts where it would have landed anyway, and that opening the menu
   changes nothing. Tests also read the result's line about the basket, and check that the menu's score
-  and buttons are in view in 8 sizes of window.
+  and buttons are in view in 10 sizes of window.
 
 **The sound starts when you pour.**
 - Proved: the game's code for starting the sound is called before any press takes hold of the basket.

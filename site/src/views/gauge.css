@@ -46,7 +46,7 @@ meter.thick { --fill: var(--ember) }
 meter::-webkit-meter-optimum-value { background: var(--fill); transition: none }
 meter::-moz-meter-bar { background: var(--fill) }
 
-@media (max-width: 700px) and (orientation: portrait) {
+@media (max-width: 700px) and (orientation: portrait), (max-height: 289px) {
   .gauge { grid-template-columns: calc(10 * var(--rem)) 1fr; column-gap: var(--rem) }
   .scale, .breezes { grid-column: 1 / -1 }
   label { grid-area: 1 / 2; align-self: end }

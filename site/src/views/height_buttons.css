@@ -2,6 +2,6 @@
 
 button { min-width: 72px; height: 48px; padding-inline: calc(0.7 * var(--rem)); border-radius: 24px }
 
-@media (max-width: 700px) and (orientation: portrait) {
+@media (max-width: 700px) and (orientation: portrait), (max-height: 289px) {
   .heights { flex-direction: row }
 }

@@ -117,3 +117,10 @@ h1 { font-size: calc(1.4 * var(--rem)); line-height: 1.3 }
   .ledger { justify-self: stretch; grid-template-columns: repeat(4, 1fr); font-size: calc(0.75 * var(--rem)) }
   dt, .pass, .kind { font-size: calc(0.75 * var(--rem)) }
 }
+
+/* A small phone on its side has only 232 px left between the browser's bars. */
+@media (max-height: 289px) {
+  .hud, .upwind { gap: calc(0.4 * var(--rem)) }
+  .hud :global(.panel) { padding-block: calc(0.35 * var(--rem)) }
+  .upwind > :global(.gauge) { flex-basis: calc(19 * var(--rem)) }
+}
