@@ -40,6 +40,10 @@ The sun keeps setting meanwhile. The keyboard, the pause menu, the first screen,
 pause and sound buttons are never delayed. The choice stays up behind the pause menu, so a pause
 neither stops its second nor starts another.
 
+**For half a second after a crop's card, Play again, Start over or On to the next crop begins an evening,
+a press of the mouse or a finger that begins on the field does nothing,** however long it's held. So a
+double click doesn't start the sun. Space, the field's buttons, opening a link and Carry on are never delayed.
+
 P or Escape pauses, even while a tooltip shows, and M switches the sound. The pause and sound buttons
 take a tap even while another finger pours. A pause lets go of the basket, and lifting a finger that was
 already down does nothing to the menu.
@@ -188,7 +192,13 @@ things that are proved about the picture and the sound are named below.
   you ask to weigh.
 - Only tested: the result's table and chart, the links and the pause. Tests also check that a key that's
   still down does nothing to a menu or a result that comes up, and that the buttons of the choice and the
-  result ignore the mouse and fingers for their first second.
+  result ignore the mouse and fingers for their first second, as the field does for its first half second.
+
+**You can always pause.**
+- Only tested: that the pause button, P and Escape each pause at one press, whether Space, the mouse or a
+  finger is down or a tooltip shows, and that letting go leaves the menu alone.
+- Only tested, with emulated touch: that on a zoomed field the pause button can be dragged to and tapped,
+  and that a pinch on any part of it brings back the whole, and changes nothing else.
 
 **Stopping early gives the score that the pause menu offered.**
 - Proved: from the first pour until sunset, asking to weigh ends the evening for good, and at any other

@@ -63,7 +63,7 @@ view Page() {
       aria-label="A woman holds a basket of grain above a mat, in a field of windblown grass."
       on.mount={await animate(element)}
       on.pointerdown={
-        if event.button != 0 or zoom.takes(event) { return }
+        if event.button != 0 or game.is_too_soon(event) or zoom.takes(event) { return }
         sound.wake()
         grip.hold(:pointer(event.id))
       }

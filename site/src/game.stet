@@ -1,4 +1,5 @@
 // The evening that's on the screen, who's playing it, and the passing of its time.
+import browser
 import router
 import ./grip
 import ./records
@@ -14,6 +15,9 @@ import ./sound
 // A hidden tab gets no frames, so a longer gap than this counts as this long.
 const longest_frame_seconds = 0.25
 
+// The second press of a double click, on a button that begins an evening, lands on the field.
+const double_click_time = 500ms
+
 pub type Screen = title | playing | paused | scales(is_best: Bool)
 
 pub var screen: Screen = if linked_evening() is none { :title } else { :playing }
@@ -27,6 +31,9 @@ pub var chosen_kind = WindKind.usual
 
 // Time that has passed, and doesn't yet make up a whole tick.
 var spare_seconds = 0.0
+
+// When the field begins to take presses, in milliseconds on the clock of the frames.
+var ready_at = 0.0
 
 // An address such as ?crop=rice&wind=123&weather=shifting goes straight to that evening.
 fn linked_evening() -> Evening? {
@@ -85,7 +92,10 @@ pub fn begin(plan: Plan, kind: WindKind) {
   }
 
   @screen = :playing
+  @ready_at = window.performance.now() + F64(double_click_time.ms())
 }
+
+pub fn is_too_soon(press: PointerEvent) -> Bool { press.time_stamp < @ready_at }
 
 pub fn choose_kind(kind: WindKind) { @chosen_kind = kind }
 
@@ -103,7 +113,9 @@ pub fn pause() {
 }
 
 pub fn resume() {
-  if @screen == :paused { @screen = :playing }
+  if @screen != :paused { return }
+  @screen = :playing
+  @ready_at = 0.0
 }
 
 // A key that's let go in another window is never reported, and daylight shouldn't be wasted there.
