@@ -40,20 +40,20 @@ The sun keeps setting meanwhile. The keyboard, the pause menu, the first screen,
 pause and sound buttons are never delayed. The choice stays up behind the pause menu, so a pause
 neither stops its second nor starts another.
 
-**For half a second after a crop's card, Play again, Start over or On to the next crop begins an evening,
-a press of the mouse or a finger that begins on the field does nothing,** however long it's held. So a
-double click doesn't start the sun. Space, the field's buttons, opening a link and Carry on are never delayed.
+**For half a second after a crop's card, Play again, Start over or On to the next crop begins an
+evening, a press of the mouse or a finger that begins on the field does nothing,** however long it's
+held. So a double click doesn't start the sun. Space, the field's buttons, opening a link and Carry on
+are never delayed.
 
 P or Escape pauses, even while a tooltip shows, and M switches the sound. The pause and sound buttons
 take a tap even while another finger pours. A pause lets go of the basket, and lifting a finger that was
 already down does nothing to the menu.
 
-Best scores are kept in your browser. An address such
-as `?crop=millet&wind=4321` always gives the same gusts and the same grain, and the result has a
-button that copies one. A shifting evening's ends with `&weather=shifting`, and any other value means
-the usual wind. If the browser refuses to copy, the result shows the whole address for you to select.
-Start over and Play again keep a link's wind, until you leave for another crop or the first screen.
-Without a link, every evening has a new wind.
+Best scores are kept in your browser. An address such as `?crop=millet&wind=4321` always gives the same
+gusts and the same grain, and the result has a button that copies one. A shifting evening's ends with
+`&weather=shifting`, and any other value means the usual wind. If the browser refuses to copy, the
+result shows the whole address for you to select. Start over and Play again keep a link's wind, until
+you leave for another crop or the first screen. Without a link, every evening has a new wind.
 
 The sound starts as a key or the mouse button goes down to pour. A browser may allow it only once a
 finger has lifted, so after a link is opened, the first hold by finger may be silent.
@@ -61,9 +61,10 @@ finger has lifted, so after a link is opened, the first hold by finger may be si
 ### Sizes of window and text
 
 Every button and reading on the field is wholly in view, with none over another or over the basket, in
-any window that's at least 320 by 480, 480 by 320 or 568 by 232, with the browser's text from 16 to 24 px. The
-field's text grows with the browser's only where there's room, which on a phone is hardly at all, and is
-never smaller than it is at 16 px in that window. The first screen, the pause menu and the result may scroll.
+any window that's at least 320 by 480, 480 by 320 or 568 by 232, with the browser's text from 16 to 24
+px. The field's text grows with the browser's only where there's room, which on a phone is hardly at
+all, and is never smaller than it is at 16 px in that window. The first screen, the pause menu and the
+result may scroll.
 
 ### Zoom
 
@@ -238,12 +239,14 @@ gauge, the advice and each height's share of the shifting gusts are only tested 
 
 The page uses Stet's look, icons, dialogs, tooltips, shortcuts and data table. Space and Escape are
 handled by hand, since a shortcut can't be held, and Escape mustn't close the menu that it opens, or be
-used up by a tooltip. The running counts are a description list and not a data table, since they're four labeled readings that
-a press has to pass through. Stet has no part for charts, so the one here is plain SVG.
+used up by a tooltip. The running counts are a description list and not a data table, since they're four
+labeled readings that a press has to pass through. Stet has no part for charts, so the one here is plain
+SVG.
 
 At High, the basket reaches the top of a wide window, so views/hud.css keeps the panels beside it. In a
 narrow, upright one they span the top, and paint/camera.stet leaves room for them. Each repeats a few of
-the other's figures, and a test in views/hud.tests holds them together.
+the other's figures, and views/hud.tests and test/layout.mjs hold them together. The field's styles use
+`--rem` in place of `rem`, so that its text can stop growing while the menus' goes on.
 
-The scripts in test/ check what a page test can't: a clipboard that refuses, what's heard, zoom, and
-the browser's size of text.
+The scripts in test/ check what a page test can't: a clipboard that refuses, what's heard, zoom, the mouse's
+other buttons, and the browser's size of text.

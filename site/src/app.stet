@@ -39,6 +39,16 @@ fn animate(canvas: HTMLCanvasElement) {
   }
 }
 
+fn press_field(event: PointerEvent) {
+  if event.button != 0 or game.is_too_soon(event) or zoom.takes(event) { return }
+  sound.wake()
+  grip.hold(:pointer(event.id))
+
+  // The canvas follows only a press that pours, to hear it lift. Any other can click Pause.
+  canvas = browser.event_of(event.handle)?.target_element else return
+  canvas.set_pointer_capture(event.id) catch _ {}
+}
+
 view Page() {
   <main
     class="dark"
@@ -62,13 +72,7 @@ view Page() {
       role="img"
       aria-label="A woman holds a basket of grain above a mat, in a field of windblown grass."
       on.mount={await animate(element)}
-      on.pointerdown={
-        if event.button != 0 or game.is_too_soon(event) or zoom.takes(event) { return }
-        sound.wake()
-        grip.hold(:pointer(event.id))
-      }
-      // With this handler, the canvas follows a pointer that strays off it, and hears it lift.
-      on.pointermove={}
+      on.pointerdown={press_field(event)}
       on.pointerup={_ = grip.release(:pointer(event.id))}
       on.pointercancel={_ = grip.release(:pointer(event.id))}
       on.contextmenu={event.prevent_default()}

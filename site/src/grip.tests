@@ -56,3 +56,14 @@ test "a hold that outlasts one evening doesn't pour in the next" {
   tab.click("Play again")
   expect not is_pouring(tab) and in_basket(tab) == 2400
 }
+
+test "a mouse that strays onto a button stops pouring as it lifts, and doesn't press it" {
+  set_time_limit(120s)
+  tab = open_page()
+  tab.point_at(css("canvas"), 100.0, 170.0)
+  tab.pointer_down()
+  tab.point_at("Pause and help", 22.0, 22.0)
+  expect is_pouring(tab)
+  tab.pointer_up()
+  expect not is_pouring(tab) and tab.count(css("dialog")) == 0
+}
