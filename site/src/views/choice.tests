@@ -1,7 +1,7 @@
 import test_tabs { becomes_true, css, wait }
 import ../player {
-  open_on_touch_screen, open_page, pour_out, pour_until_choice, reach_of_basket, shown_counts,
-  text_of,
+  first_wind, open_on_touch_screen, open_page, pour_out, pour_until_choice, reach_of_basket,
+  shown_counts, text_of,
 }
 import ../rules/evening { Evening }
 
@@ -83,4 +83,20 @@ test "on a small phone on its side, the choice and the counts are in view, and a
   tab.tap("Pour again")
   wait(4s)
   expect text_of(tab, ".pass") == "Pass 2" and shown_counts(tab)[..2] == [1399, 275]
+}
+
+test "a second finger presses the choice's buttons, by the same rule, while the first is still down" {
+  set_time_limit(120s)
+  (tab, button) = (open_on_touch_screen(first_wind, 480, 320), each("Pour again", "Weigh it"))
+  tab.finger_down(css("canvas"), 300.0, 170.0)
+  expect becomes_true(20s, () => tab.count(css(".choice")) == 1)
+  for (held_for, choices_left) in [(250ms, 1), (2s, 1), (250ms, 0)] {
+    tab.finger_down(button, 20.0, 20.0, finger: 2)
+    wait(held_for)
+    tab.finger_up(finger: 2)
+    expect tab.count(css(".choice")) == choices_left
+  }
+
+  tab.finger_up()
+  expect tab.count(css(".outcome")) == if button == "Weigh it" { 1 } else { 0 }
 }
