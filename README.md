@@ -45,8 +45,8 @@ evening, a press of the mouse or a finger that begins on the field does nothing,
 held. So a double click doesn't start the sun. Space, the field's buttons, opening a link and Carry on
 are never delayed.
 
-P or Escape pauses, even while a tooltip shows, and M switches the sound. The pause and sound buttons
-take a tap even while another finger pours. A pause lets go of the basket, and lifting a finger that was
+P or Escape pauses, even while a tooltip shows, and M switches the sound. Every button on the field
+takes a tap even while another finger pours. A pause lets go of the basket, and lifting a finger that was
 already down does nothing to the menu.
 
 Best scores are kept in your browser. An address such as `?crop=millet&wind=4321` always gives the same
@@ -234,7 +234,7 @@ gauge, the advice and each height's share of the shifting gusts are only tested 
 |-|-|
 | rules/ | The grain, the wind, the basket's height, the floor, the evening and the weighing, with the claims about them. There are no vars or views. |
 | paint/ | The canvas, from the sky to the grass. It reads an evening and never changes it, and has the claims about what's stamped where. |
-| views/ | The title, the gauge, the counts, Raise and Lower, the choice, the pause menu and the result. `Grace` gives the buttons in it their first second. |
+| views/ | The title, the gauge, the counts, Raise and Lower, the choice, the pause menu and the result. `Grace` gives the buttons in it their first second, and a `TapButton` hears a second finger. |
 | app, game, grip, keys, presses, records, sound, words, zoom | The frame loop, the state, the input, what's saved, and the page's words. |
 
 The page uses Stet's look, icons, dialogs, tooltips, shortcuts and data table. Space and Escape are

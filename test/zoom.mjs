@@ -101,7 +101,7 @@ async function pinch_at(page, part) {
 // Both fingers land on the part, and one slides away.
 async function spread_at(page, part) {
   const { x, y } = await reach(page, part)
-  await slide(page, [{ x: x - 8, y }, { x: x + 8, y }], [{ x: x - 8, y }, { x, y: y < 375 ? y + 350 : y - 350 }])
+  await slide(page, [{ x: x - 12, y }, { x: x + 12, y }], [{ x: x - 12, y }, { x, y: y < 375 ? y + 350 : y - 350 }])
 }
 
 async function set_zoom(page, pageScaleFactor) {
@@ -188,11 +188,10 @@ await on_phone("/", async page => {
   await page.key("keyUp", " ")
   await expect_way_back(page)
 
-  // With no zoom, no part of the field gives any.
+  // With no zoom, no part of the field gives any, and trying neither pauses nor chooses.
   for (const part of await parts_of(page)) {
     await spread_at(page, part)
-    assert.deepEqual([part, (await view_of(page)).scale], [part, 1])
-    if (await page.run(() => !!document.querySelector("dialog"))) await tap(page, carry_on)
+    assert.deepEqual([part, (await view_of(page)).scale, (await state_of(page)).panels], [part, 1, 1])
   }
 
   await page.key("keyDown", "w")

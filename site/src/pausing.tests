@@ -12,6 +12,7 @@ type Busy =
   | finger_where_start_over_comes
   | finger_on_raise
   | finger_on_choice
+  | finger_on_weigh_it
   | tooltip_by_mouse
   | tooltip_by_focus
 
@@ -34,6 +35,7 @@ fn get_busy(tab: BrowserTab, busy: Busy) {
     }
     :finger_on_raise => tab.finger_down("Raise", 30.0, 20.0)
     :finger_on_choice => tab.finger_down(css(".choice p"), 5.0, 5.0)
+    :finger_on_weigh_it => tab.finger_down("Weigh it", 20.0, 20.0)
     :tooltip_by_mouse => {
       tab.hover(css("canvas"))
       tab.hover("Sound")
@@ -69,7 +71,7 @@ fn ask_to_pause(tab: BrowserTab, way: Way) {
 test "every way to pause works, whatever else is held, and letting go leaves the menu alone" {
   set_time_limit(480s)
   (tab, busy) = (open_page(), each(Busy.all))
-  if busy == :finger_on_choice { pour_until_choice(tab) }
+  if busy is :finger_on_choice | :finger_on_weigh_it { pour_until_choice(tab) }
   tab.key_down("space")
   wait(250ms)
   tab.key_up("space")
@@ -92,7 +94,7 @@ test "every way to pause works, whatever else is held, and letting go leaves the
 test "each tap on Sound switches it once, whatever else is held" {
   set_time_limit(240s)
   (tab, busy) = (open_page(), each(Busy.all))
-  if busy == :finger_on_choice { pour_until_choice(tab) }
+  if busy is :finger_on_choice | :finger_on_weigh_it { pour_until_choice(tab) }
   get_busy(tab, busy)
   for is_on in [false, true, false] {
     tab.finger_down("Sound", 22.0, 22.0, finger: 2)

@@ -6,7 +6,7 @@ strong { color: var(--gold) }
 
 .buttons { display: flex; flex-wrap: wrap; gap: calc(0.5 * var(--rem)) }
 
-button { flex: 1; min-height: calc(2.8 * var(--rem)); padding-inline: calc(0.5 * var(--rem)) }
+.answer { flex: 1; min-height: calc(2.8 * var(--rem)); padding-inline: calc(0.5 * var(--rem)) }
 
 /* On a small screen, this has to fit above the basket, or below the gauge. */
 @media (max-width: 700px) {

@@ -3,6 +3,7 @@
 import icons { Icon }
 import ../game
 import ./grace { Grace }
+import ./tap_button { TapButton }
 
 pub view Choice() {
   can_pour_again = game.evening.can_pour_again()
@@ -24,12 +25,17 @@ pub view Choice() {
       }
     </p>
     <Grace class="buttons">
-      <button aria-label="Pour again" disabled={not can_pour_again} on.click={game.pour_again()}>
+      <TapButton
+        aria-label="Pour again"
+        class="answer"
+        disabled={not can_pour_again}
+        on.press={game.pour_again()}
+      >
         <Icon name={icons.rotate_ccw}/> "Pour again" <kbd>"A"</kbd>
-      </button>
-      <button aria-label="Weigh it" class="primary" on.click={game.weigh()}>
+      </TapButton>
+      <TapButton aria-label="Weigh it" class="answer primary" on.press={game.weigh()}>
         <Icon name={icons.scale}/> "Weigh it" <kbd>"W"</kbd>
-      </button>
+      </TapButton>
     </Grace>
   </section>
 }

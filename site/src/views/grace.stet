@@ -16,6 +16,7 @@ pub view Grace(children: view(), ...div) {
     // These capture, so as to hear a press before its button does.
     area.on_mousedown(event => ignore_if_early(event, ends_at), capture: true)
     area.on_click(event => ignore_if_early(event, ends_at), capture: true)
+    area.on_touchend(event => if is_early(ends_at) { event.stop_propagation() }, capture: true)
 
     await sleep(grace)
     @is_dimmed = false
@@ -24,10 +25,13 @@ pub view Grace(children: view(), ...div) {
   <div ... class.dimmed={@is_dimmed} on.mount={await guard(element)}>children()</div>
 }
 
+fn is_early(ends_at: F64) -> Bool {
+  window.performance.now() < ends_at or presses.latest_began_before(ends_at)
+}
+
 fn ignore_if_early(event: browser.MouseEvent, ends_at: F64) {
   is_by_key = event.detail == 0
-  is_early = window.performance.now() < ends_at or presses.latest_began_before(ends_at)
-  if is_by_key or not is_early { return }
+  if is_by_key or not is_early(ends_at) { return }
   event.stop_propagation()
 
   // A button that took the focus would be pressed by the next tap of Space.

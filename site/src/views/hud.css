@@ -59,7 +59,7 @@ h1 { font-size: calc(1.4 * var(--rem)); line-height: 1.3 }
 .hud > :global(.choice) { grid-area: advice; align-self: end }
 
 .controls { grid-area: controls; place-self: end start; display: flex; gap: calc(0.4 * var(--rem)); pointer-events: auto }
-.controls button { width: 44px; height: 44px; padding: 0; border-radius: 50% }
+.control { width: 44px; height: 44px; padding: 0; border-radius: 50% }
 
 .hud > :global(.heights) { grid-area: heights; place-self: end }
 

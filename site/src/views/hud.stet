@@ -10,6 +10,7 @@ import ../zoom
 import ./choice { Choice }
 import ./gauge { Gauge }
 import ./height_buttons { HeightButtons }
+import ./tap_button { TapButton }
 
 pub view Hud() {
   live ledger = Ledger.of(game.evening.floor)
@@ -71,15 +72,17 @@ view Daylight() {
 
 view Controls() {
   <div class="controls">
-    <Control
+    <TapButton
+      class="control"
       aria-label="Pause and help"
       data-tip="Pause and help"
       data-tip-keys="P"
       on.press={game.pause()}
     >
       <Icon name={icons.pause}/>
-    </Control>
-    <Control
+    </TapButton>
+    <TapButton
+      class="control"
       aria-label="Sound"
       aria-pressed={sound.is_on}
       data-tip="Sound"
@@ -87,31 +90,8 @@ view Controls() {
       on.press={sound.toggle()}
     >
       <Icon name={if sound.is_on { icons.volume_2 } else { icons.volume_x }}/>
-    </Control>
+    </TapButton>
   </div>
-}
-
-// A browser makes no click of a second finger's tap, so this hears each tap itself, in place of its
-// click. A finger that slides off, or goes on to drag or pinch a zoomed field, isn't tapping.
-view Control(on.press, children: view(), ...button) {
-  var is_tap = false
-
-  <button
-    ...
-    on.touchstart={@is_tap = true}
-    on.pointercancel={@is_tap = false}
-    on.pointerup={
-      if not (0.0 <= event.x <= event.width and 0.0 <= event.y <= event.height) { @is_tap = false }
-    }
-    on.touchend={
-      if not @is_tap { return }
-      event.prevent_default()
-      on.press()
-    }
-    on.click={on.press()}
-  >
-    children()
-  </button>
 }
 
 view Place(name: Str, tally: Tally) {
