@@ -98,10 +98,11 @@ async function pinch_at(page, part) {
   await slide(page, apart(0.45), apart(0.05))
 }
 
-// Both fingers land on the part, and one slides away.
+// Both fingers land on the part, and slide apart.
 async function spread_at(page, part) {
   const { x, y } = await reach(page, part)
-  await slide(page, [{ x: x - 12, y }, { x: x + 12, y }], [{ x: x - 12, y }, { x, y: y < 375 ? y + 350 : y - 350 }])
+  const inward = y < 375 ? 1 : -1
+  await slide(page, [{ x: x - 12, y }, { x: x + 12, y }], [{ x: x - 12, y: y - 20 * inward }, { x, y: y + 350 * inward }])
 }
 
 async function set_zoom(page, pageScaleFactor) {

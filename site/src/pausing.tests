@@ -77,6 +77,9 @@ test "every way to pause works, whatever else is held, and letting go leaves the
   tab.key_up("space")
   for way in Way.all {
     if busy == :mouse_on_field and way == :mouse { continue }
+
+    // That would be a whole tap on Weigh it, made before the one on the pause button.
+    if busy == :finger_on_weigh_it and way == :finger_lifted_last { continue }
     get_busy(tab, busy)
     (clock, left) = (text_of(tab, ".clock"), in_basket(tab))
     ask_to_pause(tab, way)
