@@ -1,0 +1,86 @@
+// What a player does and sees on a page that may be zoomed.
+import assert from "node:assert/strict"
+import { setTimeout as sleep } from "node:timers/promises"
+import { with_page } from "./page.mjs"
+
+export const full_basket = ["1,400 seeds", "1,000 husks"]
+export const pause_button = "[aria-label='Pause and help']"
+export const carry_on = "dialog .primary"
+
+export const view_of = page => page.run(() => {
+  const { scale, offsetLeft, offsetTop, width, height } = visualViewport
+  return { scale, x: offsetLeft, y: offsetTop, width, height }
+})
+
+export const basket_of = page => page.texts(".ledger div:first-child dd")
+
+// The fingers land one after another, slide together, and rest before they lift.
+export async function slide(page, from, to) {
+  for (let count = 1; count <= from.length; count++) {
+    await page.touch("touchStart", from.slice(0, count))
+    await page.frames(2)
+  }
+
+  for (const share of [0.2, 0.4, 0.6, 0.8, 1]) {
+    const between = (start, end) => start + (end - start) * share
+    await page.touch("touchMove", from.map(({ x, y }, at) => ({ x: between(x, to[at].x), y: between(y, to[at].y) })))
+  }
+
+  await sleep(150)
+  await page.touch("touchEnd")
+  await page.frames(2)
+}
+
+// Drags the view until the element's middle is in it, and gives that point.
+export async function reach(page, selector) {
+  for (let drags = 0; drags < 10; drags++) {
+    const [middle, view] = [await page.middle_of(selector), await view_of(page)]
+    const [x, y] = [middle.x - view.x, middle.y - view.y]
+    if (x > 5 && x < view.width - 5 && y > 5 && y < view.height - 5) return { x, y }
+    const center = { x: view.width / 2, y: view.height / 2 }
+    const toward = (place, half) => Math.min(Math.max(2 * half - place, 5), 2 * half - 5)
+    await slide(page, [center], [{ x: toward(x, center.x), y: toward(y, center.y) }])
+  }
+
+  assert.fail(`Dragging doesn't reach ${selector}.`)
+}
+
+export async function tap(page, selector) {
+  await page.touch("touchStart", [await reach(page, selector)])
+  await page.touch("touchEnd")
+  await page.frames(2)
+}
+
+export async function zoom_in(page) {
+  await slide(page, [{ x: 145, y: 300 }, { x: 245, y: 300 }], [{ x: 70, y: 300 }, { x: 320, y: 300 }])
+  assert.ok((await view_of(page)).scale > 1.5, "Spreading two fingers doesn't zoom in.")
+}
+
+export async function zoom_out(page) {
+  const { width, height } = await view_of(page)
+  const at = shares => shares.map(share => ({ x: width * share, y: height * share }))
+  await slide(page, at([0.1, 0.9]), at([0.45, 0.55]))
+  assert.equal((await view_of(page)).scale, 1, "A pinch doesn't zoom out.")
+}
+
+export async function pour(page) {
+  const before = await basket_of(page)
+  await page.touch("touchStart", [{ x: 100, y: 400 }])
+  await page.until("it pours", it => document.querySelector(".ledger dd").textContent !== it, before[0])
+  await page.touch("touchEnd")
+  await page.frames(2)
+}
+
+export async function set_zoom(page, pageScaleFactor) {
+  await page.send("Emulation.setPageScaleFactor", { pageScaleFactor })
+  await page.frames(3)
+}
+
+// After a pinch, Chromium sends no emulated touches to the tab's next page, so each visit has a browser.
+export const on_phone = (address, steps) => with_page(async page => {
+  await page.add_touch_screen()
+  await page.resize(390, 750)
+  await page.visit(address)
+  await page.skip_painting()
+  await steps(page)
+})
