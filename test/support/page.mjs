@@ -128,6 +128,8 @@ export async function with_page(steps) {
     [
       "--headless", "--remote-debugging-pipe", `--user-data-dir=${profile}`, "--mute-audio",
       "--autoplay-policy=document-user-activation-required", "--disable-background-networking",
+      // As on a phone, a drag down past the top of a page reloads it.
+      "--pull-to-refresh=1",
       // Chromium won't start as root with its sandbox on.
       ...(process.getuid() === 0 ? ["--no-sandbox"] : []),
     ],

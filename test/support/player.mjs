@@ -31,6 +31,29 @@ export async function slide(page, from, to) {
   await page.frames(2)
 }
 
+// The part of an element that's in view, less a margin, in pixels from the view's corner.
+async function part_in_view(page, selector) {
+  const part = await page.run(it => {
+    const [box, { offsetLeft, offsetTop, width, height }] = [document.querySelector(it).getBoundingClientRect(), visualViewport]
+    return {
+      left: Math.max(box.left - offsetLeft, 0) + 8, right: Math.min(box.right - offsetLeft, width) - 8,
+      top: Math.max(box.top - offsetTop, 0) + 8, bottom: Math.min(box.bottom - offsetTop, height) - 8,
+    }
+  }, selector)
+  assert.ok(part.left < part.right && part.top < part.bottom, `None of ${selector} is in view.`)
+  return part
+}
+
+const clamp = (value, least, most) => Math.min(Math.max(value, least), most)
+
+// Drags so as to look further right by x and further down by y, or as near that as there's room for.
+// The finger lands on the surface, and never beside it.
+export async function drag(page, surface, { x = 0, y = 0 }) {
+  const [{ left, right, top, bottom }, { width, height }] = [await part_in_view(page, surface), await view_of(page)]
+  const from = { x: clamp((width + x) / 2, left, right), y: clamp((height + y) / 2, top, bottom) }
+  await slide(page, [from], [{ x: clamp(from.x - x, 2, width - 2), y: clamp(from.y - y, 2, height - 2) }])
+}
+
 // Drags the view until the element's middle is in it, and gives that point.
 export async function reach(page, selector) {
   for (let drags = 0; drags < 10; drags++) {
@@ -61,6 +84,11 @@ export async function zoom_out(page) {
   const at = shares => shares.map(share => ({ x: width * share, y: height * share }))
   await slide(page, at([0.1, 0.9]), at([0.45, 0.55]))
   assert.equal((await view_of(page)).scale, 1, "A pinch doesn't zoom out.")
+}
+
+export async function press(page, key) {
+  await page.key("keyDown", key)
+  await page.key("keyUp", key)
 }
 
 export async function pour(page) {
