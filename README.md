@@ -69,7 +69,9 @@ result may scroll.
 ### Zoom
 
 The first screen, the pause menu and the result zoom, for reading. With no zoom, fingers on the field
-pour, and never zoom it. If you come back to the field zoomed in, pinch to see all of it.
+pour, and never zoom it. Dragging past the edge of a zoomed view never goes Back or reloads the page.
+
+If you come back to the field zoomed in, pinch to see all of it.
 
 - Until you do, fingers only pinch and drag the view. They don't pour or start the sun, and the advice
   says why once one has tried. A sun that was already setting goes on.

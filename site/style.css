@@ -42,6 +42,9 @@ main {
 /* Otherwise, the browser could take two fingers for a pinch, and cancel the one that's pouring. */
 main.steady { touch-action: none }
 
+/* Otherwise, the browser would take a drag past the edge of a zoomed view for Back or Reload. */
+:root:has(main.zoomed) { overscroll-behavior: contain }
+
 canvas { position: absolute; inset: 0; width: 100%; height: 100%; cursor: pointer }
 
 .panel {

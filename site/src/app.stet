@@ -52,6 +52,7 @@ fn press_field(event: PointerEvent) {
 view Page() {
   <main
     class="dark"
+    class.zoomed={zoom.is_zoomed}
     class.steady={game.screen == :playing and not zoom.is_zoomed}
     on.mount={keys.hear_escape()}
     on.pointerdown={presses.go_down(event)}
