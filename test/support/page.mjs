@@ -67,11 +67,10 @@ class Page {
     await this.shows("canvas")
   }
 
+  // This mustn't scroll to the element, or a test could press what a player can't get to.
   middle_of(selector) {
     return this.run(it => {
-      const element = document.querySelector(it)
-      element.scrollIntoView({ block: "nearest" })
-      const { x, y, width, height } = element.getBoundingClientRect()
+      const { x, y, width, height } = document.querySelector(it).getBoundingClientRect()
       return { x: x + width / 2, y: y + height / 2 }
     }, selector)
   }

@@ -54,18 +54,29 @@ export async function drag(page, surface, { x = 0, y = 0 }) {
   await slide(page, [from], [{ x: clamp(from.x - x, 2, width - 2), y: clamp(from.y - y, 2, height - 2) }])
 }
 
-// Drags the view until the element's middle is in it, and gives that point.
-export async function reach(page, selector) {
-  for (let drags = 0; drags < 10; drags++) {
-    const [middle, view] = [await page.middle_of(selector), await view_of(page)]
-    const [x, y] = [middle.x - view.x, middle.y - view.y]
-    if (x > 5 && x < view.width - 5 && y > 5 && y < view.height - 5) return { x, y }
-    const center = { x: view.width / 2, y: view.height / 2 }
-    const toward = (place, half) => Math.min(Math.max(2 * half - place, 5), 2 * half - 5)
-    await slide(page, [center], [{ x: toward(x, center.x), y: toward(y, center.y) }])
+// Where an element's middle is, from the view's corner, and whether it shows there.
+export async function locate(page, selector) {
+  return page.run((it, middle) => {
+    const { offsetLeft, offsetTop, width, height } = visualViewport
+    const [x, y] = [middle.x - offsetLeft, middle.y - offsetTop]
+    const element = document.querySelector(it)
+    const is_in_dialog = !!element.closest("dialog")
+
+    // A dialog can hide what it scrolls. The field's panels are never hit, since they let a press through.
+    const is_hidden = is_in_dialog && !element.contains(document.elementFromPoint(middle.x, middle.y))
+    return { x, y, is_in_dialog, shows: x > 5 && x < width - 5 && y > 5 && y < height - 5 && !is_hidden }
+  }, selector, await page.middle_of(selector))
+}
+
+// Moves the view until the element's middle shows, and gives that point.
+export async function reach(page, selector, move = drag) {
+  for (let moves = 0; moves < 15; moves++) {
+    const [{ x, y, is_in_dialog, shows }, { width, height }] = [await locate(page, selector), await view_of(page)]
+    if (shows) return { x, y }
+    await move(page, is_in_dialog ? "dialog" : "main", { x: x - width / 2, y: y - height / 2 })
   }
 
-  assert.fail(`Dragging doesn't reach ${selector}.`)
+  assert.fail(`No ${move.name} reaches ${selector}.`)
 }
 
 export async function tap(page, selector) {
