@@ -3,9 +3,7 @@
 // zoomed page means neither.
 import assert from "node:assert/strict"
 import { setTimeout as sleep } from "node:timers/promises"
-import { drag, on_phone, pour, press, set_zoom, slide } from "./support/player.mjs"
-
-const visit_of = page => page.run(() => [location.href, performance.timeOrigin])
+import { drag, on_phone, pour, press, set_zoom, slide, visit_of } from "./support/player.mjs"
 
 await on_phone("/?crop=wheat&wind=77", async page => {
   await pour(page)

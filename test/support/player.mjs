@@ -14,6 +14,9 @@ export const view_of = page => page.run(() => {
 
 export const basket_of = page => page.texts(".ledger div:first-child dd")
 
+// A reload or a step Back would change this.
+export const visit_of = page => page.run(() => [location.href, performance.timeOrigin])
+
 // The fingers land one after another, slide together, and rest before they lift.
 export async function slide(page, from, to) {
   for (let count = 1; count <= from.length; count++) {
@@ -54,29 +57,42 @@ export async function drag(page, surface, { x = 0, y = 0 }) {
   await slide(page, [from], [{ x: clamp(from.x - x, 2, width - 2), y: clamp(from.y - y, 2, height - 2) }])
 }
 
-// Where an element's middle is, from the view's corner, and whether it shows there.
-export async function locate(page, selector) {
-  return page.run((it, middle) => {
-    const { offsetLeft, offsetTop, width, height } = visualViewport
-    const [x, y] = [middle.x - offsetLeft, middle.y - offsetTop]
-    const element = document.querySelector(it)
-    const is_in_dialog = !!element.closest("dialog")
-
-    // A dialog can hide what it scrolls. The field's panels are never hit, since they let a press through.
-    const is_hidden = is_in_dialog && !element.contains(document.elementFromPoint(middle.x, middle.y))
-    return { x, y, is_in_dialog, shows: x > 5 && x < width - 5 && y > 5 && y < height - 5 && !is_hidden }
-  }, selector, await page.middle_of(selector))
+// Scrolls as a trackpad does, with the pointer over the surface.
+export async function scroll(page, surface, { x = 0, y = 0 }) {
+  const [{ left, right, top, bottom }, { scale }] = [await part_in_view(page, surface), await view_of(page)]
+  const pointer = { x: (left + right) / 2, y: (top + bottom) / 2 }
+  await page.send("Input.dispatchMouseEvent", { type: "mouseWheel", ...pointer, deltaX: x * scale, deltaY: y * scale })
+  await page.frames(6)
 }
 
-// Moves the view until the element's middle shows, and gives that point.
-export async function reach(page, selector, move = drag) {
+// A target is a selector, for that element's middle, or else this, for the end of its text.
+export const end_of = selector => ({ end_of: selector })
+
+// Where a target is, from the view's corner, and whether it shows there.
+export const locate = (page, target) => page.run(it => {
+  const element = document.querySelector(it.end_of ?? it)
+  const text = new Range()
+  text.selectNodeContents(element)
+  const box = it.end_of ? [...text.getClientRects()].at(-1) : element.getBoundingClientRect()
+  const spot = { x: it.end_of ? box.right - 1 : box.x + box.width / 2, y: box.y + box.height / 2 }
+  const { offsetLeft, offsetTop, width, height } = visualViewport
+  const [x, y] = [spot.x - offsetLeft, spot.y - offsetTop]
+  const is_in_dialog = !!element.closest("dialog")
+
+  // A dialog can hide what it scrolls. The field's panels are never hit, since they let a press through.
+  const is_hidden = is_in_dialog && !element.contains(document.elementFromPoint(spot.x, spot.y))
+  return { x, y, is_in_dialog, shows: x > 5 && x < width - 5 && y > 5 && y < height - 5 && !is_hidden }
+}, target)
+
+// Drags or scrolls until the target shows, and gives that point.
+export async function reach(page, target, move = drag) {
   for (let moves = 0; moves < 15; moves++) {
-    const [{ x, y, is_in_dialog, shows }, { width, height }] = [await locate(page, selector), await view_of(page)]
+    const [{ x, y, is_in_dialog, shows }, { width, height }] = [await locate(page, target), await view_of(page)]
     if (shows) return { x, y }
     await move(page, is_in_dialog ? "dialog" : "main", { x: x - width / 2, y: y - height / 2 })
   }
 
-  assert.fail(`No ${move.name} reaches ${selector}.`)
+  assert.fail(`No ${move.name} reaches ${JSON.stringify(target)}.`)
 }
 
 export async function tap(page, selector) {
@@ -85,9 +101,22 @@ export async function tap(page, selector) {
   await page.frames(2)
 }
 
-export async function zoom_in(page) {
-  await slide(page, [{ x: 145, y: 300 }, { x: 245, y: 300 }], [{ x: 70, y: 300 }, { x: 320, y: 300 }])
-  assert.ok((await view_of(page)).scale > 1.5, "Spreading two fingers doesn't zoom in.")
+// Spreads two fingers on the middle of the window, until it's zoomed at least this far.
+export async function zoom_in(page, least_scale = 2.8) {
+  const { width, height } = await view_of(page)
+  const fingers = (apart, scale) => [-apart, apart].map(by => ({ x: (width + by) / 2 / scale, y: height * 0.4 / scale }))
+  await page.touch("touchStart", fingers(100, 1).slice(0, 1))
+  await page.touch("touchStart", fingers(100, 1))
+  for (let apart = 100, scale = 1; scale < least_scale; apart += 10) {
+    assert.ok(apart < width, "Spreading two fingers doesn't zoom in.")
+    await page.touch("touchMove", fingers(apart, scale))
+    await page.frames(2)
+    scale = (await view_of(page)).scale
+  }
+
+  await sleep(150)
+  await page.touch("touchEnd")
+  await page.frames(2)
 }
 
 export async function zoom_out(page) {
@@ -104,7 +133,7 @@ export async function press(page, key) {
 
 export async function pour(page) {
   const before = await basket_of(page)
-  await page.touch("touchStart", [{ x: 100, y: 400 }])
+  await page.touch("touchStart", [await page.middle_of("canvas")])
   await page.until("it pours", it => document.querySelector(".ledger dd").textContent !== it, before[0])
   await page.touch("touchEnd")
   await page.frames(2)
@@ -116,9 +145,9 @@ export async function set_zoom(page, pageScaleFactor) {
 }
 
 // After a pinch, Chromium sends no emulated touches to the tab's next page, so each visit has a browser.
-export const on_phone = (address, steps) => with_page(async page => {
+export const on_phone = (address, steps, [width, height] = [390, 750]) => with_page(async page => {
   await page.add_touch_screen()
-  await page.resize(390, 750)
+  await page.resize(width, height)
   await page.visit(address)
   await page.skip_painting()
   await steps(page)
