@@ -71,6 +71,11 @@ result may scroll.
 The first screen, the pause menu and the result zoom, for reading. With no zoom, fingers on the field
 pour, and never zoom it. Dragging past the edge of a zoomed view never goes Back or reloads the page.
 
+**A zoomed menu or result can be dragged** with one finger or two, or scrolled by wheel or trackpad, in
+any direction and as far as its edges. Where its text scrolls too, the text goes first, and once that
+ends, the next drag moves the view. A drag presses no button and closes nothing. With no zoom, only the
+text moves, even if you drag past its end.
+
 If you come back to the field zoomed in, pinch to see all of it.
 
 - Until you do, fingers only pinch and drag the view. They don't pour or start the sun, and the advice
@@ -203,6 +208,10 @@ things that are proved about the picture and the sound are named below.
 - Only tested, with emulated touch: that on a zoomed field the pause button can be dragged to and tapped,
   and that a pinch on any part of it brings back the whole, and changes nothing else.
 
+**Zoomed in, you can get to every word and button of the pause menu and the result.**
+- Only tested, with emulated touch and wheel: that dragging or scrolling alone shows every letter of both,
+  in five sizes of window and at zooms of up to 3, and changes neither the clock, the counts nor the score.
+
 **Stopping early gives the score that the pause menu offered.**
 - Proved: from the first pour until sunset, asking to weigh ends the evening for good, and at any other
   time it changes nothing. After a stop nothing more is poured, no pass is added and the sun doesn't set.
@@ -251,4 +260,5 @@ the other's figures, and views/hud.tests and test/layout.mjs hold them together.
 `--rem` in place of `rem`, so that its text can stop growing while the menus' goes on.
 
 The scripts in test/ check what a page test can't: a clipboard that refuses, what's heard, zoom, the mouse's
-other buttons, and the browser's size of text.
+other buttons, and the browser's size of text. They never scroll to something for the player, so whatever
+they press has been reached by dragging or by the wheel.

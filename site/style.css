@@ -67,6 +67,9 @@ dialog {
   color: var(--cream);
 }
 
+/* Stet's look has a dialog keep every drag and scroll to itself, which would hold a zoomed view still. */
+main.zoomed dialog { overscroll-behavior: auto }
+
 dialog::backdrop { background: none; backdrop-filter: none }
 dialog > * { flex: none; margin: 0 }
 dialog h2 { font: 600 clamp(1.25rem, 4.5vw, 1.5rem)/1.25 var(--font-heading) }
