@@ -1,6 +1,6 @@
 #!/usr/bin/env node
 // A browser takes a drag past the page's edge for Back or Reload. Someone who's looking around a
-// zoomed page means neither.
+// zoomed page, or scrolling a menu, means neither.
 import assert from "node:assert/strict"
 import { setTimeout as sleep } from "node:timers/promises"
 import { drag, on_phone, pour, press, set_zoom, slide, visit_of } from "./support/player.mjs"
@@ -14,26 +14,26 @@ await on_phone("/?crop=wheat&wind=77", async page => {
   assert.deepEqual(await visit_of(page), visit)
 })
 
-// At this zoom two drags reach an edge, so the third begins there.
-async function expect_to_stay(page, surface) {
-  await set_zoom(page, 2)
+// Two drags are enough to cross a view's width or height, so the last one begins at an edge.
+async function expect_to_stay(page, surface, scale) {
+  await set_zoom(page, scale)
   const visit = await visit_of(page)
   for (const way of [{ x: -750 }, { y: -750 }, { x: 750 }, { y: 750 }]) {
-    for (let drags = 0; drags < 3; drags++) await drag(page, surface, way)
+    for (let drags = 0; drags <= 2 * (scale - 1); drags++) await drag(page, surface, way)
     await sleep(700)
     assert.deepEqual([surface, way, await visit_of(page)], [surface, way, visit])
   }
 }
 
-await on_phone("/", page => expect_to_stay(page, ".title"))
+await on_phone("/", page => expect_to_stay(page, ".title", 2))
 
 await on_phone("/?crop=wheat&wind=77", async page => {
   await pour(page)
-  await expect_to_stay(page, "canvas")
+  await expect_to_stay(page, "canvas", 2)
   await press(page, "p")
   await page.shows("dialog")
-  await expect_to_stay(page, "dialog")
+  for (const scale of [1, 2]) await expect_to_stay(page, "dialog", scale)
   await press(page, "w")
   await page.shows(".outcome")
-  await expect_to_stay(page, ".outcome")
+  for (const scale of [1, 2]) await expect_to_stay(page, ".outcome", scale)
 })
