@@ -72,9 +72,9 @@ The first screen, the pause menu and the result zoom, for reading. With no zoom,
 pour, and never zoom it. Dragging past the edge of a zoomed view never goes Back or reloads the page.
 
 **A zoomed menu or result can be dragged** with one finger or two, or scrolled by wheel or trackpad, in
-any direction and as far as its edges. Where its text scrolls too, the text goes first, and once that
-ends, the next drag moves the view. A drag presses no button and closes nothing. With no zoom, only the
-text moves, even if you drag past its end.
+any direction and as far as its edges. Where its text scrolls too, a drag up or down moves the text
+until that ends, and the next one moves the view. A drag presses no button and closes nothing. With no
+zoom, only the text moves, even if you drag past its end.
 
 If you come back to the field zoomed in, pinch to see all of it.
 
