@@ -1,4 +1,4 @@
-import test_tabs { becomes_true, css, wait }
+import test_tabs { BrowserTab, becomes_true, css, wait }
 import ../player {
   first_wind, open_on_touch_screen, open_page, pour_out, pour_until_choice, reach_of_basket,
   shown_counts, text_of,
@@ -99,4 +99,29 @@ test "a second finger presses the choice's buttons, by the same rule, while the 
 
   tab.finger_up()
   expect tab.count(css(".outcome")) == if button == "Weigh it" { 1 } else { 0 }
+}
+
+fn wait_for_clock(tab: BrowserTab, time: Str) {
+  expect becomes_true(80s, () => text_of(tab, ".clock") == time)
+}
+
+test "as the choice waits, the clock changes color, Pour again runs out, and the sun sets" {
+  set_time_limit(180s)
+  tab = open_page(address: "/?crop=wheat&wind=77", width: 320, height: 240)
+  pour_until_choice(tab)
+  wait_for_clock(tab, "0:13")
+  expect tab.count(css(".clock.late")) == 0
+  wait_for_clock(tab, "0:12")
+  expect tab.count(css(".clock.late")) == 1
+
+  wait_for_clock(tab, "0:05")
+  expect tab.is_enabled("Pour again")
+  wait_for_clock(tab, "0:04")
+  expect tab.is_disabled("Pour again")
+  tab.press("a")
+  expect text_of(tab, ".choice p")
+    == "This heap would score 69. There's no light left for another pass."
+
+  expect becomes_true(5s, () => tab.count(css(".outcome")) == 1)
+  expect text_of(tab, ".score") == "69" and tab.count(css(".unpoured")) == 0
 }

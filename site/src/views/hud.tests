@@ -157,3 +157,24 @@ fn expect_tidy(tab: BrowserTab) {
     }
   }
 }
+
+test "the advice says when the basket is empty, and a lone seed isn't called seeds" {
+  set_time_limit(120s)
+  tab = open_page(address: "/?crop=wheat&wind=77")
+  tab.key_down("space")
+  wait(9s)
+  expect text_of(tab, ".advice") == "The basket is empty."
+  expect text_of(tab, ".ledger div:last-child :is(dt, .seeds)") == "Blown away|1 seed"
+}
+
+test "in a shifting wind, the advice is to wait for a good gust, and names no color" {
+  set_time_limit(120s)
+  tab = open_page(address: "/?crop=millet&wind=4321&weather=shifting")
+  expect text_of(tab, ".advice")
+    == "Wait for a good gust, then hold Space or press and hold anywhere."
+  tab.key_down("space")
+  wait(250ms)
+  tab.key_up("space")
+  wait(250ms)
+  expect text_of(tab, ".advice") == "Wait for a good gust."
+}

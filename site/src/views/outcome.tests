@@ -140,3 +140,26 @@ test "W weighs at once, and the result then has a first second of its own" {
   tab.click("On to rice")
   expect text_of(tab, "h1, .clock") == "Rice|1:15"
 }
+
+test "a result with no star and no seed lost says so, and doesn't offer the next crop" {
+  set_time_limit(120s)
+  tab = open_page(address: "/?crop=wheat&wind=77")
+  tab.key_down("space")
+  wait(1s)
+  tab.key_up("space")
+  tab.press("w")
+  expect text_of(tab, ".score") == "21"
+  expect text_of(tab, ".figure, .cost") == "80.3%|−78.8 points|0.0%|No points lost"
+  expect text_of(tab, "footer button") == "All crops|Play again"
+}
+
+test "after the last crop, Play again is the main button, even with a star" {
+  set_time_limit(120s)
+  tab = open_page(address: "/?crop=barley&wind=5&weather=shifting")
+  pour_until_choice(tab)
+  tab.press("w")
+  expect text_of(tab, ".score") == "67" and tab.count(css("dialog .earned")) == 1
+  expect tab.has_text(css(".rival"), "Grandmother scored 91 in")
+  expect text_of(tab, "footer button") == "All crops|Play again"
+  expect text_of(tab, "footer .primary") == "Play again"
+}

@@ -157,3 +157,13 @@ test "a finger that slides off the pause button doesn't pause, and a tap beside 
   tab.finger_up()
   expect not tab.is_visible("Carry on")
 }
+
+test "leaving the tab before the first pour brings up no menu, and costs no daylight" {
+  set_time_limit(120s)
+  tab = open_page(address: "/?crop=wheat&wind=77")
+  tab.hide()
+  wait(30s)
+  tab.show()
+  wait(1s)
+  expect tab.count(css("dialog")) == 0 and text_of(tab, ".clock") == "1:20"
+}
