@@ -40,7 +40,14 @@ fn animate(canvas: HTMLCanvasElement) {
 }
 
 fn press_field(event: PointerEvent) {
-  if event.button != 0 or game.is_too_soon(event) or zoom.takes(event) { return }
+  match presses.on_field(event) {
+    :ignored => {}
+    :moves_view => zoom.note_in_the_way()
+    :pours => pour_with(event)
+  }
+}
+
+fn pour_with(event: PointerEvent) {
   sound.wake()
   grip.hold(:pointer(event.id))
 
@@ -61,8 +68,7 @@ view Page() {
       presses.come_up(event)
     }
     on.pointercancel={presses.come_up(event)}
-    // As a finger lifts from the field, it would click whatever part of the menu is now under it.
-    on.touchend={if game.screen == :paused { event.prevent_default() }}
+    on.touchend={presses.spare_menu(event, game.screen == :paused)}
     on.keydown={
       sound.wake()
       keys.press(event)

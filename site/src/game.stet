@@ -2,6 +2,7 @@
 import browser
 import router
 import ./grip
+import ./presses
 import ./records
 import ./rules/evening { Evening, WindNumber }
 import ./rules/flight { tick_seconds }
@@ -14,9 +15,6 @@ import ./sound
 
 // A hidden tab gets no frames, so a longer gap than this counts as this long.
 const longest_frame_seconds = 0.25
-
-// The second press of a double click, on a button that begins an evening, lands on the field.
-const double_click_time = 500ms
 
 pub type Screen = title | playing | paused | scales(is_best: Bool)
 
@@ -31,9 +29,6 @@ pub var chosen_kind = WindKind.usual
 
 // Time that has passed, and doesn't yet make up a whole tick.
 var spare_seconds = 0.0
-
-// When the field begins to take presses, in milliseconds on the clock of the frames.
-var ready_at = 0.0
 
 // An address such as ?crop=rice&wind=123&weather=shifting goes straight to that evening.
 fn linked_evening() -> Evening? {
@@ -92,10 +87,8 @@ pub fn begin(plan: Plan, kind: WindKind) {
   }
 
   @screen = :playing
-  @ready_at = window.performance.now() + F64(double_click_time.ms())
+  presses.delay_field()
 }
-
-pub fn is_too_soon(press: PointerEvent) -> Bool { press.time_stamp < @ready_at }
 
 pub fn choose_kind(kind: WindKind) { @chosen_kind = kind }
 
@@ -115,7 +108,9 @@ pub fn pause() {
 pub fn resume() {
   if @screen != :paused { return }
   @screen = :playing
-  @ready_at = 0.0
+
+  // Carrying on is never delayed, even if the pause came in the evening's first half second.
+  presses.end_field_delay()
 }
 
 // A key that's let go in another window is never reported, and daylight shouldn't be wasted there.

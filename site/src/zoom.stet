@@ -17,9 +17,4 @@ task follow_view {
   }
 }
 
-// Returns whether this press is left to the browser, to pinch or drag with.
-pub fn takes(event: PointerEvent) -> Bool {
-  is_taken = @is_zoomed and (event.touch or event.pen)
-  if is_taken { @is_in_the_way = true }
-  is_taken
-}
+pub fn note_in_the_way() { @is_in_the_way = true }

@@ -13,8 +13,6 @@ pub view Pause() {
     aria-label="Paused"
     on.close={game.resume()}
     on.keydown={keys.press_in_pause(event)}
-    // The page cancels the click of any finger that it hears lift during a pause.
-    on.touchend={event.stop_propagation()}
   >
     <h2>"Paused. The sun will wait."</h2>
     <ul>
