@@ -50,34 +50,31 @@ pub fn press(event: KeyEvent) {
     // Otherwise, Space would also press whichever button was used last.
     event.prevent_default()
     grip.hold(:space)
-    return
+  } else {
+    run_shortcut(event)
   }
+}
 
+// A dialog keeps its keys from the page, so the pause menu passes them here. The arrows are left to
+// scroll it.
+pub fn press_in_pause(event: KeyEvent) {
+  disarm_repeat(event)
+  if event.key is not "ArrowUp" | "ArrowDown" { run_shortcut(event) }
+}
+
+fn run_shortcut(event: KeyEvent) {
   if event.repeat { return }
   shortcut = @listener.press(event, @commands) else return
+  is_paused = game.screen == :paused
   @did_move_basket = shortcut is :raise | :lower
   match shortcut {
+    :raise | :lower | :pour_again if is_paused => {}
     :raise => game.move_basket(:up)
     :lower => game.move_basket(:down)
     :pour_again => game.pour_again()
     :weigh => game.weigh()
-    :pause => game.pause()
+    :pause => if is_paused { game.resume() } else { game.pause() }
     :sound => sound.toggle()
-  }
-}
-
-// A dialog keeps its keys from the page, so the pause menu passes them here.
-pub fn press_in_pause(event: KeyEvent) {
-  disarm_repeat(event)
-
-  // Here the arrows are left to scroll the menu.
-  if event.repeat or event.key is "ArrowUp" | "ArrowDown" { return }
-  shortcut = @listener.press(event, @commands) else return
-  match shortcut {
-    :weigh => game.weigh()
-    :pause => game.resume()
-    :sound => sound.toggle()
-    :raise | :lower | :pour_again => {}
   }
 }
 

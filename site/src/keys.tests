@@ -1,7 +1,7 @@
 // A key repeats for as long as it's down. A press has to count on the screen where it began, and on
 // no other.
 import test_tabs { BrowserTab, css, wait }
-import ./player { open_page, pour_out, text_of }
+import ./player { open_page, pour_out, pour_until_choice, text_of }
 import ./rules/evening { Evening }
 
 with test_tabs
@@ -85,4 +85,14 @@ test "Space and Enter each press the buttons of every screen" {
   press_for_long(tab, "All crops", key)
   press_for_long(tab, "Winnow rice", key)
   expect text_of(tab, "h1, .clock") == "Rice|1:15"
+}
+
+test "A does nothing while the choice is behind the pause menu" {
+  set_time_limit(120s)
+  tab = open_page()
+  pour_until_choice(tab)
+  for key in ["p", "a", "p"] { tab.press(key) }
+  expect tab.count(css("dialog")) == 0 and tab.count(css(".choice")) == 1
+  tab.press("a")
+  expect text_of(tab, ".advice") == "Gathering the heap…"
 }
