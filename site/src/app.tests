@@ -1,12 +1,12 @@
 // Most of these tests read pixels back from the canvas. In a window of 800 by 600, a meter is 133
 // pixels, and the ground under the basket's lip is at (480, 438).
 import test_tabs { BrowserTab, TestColor, css, wait }
-import ./player
 import ./rules/evening { Evening }
+import ./support/player { hold_space, open_page, pour_out, spend }
 
 with test_tabs
 
-fn open_field() -> BrowserTab { player.open_page(width: 800, height: 600) }
+fn open_field() -> BrowserTab { open_page(width: 800, height: 600) }
 
 // The average of a small patch, since one pixel may fall between two blades.
 fn color_near(tab: BrowserTab, x: F64, y: F64) -> TestColor {
@@ -68,9 +68,7 @@ test "grain that's poured in a lull heaps up under the basket" {
   wait(250ms)
   bare = color_near(tab, 505.0, 435.0)
   expect bare.b > bare.r
-  tab.key_down("space")
-  wait(2s)
-  tab.key_up("space")
+  hold_space(tab, 2s)
   wait(1s)
   heaped = color_near(tab, 505.0, 435.0)
   expect heaped.r > heaped.b
@@ -79,7 +77,7 @@ test "grain that's poured in a lull heaps up under the basket" {
 
 test "for someone who prefers less motion, the field behind the title keeps still" {
   set_time_limit(120s)
-  tab = player.open_page(address: "/", width: 800, height: 600)
+  tab = open_page(address: "/", width: 800, height: 600)
   is_reduced = each(true, false)
   tab.set_reduced_motion(is_reduced)
   wait(250ms)
@@ -110,9 +108,9 @@ test "seeds are drawn where they're flying, and husks where they've blown" {
   set_time_limit(120s)
   tab = open_field()
   var twin = Evening(:wheat, 1)
-  player.spend(tab, edit twin, 3)
+  spend(tab, edit twin, 3)
   expect count_strays(tab) == 0
-  player.spend(tab, edit twin, 5, is_held: true)
+  spend(tab, edit twin, 5, is_held: true)
   seeds = twin.floor.air.filter(it => it.grain.kind == :seed and 0.5 < it.position.y < 1.0)
   expect seeds.size > 10 and seeds.all(it => is_grain_at(tab, it.position.x, it.position.y))
   expect count_strays(tab) > 5
@@ -122,8 +120,8 @@ test "husks are drawn where they're flying, and are paler than the seeds" {
   set_time_limit(120s)
   tab = open_field()
   var twin = Evening(:wheat, 1)
-  player.spend(tab, edit twin, 3)
-  player.spend(tab, edit twin, 5, is_held: true)
+  spend(tab, edit twin, 3)
+  spend(tab, edit twin, 5, is_held: true)
 
   // A husk is a thin curl around its middle. Out here, there's only dark ground behind it.
   husks = twin.floor.air.filter(it => {
@@ -157,9 +155,9 @@ test "grain that's poured in a breeze heaps up downwind, where it landed" {
   set_time_limit(120s)
   tab = open_field()
   var twin = Evening(:wheat, 1)
-  player.spend(tab, edit twin, 5)
-  player.spend(tab, edit twin, 4, is_held: true)
-  player.spend(tab, edit twin, 2)
+  spend(tab, edit twin, 5)
+  spend(tab, edit twin, 4, is_held: true)
+  spend(tab, edit twin, 2)
   heap = twin.floor.mat
   expect heap.all(it => it.x > 0.3) and heap.count(it => 0.8 < it.x < 1.0) > 50
   (bare, heaped) = (color_near(tab, 480.0 + 0.15 * 133.33, 435.0), color_near(tab, 600.0, 435.0))
@@ -175,16 +173,16 @@ fn expect_nothing_cut_off(tab: BrowserTab, selector: Str) {
 
 test "nothing on the first screen, the pause menu or the result is cut off at the side" {
   set_time_limit(180s)
-  tab = player.open_page()
+  tab = open_page()
   tab.press("p")
   expect_nothing_cut_off(tab, "dialog, dialog *")
   tab.press("p")
 
   var twin = Evening(:wheat, 1)
-  player.pour_out(tab, edit twin)
+  pour_out(tab, edit twin)
   tab.press("a")
   twin.pour_again()
-  player.pour_out(tab, edit twin)
+  pour_out(tab, edit twin)
   tab.press("w")
   expect tab.count(css("tbody tr")) == 2
   expect_nothing_cut_off(tab, "dialog, dialog *")

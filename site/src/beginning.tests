@@ -1,11 +1,12 @@
 // For half a second after a button begins an evening, a press that begins on the field does
 // nothing.
-import test_tabs { BrowserTab, css, wait }
-import ./player { in_basket, open_page, pour_until_choice, shown_counts, text_of }
+import test_tabs { BrowserTab, wait }
+import ./support/player {
+  Device, asked_height, does_pour, full_basket, hold_field, hold_space, open_page,
+  pour_until_choice, press_button, shown_counts, text_of, wheat_77,
+}
 
 with test_tabs
-
-const untouched: List<Int> = [1400, 1000, 0, 0, 0, 0, 0, 0]
 
 test "a double click on a crop's card doesn't start the sun" {
   set_time_limit(120s)
@@ -16,19 +17,23 @@ test "a double click on a crop's card doesn't start the sun" {
   wait(100ms)
   tab.pointer_up()
   wait(3s)
-  expect text_of(tab, ".clock") == "1:20" and shown_counts(tab) == untouched
+  expect text_of(tab, ".clock") == "1:20" and shown_counts(tab) == full_basket
 }
 
 type Way = card | start_over | play_again | onward
-type Device = mouse | finger
 
 // Gives up the evening that's on the screen, and begins another by pressing a button.
 fn begin(tab: BrowserTab, way: Way, device: Device) {
   match way {
     :card | :start_over => tab.press("p")
     :play_again | :onward => {
-      tab.visit("/?crop=wheat&wind=77")
-      if way == :onward { pour_until_choice(tab) } else { expect does_space_pour(tab) }
+      tab.visit(wheat_77)
+      if way == :onward {
+        pour_until_choice(tab)
+      } else {
+        expect does_pour(tab, () => hold_space(tab, 250ms))
+      }
+
       tab.press("w")
       wait(1s)
     }
@@ -42,29 +47,7 @@ fn begin(tab: BrowserTab, way: Way, device: Device) {
     :onward => "On to rice"
   }
 
-  if device == :mouse { tab.click(button) } else { tab.tap(button) }
-}
-
-fn does_space_pour(tab: BrowserTab) -> Bool {
-  before = in_basket(tab)
-  tab.key_down("space")
-  wait(250ms)
-  tab.key_up("space")
-  in_basket(tab) < before
-}
-
-fn does_press_pour(tab: BrowserTab, device: Device, held_for: Duration = 250ms) -> Bool {
-  before = in_basket(tab)
-  if device == :mouse {
-    tab.point_at(css("canvas"), 200.0, 170.0)
-    tab.pointer_down()
-  } else {
-    tab.finger_down(css("canvas"), 200.0, 170.0)
-  }
-
-  wait(held_for)
-  if device == :mouse { tab.pointer_up() } else { tab.finger_up() }
-  in_basket(tab) < before
+  press_button(tab, device, button)
 }
 
 test "however an evening is begun, a press on the field counts from half a second on" {
@@ -72,14 +55,14 @@ test "however an evening is begun, a press on the field counts from half a secon
   (tab, way, device) = (open_page(), each(Way.all), each(Device.all))
   begin(tab, way, device)
   clock = text_of(tab, ".clock")
-  expect not does_press_pour(tab, device)
+  expect not does_pour(tab, () => hold_field(tab, device, 250ms))
   wait(240ms)
-  expect not does_press_pour(tab, device, held_for: 2s)
-  expect text_of(tab, ".clock") == clock and shown_counts(tab) == untouched
+  expect not does_pour(tab, () => hold_field(tab, device, 2s))
+  expect text_of(tab, ".clock") == clock and shown_counts(tab) == full_basket
 
   begin(tab, way, device)
   wait(510ms)
-  expect does_press_pour(tab, device)
+  expect does_pour(tab, () => hold_field(tab, device, 250ms))
 }
 
 test "it's the same half second for someone who prefers less motion" {
@@ -88,23 +71,24 @@ test "it's the same half second for someone who prefers less motion" {
   tab.set_reduced_motion(true)
   begin(tab, :card, :mouse)
   wait(260ms)
-  expect not does_press_pour(tab, :mouse) and does_press_pour(tab, :mouse)
+  expect not does_pour(tab, () => hold_field(tab, :mouse, 250ms))
+  expect does_pour(tab, () => hold_field(tab, :mouse, 250ms))
 }
 
 test "a link, Space, the field's buttons and Carry on are never delayed" {
   set_time_limit(120s)
   (tab, device) = (open_page(), each(Device.all))
-  expect does_press_pour(tab, device)
+  expect does_pour(tab, () => hold_field(tab, device, 250ms))
 
   // All of this comes within the half second.
   begin(tab, :card, device)
-  expect does_space_pour(tab)
+  expect does_pour(tab, () => hold_space(tab, 250ms))
   for button in ["Raise", "Sound", "Pause and help", "Carry on"] {
-    if device == :mouse { tab.click(button) } else { tab.tap(button) }
+    press_button(tab, device, button)
   }
 
   wait(100ms)
-  expect does_press_pour(tab, device)
-  expect text_of(tab, ".breeze[aria-current=true]") == "High"
+  expect does_pour(tab, () => hold_field(tab, device, 250ms))
+  expect asked_height(tab) == "High"
   expect tab.attribute("Sound", "aria-pressed") == "false"
 }

@@ -1,5 +1,7 @@
 import test_tabs { wait }
-import ./player { first_wind, open_page, pour_out, shown_counts, spend, true_counts }
+import ./support/player {
+  first_wind, hold_space, open_page, pour_out, shown_counts, spend, true_counts,
+}
 
 with test_tabs
 
@@ -50,9 +52,7 @@ test "without a link, starting over brings a new wind" {
   tab.click("Winnow wheat")
   var seen = Set<List<Int>>()
   for _ in 0..2 {
-    tab.key_down("space")
-    wait(3s)
-    tab.key_up("space")
+    hold_space(tab, 3s)
     seen.add(shown_counts(tab))
     tab.press("p")
     tab.click("Start over")

@@ -1,23 +1,17 @@
-import test_tabs { BrowserTab, becomes_true, css, wait }
-import ./player { first_wind, in_basket, open_on_touch_screen, open_page }
+import test_tabs { becomes_true, css, wait }
+import ./support/player { does_pour, first_wind, in_basket, open_on_touch_screen, open_page }
 
 with test_tabs
-
-fn is_pouring(tab: BrowserTab) -> Bool {
-  before = in_basket(tab)
-  wait(500ms)
-  in_basket(tab) < before
-}
 
 test "the basket pours for as long as Space is held" {
   set_time_limit(120s)
   tab = open_page()
-  expect not is_pouring(tab)
+  expect not does_pour(tab, () => wait(500ms))
   tab.key_down("space")
   tab.key_repeat("space")
-  expect is_pouring(tab)
+  expect does_pour(tab, () => wait(500ms))
   tab.key_up("space")
-  expect not is_pouring(tab)
+  expect not does_pour(tab, () => wait(500ms))
 }
 
 test "a press on the gauge pours too, and it stops when both the mouse and the key let go" {
@@ -26,12 +20,12 @@ test "a press on the gauge pours too, and it stops when both the mouse and the k
   gauge = tab.bounding_box(css(".gauge"))
   tab.point_at(css("canvas"), gauge.x + 50.0, gauge.y + 30.0)
   tab.pointer_down()
-  expect is_pouring(tab)
+  expect does_pour(tab, () => wait(500ms))
   tab.key_down("space")
   tab.pointer_up()
-  expect is_pouring(tab)
+  expect does_pour(tab, () => wait(500ms))
   tab.key_up("space")
-  expect not is_pouring(tab)
+  expect not does_pour(tab, () => wait(500ms))
 }
 
 test "it pours until the last finger lifts, or the browser takes the touch away" {
@@ -40,9 +34,9 @@ test "it pours until the last finger lifts, or the browser takes the touch away"
   tab.finger_down(css("canvas"), 100.0, 150.0)
   tab.finger_down(css("canvas"), 200.0, 150.0, finger: 2)
   tab.finger_up()
-  expect is_pouring(tab)
+  expect does_pour(tab, () => wait(500ms))
   tab.cancel_touch()
-  expect not is_pouring(tab)
+  expect not does_pour(tab, () => wait(500ms))
 }
 
 test "a hold that outlasts one evening doesn't pour in the next" {
@@ -54,7 +48,7 @@ test "a hold that outlasts one evening doesn't pour in the next" {
   tab.click("Weigh it")
   wait(1s)
   tab.click("Play again")
-  expect not is_pouring(tab) and in_basket(tab) == 2400
+  expect not does_pour(tab, () => wait(500ms)) and in_basket(tab) == 2400
 }
 
 test "a mouse that strays onto a button stops pouring as it lifts, and doesn't press it" {
@@ -63,7 +57,7 @@ test "a mouse that strays onto a button stops pouring as it lifts, and doesn't p
   tab.point_at(css("canvas"), 100.0, 170.0)
   tab.pointer_down()
   tab.point_at("Pause and help", 22.0, 22.0)
-  expect is_pouring(tab)
+  expect does_pour(tab, () => wait(500ms))
   tab.pointer_up()
-  expect not is_pouring(tab) and tab.count(css("dialog")) == 0
+  expect not does_pour(tab, () => wait(500ms)) and tab.count(css("dialog")) == 0
 }

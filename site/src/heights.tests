@@ -1,13 +1,13 @@
 // These tests raise and lower the basket, and read where it is from the canvas.
 import test_tabs { BrowserTab, css, wait }
-import ./player { is_lip_at, open_page, pixel_of, pour_out, shown_counts, text_of, true_counts }
 import ./rules/evening { Evening }
+import ./support/player {
+  is_lip_at, open_page, pixel_of, pour_out, shown_counts, text_of, true_counts, wheat_77,
+}
 
 with test_tabs
 
-fn open_field() -> BrowserTab {
-  open_page(address: "/?crop=wheat&wind=77", width: 640, height: 480)
-}
+fn open_field() -> BrowserTab { open_page(address: wheat_77, width: 640, height: 480) }
 
 fn expect_lip_after(tab: BrowserTab, keys: [Str], time: Duration, meters: F64) {
   for key in keys { tab.press(key) }

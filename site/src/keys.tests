@@ -1,8 +1,8 @@
 // A key repeats for as long as it's down. A press has to count on the screen where it began, and on
 // no other.
 import test_tabs { BrowserTab, css, wait }
-import ./player { open_page, pour_out, pour_until_choice, text_of }
 import ./rules/evening { Evening }
+import ./support/player { open_page, pour_out, pour_until_choice, text_of }
 
 with test_tabs
 

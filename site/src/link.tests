@@ -1,5 +1,5 @@
 import test_tabs { css }
-import ./player { open_page }
+import ./support/player { open_page }
 
 with test_tabs
 

@@ -1,6 +1,6 @@
 // Whatever the hands are doing, one press pauses. The menu then stays until it's answered.
 import test_tabs { BrowserTab, css, role, wait }
-import ./player { in_basket, open_page, pour_until_choice, text_of }
+import ./support/player { go_down, hold_space, in_basket, open_page, pour_until_choice, text_of }
 
 with test_tabs
 
@@ -22,10 +22,7 @@ fn get_busy(tab: BrowserTab, busy: Busy) {
   match busy {
     :idle => {}
     :space => tab.key_down("space")
-    :mouse_on_field => {
-      tab.point_at(css("canvas"), 20.0, 170.0)
-      tab.pointer_down()
-    }
+    :mouse_on_field => go_down(tab, :mouse, css("canvas"), 20.0, 170.0)
     :finger_on_field => tab.finger_down(css("canvas"), 20.0, 170.0)
     :finger_where_start_over_comes => {
       tab.press("p")
@@ -72,9 +69,7 @@ test "every way to pause works, whatever else is held, and letting go leaves the
   set_time_limit(480s)
   (tab, busy) = (open_page(), each(Busy.all))
   if busy is :finger_on_choice | :finger_on_weigh_it { pour_until_choice(tab) }
-  tab.key_down("space")
-  wait(250ms)
-  tab.key_up("space")
+  hold_space(tab, 250ms)
   for way in Way.all {
     if busy == :mouse_on_field and way == :mouse { continue }
 

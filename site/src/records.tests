@@ -1,5 +1,5 @@
 import test_tabs { css }
-import ./player { open_page, pour_until_choice, text_of }
+import ./support/player { open_page, pour_until_choice, text_of, wheat_77 }
 
 with test_tabs
 
@@ -10,7 +10,7 @@ test "damaged scores count as none, and neither a first score nor an equal one i
   tab.reload()
   expect tab.count(css(".crop")) == 5 and tab.count(css(".crop .score")) == 0
   for _ in 0..2 {
-    tab.visit("/?crop=wheat&wind=77")
+    tab.visit(wheat_77)
     pour_until_choice(tab)
     tab.press("w")
     expect text_of(tab, ".score") == "69" and not tab.is_visible("Your best yet")

@@ -1,8 +1,10 @@
 // The two kinds of wind: choosing one, linking to it, and the scores that are kept for it.
 import test_tabs { BrowserTab, css, wait }
-import ./player { open_page, pour_until_choice, shown_counts, spend, text_of, true_counts }
 import ./rules/evening { Evening }
 import ./rules/grandmother
+import ./support/player {
+  asked_height, open_page, pour_until_choice, shown_counts, spend, text_of, true_counts, wheat_77,
+}
 
 with test_tabs
 
@@ -12,7 +14,7 @@ fn heading(tab: BrowserTab) -> Text { text_of(tab, "h1, .daylight .kind, .clock"
 
 test "a link with no weather, or one that isn't known, is the evening that it always was" {
   set_time_limit(120s)
-  tab = open_page(address: "/?crop=wheat&wind=77" + each("", "&weather=fog"))
+  tab = open_page(address: wheat_77 + each("", "&weather=fog"))
   expect heading(tab) == "Wheat|1:20"
   pour_until_choice(tab)
   tab.press("w")
@@ -79,8 +81,7 @@ test "in a shifting wind, the advice on the page leads to each gust's height" {
     match text_of(tab, ".advice") {
       "Raise the basket." => tab.press("up")
       "Lower the basket." => tab.press("down")
-      "Now! Hold Space, or press and hold anywhere." =>
-        reached.add(text_of(tab, ".breeze[aria-current=true]"))
+      "Now! Hold Space, or press and hold anywhere." => reached.add(asked_height(tab))
       else => {}
     }
   }

@@ -1,5 +1,5 @@
 import test_tabs { css, wait }
-import ./player { open_page }
+import ./support/player { open_page }
 
 test "sound is switched by its button or by M, and the choice is remembered" with test_tabs {
   set_time_limit(120s)

@@ -1,13 +1,12 @@
 // Ending an evening before the basket is empty.
 import test_tabs { BrowserTab, becomes_true, css, wait }
-import ./player {
-  open_on_touch_screen, open_page, pour_until_choice, shown_counts, spend, text_of, true_counts,
-}
 import ./rules/evening { Evening }
+import ./support/player {
+  full_basket, hold_space, open_on_touch_screen, open_page, pour_until_choice, shown_counts, spend,
+  text_of, true_counts, wheat_77,
+}
 
 with test_tabs
-
-const wheat_77 = "/?crop=wheat&wind=77"
 
 fn stopped_with(count: Str) -> Text {
   "You stopped with {count} still in the basket, and they went into the sack as they were."
@@ -71,7 +70,7 @@ test "every way to stop brings up the same result at once, whether or not the st
   tab.click("Play again")
   wait(1s)
   expect_nothing_to_weigh(tab)
-  expect shown_counts(tab) == [1400, 1000, 0, 0, 0, 0, 0, 0] and text_of(tab, ".clock") == "1:20"
+  expect shown_counts(tab) == full_basket and text_of(tab, ".clock") == "1:20"
 }
 
 // This leaves the game paused.
@@ -148,9 +147,7 @@ test "at the choice, Weigh now gives just what Weigh it does" {
 test "a key that's held on Weigh now does nothing to the result, which has the focus" {
   set_time_limit(120s)
   (tab, key) = (open_page(), each("enter", "space", "w"))
-  tab.key_down("space")
-  wait(1s)
-  tab.key_up("space")
+  hold_space(tab, 1s)
   tab.click("Pause and help")
   tab.focus("Weigh now")
   tab.key_down(key)
@@ -211,9 +208,7 @@ test "on a phone, an evening is stopped from the menu, and the result is an ordi
 test "in any window, the menu's score and buttons are in view, and all its help can be reached" {
   set_time_limit(180s)
   tab = open_page(address: "/?crop=barley&wind=5&weather=shifting")
-  tab.key_down("space")
-  wait(1s)
-  tab.key_up("space")
+  hold_space(tab, 1s)
   for (width, height) in [
     (320, 568), (800, 370), (360, 640), (390, 844), (568, 320), (480, 320), (720, 560), (1280, 720),
     (568, 232), (640, 256),

@@ -1,9 +1,9 @@
 // These tests read the grass from the canvas, as a player does. In a window of 800 by 600, a meter
 // is 133 pixels, and the ground under the basket's lip is at (480, 438).
 import test_tabs { BrowserTab, css }
-import ../player
 import ../rules/evening { Evening }
 import ../rules/plan { Plan }
+import ../support/player { open_page, spend }
 import ./color { Color }
 import ./eye
 
@@ -21,7 +21,7 @@ table Row | y: F64 | across: List<F64> {
 }
 
 fn open_field(plan: Plan) -> BrowserTab {
-  player.open_page(address: "/?crop={plan.name}&wind=1", width: 800, height: 600)
+  open_page(address: "/?crop={plan.name}&wind=1", width: 800, height: 600)
 }
 
 // The wind among the blades that can be seen at a spot. Their tips are about 0.2 m above the
@@ -76,7 +76,7 @@ test "every row of the field shows the color of the wind where it stands" {
   tab = open_field(plan)
   var twin = Evening(plan, 1), seen = Set<(Row, Text)>()
   for _ in 0..15 {
-    player.spend(tab, edit twin, 2)
+    spend(tab, edit twin, 2)
     read_field(tab, twin.wind, edit seen)
   }
 
@@ -85,13 +85,13 @@ test "every row of the field shows the color of the wind where it stands" {
 
 test "the colors can still be read as the sun sets under a storm" {
   set_time_limit(120s)
-  tab = player.open_page(address: "/?crop=barley&wind=1", width: 320, height: 240)
+  tab = open_page(address: "/?crop=barley&wind=1", width: 320, height: 240)
   var twin = Evening(:barley, 1), seen = Set<(Row, Text)>()
-  player.spend(tab, edit twin, 1, is_held: true)
-  player.spend(tab, edit twin, 48)
+  spend(tab, edit twin, 1, is_held: true)
+  spend(tab, edit twin, 48)
   tab.resize(800, 600)
   while twin.phase != :weighed {
-    player.spend(tab, edit twin, 2)
+    spend(tab, edit twin, 2)
     read_field(tab, twin.wind, edit seen)
   }
 
@@ -120,7 +120,7 @@ test "the grass stands in a lull, and leans away from the wind, further in a str
   tab = open_field(:wheat)
   var twin = Evening(:wheat, 1), slants = Map<Text, F64>()
   while slants.size < 3 {
-    player.spend(tab, edit twin, 1)
+    spend(tab, edit twin, 1)
     name = expected_color(speeds_at(spot, twin.wind)) else continue
     if not slants.has(name) { slants[name] = slant_at(tab, spot) }
   }

@@ -1,6 +1,6 @@
 import test_tabs { wait }
-import ../player { open_page, pour_out, shown_counts, spend, true_counts }
 import ../rules/evening { Evening }
+import ../support/player { open_page, pour_out, shown_counts, spend, true_counts }
 
 test "the link that's copied brings back the same crop in the same wind" with test_tabs {
   set_time_limit(120s)

@@ -1,9 +1,9 @@
 import test_tabs { BrowserTab, becomes_true, css, wait }
-import ../player {
-  first_wind, open_on_touch_screen, open_page, pour_out, pour_until_choice, reach_of_basket,
-  shown_counts, text_of,
-}
 import ../rules/evening { Evening }
+import ../support/player {
+  first_wind, open_on_touch_screen, open_page, pour_out, pour_until_choice, reach_of_basket,
+  shown_counts, text_of, wheat_77,
+}
 
 with test_tabs
 
@@ -25,7 +25,7 @@ test "Space presses Weigh it, for someone who has tabbed there" {
 
 test "the choice ignores clicks in its first second, after each pass" {
   set_time_limit(120s)
-  tab = open_page(address: "/?crop=wheat&wind=77")
+  tab = open_page(address: wheat_77)
   pour_until_choice(tab)
   tab.click("Weigh it")
   expect text_of(tab, ".pass, .choice strong") == "Pass 1|69"
@@ -43,7 +43,7 @@ test "the choice ignores clicks in its first second, after each pass" {
 
 test "a finger that lands on Weigh it too soon does nothing, however late it's lifted" {
   set_time_limit(120s)
-  tab = open_on_touch_screen("/?crop=wheat&wind=77", 390, 800)
+  tab = open_on_touch_screen(wheat_77, 390, 800)
   pour_until_choice(tab)
   wait(500ms)
   tab.finger_down("Weigh it", 20.0, 20.0)
@@ -56,7 +56,7 @@ test "a finger that lands on Weigh it too soon does nothing, however late it's l
 
 test "the choice stays up behind the pause menu, and has no new first second after it" {
   set_time_limit(120s)
-  tab = open_page(address: "/?crop=wheat&wind=77")
+  tab = open_page(address: wheat_77)
   pour_until_choice(tab)
   wait(1s)
   tab.press("p")
@@ -68,7 +68,7 @@ test "the choice stays up behind the pause menu, and has no new first second aft
 test "on a small phone on its side, the choice and the counts are in view, and a finger pours again" {
   set_time_limit(120s)
   (width, height) = each((568, 232), (640, 256))
-  tab = open_on_touch_screen("/?crop=wheat&wind=77", width, height)
+  tab = open_on_touch_screen(wheat_77, width, height)
   tab.finger_down(css("canvas"), 300.0, 130.0)
   expect becomes_true(20s, () => tab.count(css(".choice")) == 1)
   tab.finger_up()
@@ -107,7 +107,7 @@ fn wait_for_clock(tab: BrowserTab, time: Str) {
 
 test "as the choice waits, the clock changes color, Pour again runs out, and the sun sets" {
   set_time_limit(180s)
-  tab = open_page(address: "/?crop=wheat&wind=77", width: 320, height: 240)
+  tab = open_page(address: wheat_77, width: 320, height: 240)
   pour_until_choice(tab)
   wait_for_clock(tab, "0:13")
   expect tab.count(css(".clock.late")) == 0

@@ -1,12 +1,13 @@
 // The choice and the result come up unasked, under a hand that may still be pouring. A press by
 // mouse or finger counts there if it begins after their first second, and not otherwise.
 import test_tabs { BoundingBox, BrowserTab, css, wait }
-import ../player { first_wind, open_page, pour_until_choice, text_of }
+import ../support/player {
+  Device, come_up, first_wind, go_down, open_page, pour_until_choice, text_of,
+}
 
 with test_tabs
 
 type Panel = choice | outcome
-type Device = mouse | finger
 
 fn open_phone() -> BrowserTab { open_page(width: 320, height: 568) }
 
@@ -16,24 +17,11 @@ fn bring_up(tab: BrowserTab, panel: Panel) {
 }
 
 // This goes by the place and not by the button, which may not be there yet.
-fn go_down(tab: BrowserTab, device: Device, place: BoundingBox) {
+fn go_down_at(tab: BrowserTab, device: Device, place: BoundingBox) {
   front = css(if tab.count(css("dialog")) == 1 { "dialog" } else { "main" })
   corner = tab.bounding_box(front)
   (x, y) = (place.x + place.width / 2.0 - corner.x, place.y + place.height / 2.0 - corner.y)
-  match device {
-    :mouse => {
-      tab.point_at(front, x, y)
-      tab.pointer_down()
-    }
-    :finger => tab.finger_down(front, x, y)
-  }
-}
-
-fn come_up(tab: BrowserTab, device: Device) {
-  match device {
-    :mouse => tab.pointer_up()
-    :finger => tab.finger_up()
-  }
+  go_down(tab, device, front, x, y)
 }
 
 // A button that took the focus would be pressed by the next tap of Space.
@@ -50,16 +38,16 @@ test "no button takes a press that began too soon, and each takes the next" {
   wait(1s)
   for place in tab.bounding_boxes(css(".{panel.name} button")) {
     tab.visit(first_wind)
-    if is_down_before { go_down(tab, device, place) }
+    if is_down_before { go_down_at(tab, device, place) }
     bring_up(tab, panel)
     untouched = state_of(tab, panel)
     wait(990ms)
-    if not is_down_before { go_down(tab, device, place) }
+    if not is_down_before { go_down_at(tab, device, place) }
     wait(20ms)
     come_up(tab, device)
     expect state_of(tab, panel) == untouched
 
-    go_down(tab, device, place)
+    go_down_at(tab, device, place)
     come_up(tab, device)
     expect text_of(tab, ".{panel.name}") != untouched.0
   }
@@ -73,9 +61,9 @@ test "when a mouse and a finger are down at once, each press is judged by its ow
   bring_up(tab, :choice)
   wait(500ms)
   (button, words) = (tab.bounding_box("Weigh it"), tab.bounding_box(css(".choice p")))
-  go_down(tab, early, if is_early_on_button { button } else { words })
+  go_down_at(tab, early, if is_early_on_button { button } else { words })
   wait(1s)
-  go_down(tab, late, if is_early_on_button { words } else { button })
+  go_down_at(tab, late, if is_early_on_button { words } else { button })
   come_up(tab, late)
   come_up(tab, early)
   expect tab.count(css(".outcome")) == if is_early_on_button { 0 } else { 1 }

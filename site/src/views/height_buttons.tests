@@ -1,13 +1,11 @@
-import test_tabs { BrowserTab, css, wait }
-import ../player {
-  first_wind, in_basket, is_lip_at, open_on_touch_screen, open_page, pour_until_choice,
-  shown_counts, text_of, true_counts,
-}
+import test_tabs { css, wait }
 import ../rules/evening { Evening }
+import ../support/player {
+  asked_height, first_wind, hold_space, in_basket, is_lip_at, open_on_touch_screen, open_page,
+  pour_until_choice, shown_counts, text_of, true_counts,
+}
 
 with test_tabs
-
-fn asked(tab: BrowserTab) -> Text { text_of(tab, ".breeze[aria-current=true]") }
 
 test "a tap on Raise pours nothing, and one on Lower doesn't break another finger's stream" {
   set_time_limit(120s)
@@ -57,12 +55,12 @@ test "each press counts once, however it's made and however long it's held" {
       }
     }
 
-    expect asked(tab) == height
+    expect asked_height(tab) == height
   }
 
   tab.right_click("Raise")
   wait(500ms)
-  expect asked(tab) == "Middle" and in_basket(tab) == 2400
+  expect asked_height(tab) == "Middle" and in_basket(tab) == 2400
 }
 
 test "Space pours after Raise has been clicked, and doesn't press it again" {
@@ -70,10 +68,8 @@ test "Space pours after Raise has been clicked, and doesn't press it again" {
   tab = open_page()
   tab.press("down")
   tab.click("Raise")
-  tab.key_down("space")
-  wait(500ms)
-  tab.key_up("space")
-  expect asked(tab) == "Middle" and in_basket(tab) < 2400
+  hold_space(tab, 500ms)
+  expect asked_height(tab) == "Middle" and in_basket(tab) < 2400
 }
 
 test "the buttons stay where they are as the choice comes up, and work in its first second" {
@@ -84,5 +80,5 @@ test "the buttons stay where they are as the choice comes up, and work in its fi
   pour_until_choice(tab)
   expect tab.bounding_boxes(css(".heights button")) == places
   tab.tap("Raise")
-  expect asked(tab) == "High"
+  expect asked_height(tab) == "High"
 }

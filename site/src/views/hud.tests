@@ -1,13 +1,13 @@
 import test_tabs { BrowserTab, css, wait }
 import ../paint/eye
-import ../player {
-  fill_of, is_rim_at, open_page, pour_out, reach_of_basket, shown_counts, spend, text_of,
-  true_counts,
-}
 import ../rules/evening { Evening }
 import ../rules/floor { grains_of }
 import ../rules/grain { Grain, Kind }
 import ../rules/weather { WindKind }
+import ../support/player {
+  fill_of, full_basket, hold_space, is_rim_at, open_page, pour_out, reach_of_basket, shown_counts,
+  spend, text_of, true_counts, wheat_77,
+}
 
 with test_tabs
 
@@ -20,7 +20,7 @@ test "before the first tip, everything is in the basket and the sun waits" {
   tab = open_page()
   var twin = Evening(:wheat, 1)
   spend(tab, edit twin, 2)
-  expect shown_counts(tab) == [1400, 1000, 0, 0, 0, 0, 0, 0]
+  expect shown_counts(tab) == full_basket
   expect text_of(tab, ".figures dd") == "–|0.0%" and text_of(tab, ".clock") == "1:20"
 }
 
@@ -75,7 +75,7 @@ test "the gauge and the advice follow the wind at the basket" {
 
 test "the gauge marks all three breezes, and its bracket and verdict follow the basket" {
   set_time_limit(120s)
-  tab = open_page(address: "/?crop=wheat&wind=77")
+  tab = open_page(address: wheat_77)
   (high, middle, low) =
     ("left: 30.4%; width: 13.4%;", "left: 41.1%; width: 17.8%;", "left: 58.9%; width: 21.5%;")
   for (name, place) in [("High", high), ("Middle", middle), ("Low", low)] {
@@ -160,7 +160,7 @@ fn expect_tidy(tab: BrowserTab) {
 
 test "the advice says when the basket is empty, and a lone seed isn't called seeds" {
   set_time_limit(120s)
-  tab = open_page(address: "/?crop=wheat&wind=77")
+  tab = open_page(address: wheat_77)
   tab.key_down("space")
   wait(9s)
   expect text_of(tab, ".advice") == "The basket is empty."
@@ -172,9 +172,7 @@ test "in a shifting wind, the advice is to wait for a good gust, and names no co
   tab = open_page(address: "/?crop=millet&wind=4321&weather=shifting")
   expect text_of(tab, ".advice")
     == "Wait for a good gust, then hold Space or press and hold anywhere."
-  tab.key_down("space")
-  wait(250ms)
-  tab.key_up("space")
+  hold_space(tab, 250ms)
   wait(250ms)
   expect text_of(tab, ".advice") == "Wait for a good gust."
 }

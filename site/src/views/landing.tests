@@ -1,6 +1,6 @@
 import test_tabs { css }
-import ../player { open_page, pour_out, spend }
 import ../rules/evening { Evening }
+import ../support/player { open_page, pour_out, spend }
 
 test "the bars show where the seeds and husks lie, on the mat and off it" with test_tabs {
   set_time_limit(120s)

@@ -1,7 +1,7 @@
 import test_tabs { becomes_true, css, wait }
-import ../player {
-  in_basket, open_on_touch_screen, open_page, pour_out, pour_until_choice, shown_counts, spend,
-  text_of, true_counts,
+import ../support/player {
+  full_basket, hold_space, in_basket, open_on_touch_screen, open_page, pour_out, pour_until_choice,
+  shown_counts, spend, text_of, true_counts, wheat_77,
 }
 
 with test_tabs
@@ -34,7 +34,7 @@ test "a heap is weighed for purity and loss, and the next evening starts afresh"
   wait(1s)
   tab.click("Play again")
   wait(1s)
-  expect shown_counts(tab) == [1400, 1000, 0, 0, 0, 0, 0, 0]
+  expect shown_counts(tab) == full_basket
 }
 
 test "a second pass starts with just what was on the mat, and both passes are listed" {
@@ -88,9 +88,7 @@ test "someone who watches the wind earns three stars, and is told that they beat
 test "at sunset, the basket is weighed as it is" {
   set_time_limit(180s)
   tab = open_page(width: 320, height: 240)
-  tab.key_down("space")
-  wait(250ms)
-  tab.key_up("space")
+  hold_space(tab, 250ms)
   tab.press("a")
   wait(70s)
   expect tab.has_text(css(".advice"), "Last light!") and text_of(tab, ".clock") == "0:10"
@@ -124,12 +122,12 @@ test "someone who's still tapping as the sun sets gets to see their result" {
   expect tab.screen() == shown
   wait(1s)
   tab.tap("Play again")
-  expect text_of(tab, "h1") == "Barley" and shown_counts(tab) == [1400, 1000, 0, 0, 0, 0, 0, 0]
+  expect text_of(tab, "h1") == "Barley" and shown_counts(tab) == full_basket
 }
 
 test "W weighs at once, and the result then has a first second of its own" {
   set_time_limit(120s)
-  tab = open_page(address: "/?crop=wheat&wind=77")
+  tab = open_page(address: wheat_77)
   pour_until_choice(tab)
   tab.press("w")
   expect text_of(tab, ".score") == "69"
@@ -143,10 +141,8 @@ test "W weighs at once, and the result then has a first second of its own" {
 
 test "a result with no star and no seed lost says so, and doesn't offer the next crop" {
   set_time_limit(120s)
-  tab = open_page(address: "/?crop=wheat&wind=77")
-  tab.key_down("space")
-  wait(1s)
-  tab.key_up("space")
+  tab = open_page(address: wheat_77)
+  hold_space(tab, 1s)
   tab.press("w")
   expect text_of(tab, ".score") == "21"
   expect text_of(tab, ".figure, .cost") == "80.3%|−78.8 points|0.0%|No points lost"

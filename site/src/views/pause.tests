@@ -1,5 +1,8 @@
 import test_tabs { css, role, wait }
-import ../player { first_wind, in_basket, open_on_touch_screen, open_page, shown_counts, text_of }
+import ../support/player {
+  does_pour, first_wind, hold_space, in_basket, open_on_touch_screen, open_page, shown_counts,
+  text_of, wheat_77,
+}
 
 with test_tabs
 
@@ -23,9 +26,7 @@ test "Space pours after the pause button has been used, and doesn't press it aga
   tab = open_page()
   tab.click("Pause and help")
   tab.click("Carry on")
-  tab.key_down("space")
-  wait(1s)
-  tab.key_up("space")
+  hold_space(tab, 1s)
   expect in_basket(tab) < 2400 and not tab.is_visible("Carry on")
 }
 
@@ -46,9 +47,7 @@ test "leaving the tab in the middle of a pour pauses it" {
 test "an evening can be started over, or given up without a score" {
   set_time_limit(120s)
   tab = open_page()
-  tab.key_down("space")
-  wait(1s)
-  tab.key_up("space")
+  hold_space(tab, 1s)
   tab.press("escape")
   tab.click("Start over")
   expect in_basket(tab) == 2400 and text_of(tab, ".clock") == "1:20"
@@ -106,15 +105,13 @@ test "the pause menu takes a click at once" {
 
 test "while one finger pours, another can switch the sound and pause" {
   set_time_limit(120s)
-  tab = open_on_touch_screen("/?crop=wheat&wind=77", 390, 750)
+  tab = open_on_touch_screen(wheat_77, 390, 750)
   tab.finger_down(css("canvas"), 100.0, 400.0)
   wait(1s)
   tab.finger_down("Sound", 22.0, 22.0, finger: 2)
   tab.finger_up(finger: 2)
   expect tab.attribute("Sound", "aria-pressed") == "false"
-  before = in_basket(tab)
-  wait(500ms)
-  expect in_basket(tab) < before
+  expect does_pour(tab, () => wait(500ms))
 
   tab.finger_down("Pause and help", 22.0, 22.0, finger: 2)
   tab.finger_up(finger: 2)
@@ -130,10 +127,8 @@ test "while one finger pours, another can switch the sound and pause" {
 
 test "one press of Escape pauses while a tooltip shows, and the next carries on" {
   set_time_limit(120s)
-  tab = open_page(address: "/?crop=wheat&wind=77", width: 1280, height: 720)
-  tab.key_down("space")
-  wait(1s)
-  tab.key_up("space")
+  tab = open_page(address: wheat_77, width: 1280, height: 720)
+  hold_space(tab, 1s)
   tab.hover("Sound")
   wait(500ms)
   expect tab.is_visible(role(:tooltip))
@@ -160,7 +155,7 @@ test "a finger that slides off the pause button doesn't pause, and a tap beside 
 
 test "leaving the tab before the first pour brings up no menu, and costs no daylight" {
   set_time_limit(120s)
-  tab = open_page(address: "/?crop=wheat&wind=77")
+  tab = open_page(address: wheat_77)
   tab.hide()
   wait(30s)
   tab.show()

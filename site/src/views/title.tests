@@ -1,7 +1,9 @@
 import test_tabs { BrowserTab, css, wait }
 import ../paint/eye
-import ../player { fill_of, first_wind, open_page, pour_out, shown_counts, spend, text_of }
 import ../rules/evening { Evening }
+import ../support/player {
+  fill_of, first_wind, full_basket, open_page, pour_out, shown_counts, spend, text_of,
+}
 
 with test_tabs
 
@@ -23,7 +25,7 @@ test "each card begins its own crop, with a full basket and its own daylight" {
     tab.click("Winnow {plan}")
     wait(500ms)
     expect text_of(tab, "h1, .clock") == "{title}|{clock}"
-    expect shown_counts(tab) == [1400, 1000, 0, 0, 0, 0, 0, 0]
+    expect shown_counts(tab) == full_basket
   }
 }
 

@@ -1,12 +1,18 @@
-// Helpers for the page tests.
+// What a player does and reads on the page.
 import test_tabs { BoundingBox, BrowserTab, becomes_true, css, open_blank_tab, wait }
-import ./paint/camera { Camera, headroom_in }
-import ./paint/color { Color }
-import ./rules/evening { Evening }
-import ./rules/grain { Grain }
-import ./rules/floor { grains_of }
+import ../paint/camera { Camera, headroom_in }
+import ../paint/color { Color }
+import ../rules/evening { Evening }
+import ../rules/grain { Grain }
+import ../rules/floor { grains_of }
 
 pub const first_wind = "/?crop=wheat&wind=1"
+
+// Held from the first moment until the choice comes up, this scores 69, and Grandmother 93.
+pub const wheat_77 = "/?crop=wheat&wind=77"
+
+// What `shown_counts` gives before anything has been poured.
+pub const full_basket: List<Int> = [1400, 1000, 0, 0, 0, 0, 0, 0]
 
 // Few frames and a small window make an evening quick to play. A frame is then 15 ticks.
 pub fn open_page(address: Str = first_wind, width: Int = 480, height: Int = 320) -> BrowserTab {
@@ -26,11 +32,54 @@ fn set_up(tab: BrowserTab, address: Str, width: Int, height: Int) -> BrowserTab 
   tab
 }
 
+pub type Device = mouse | finger
+
+pub fn go_down(tab: BrowserTab, device: Device, target: Str, x: F64, y: F64) {
+  match device {
+    :mouse => {
+      tab.point_at(target, x, y)
+      tab.pointer_down()
+    }
+    :finger => tab.finger_down(target, x, y)
+  }
+}
+
+pub fn come_up(tab: BrowserTab, device: Device) {
+  match device {
+    :mouse => tab.pointer_up()
+    :finger => tab.finger_up()
+  }
+}
+
+pub fn press_button(tab: BrowserTab, device: Device, button: Str) {
+  match device {
+    :mouse => tab.click(button)
+    :finger => tab.tap(button)
+  }
+}
+
+pub fn hold_field(tab: BrowserTab, device: Device, time: Duration) {
+  go_down(tab, device, css("canvas"), 200.0, 170.0)
+  wait(time)
+  come_up(tab, device)
+}
+
+pub fn hold_space(tab: BrowserTab, time: Duration) {
+  tab.key_down("space")
+  wait(time)
+  tab.key_up("space")
+}
+
+// Whether any grain leaves the basket during these steps.
+pub fn does_pour(tab: BrowserTab, steps: fn()) -> Bool {
+  before = in_basket(tab)
+  steps()
+  in_basket(tab) < before
+}
+
 // Spends some seconds with Space up or down, on the page and in a twin of its evening.
 pub fn spend(tab: BrowserTab, edit twin: Evening, seconds: Int, is_held: Bool = false) {
-  if is_held { tab.key_down("space") }
-  wait(1s * seconds)
-  if is_held { tab.key_up("space") }
+  if is_held { hold_space(tab, 1s * seconds) } else { wait(1s * seconds) }
   for _ in 0..seconds * 60 { twin.tick(is_held) }
 }
 
@@ -56,6 +105,8 @@ fn counts_in(grains: [Grain]) -> List<Int> {
 pub fn in_basket(tab: BrowserTab) -> Int { shown_counts(tab)[..2].sum() }
 
 pub fn text_of(tab: BrowserTab, selector: Str) -> Text { tab.texts(css(selector)).join("|") }
+
+pub fn asked_height(tab: BrowserTab) -> Text { text_of(tab, ".breeze[aria-current=true]") }
 
 // The color of a shape in an SVG.
 pub fn fill_of(tab: BrowserTab, selector: Str) -> Color {
