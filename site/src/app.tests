@@ -1,89 +1,33 @@
-// Most of these tests read pixels back from the canvas. In a window of 800 by 600, a meter is 133
-// pixels, and the ground under the basket's lip is at (480, 438).
-import test_tabs { BrowserTab, TestColor, css, wait }
+import test_tabs { BrowserTab, css, wait }
 import ./rules/evening { Evening }
+import ./support/picture { color_at, color_near, colors_around, open_field }
 import ./support/player { hold_space, open_page, pour_out, spend }
 
 with test_tabs
-
-fn open_field() -> BrowserTab { open_page(width: 800, height: 600) }
-
-// The average of a small patch, since one pixel may fall between two blades.
-fn color_near(tab: BrowserTab, x: F64, y: F64) -> TestColor {
-  colors = List.filled_by(
-    9,
-    i => tab.color_at(css("canvas"), x + F64(i % 3 - 1) * 7.0, y + F64(i / 3 - 1) * 5.0),
-  )
-  TestColor {
-    r: colors.sum(it => it.r) / 9,
-    g: colors.sum(it => it.g) / 9,
-    b: colors.sum(it => it.b) / 9,
-  }
-}
-
-type Sheen = green | gold | silver
-
-fn sheen_of(color: TestColor) -> Sheen {
-  if color.b * 10 > color.r * 8 and color.r > 90 {
-    :silver
-  } else if color.r > color.g {
-    :gold
-  } else {
-    :green
-  }
-}
-
-// This is none where the wind is changing, or is between two colors.
-fn expected_sheen(speeds: [F64]) -> Sheen? {
-  if speeds.all(speed => speed < 1.0) { return :green }
-  if speeds.all(speed => 2.3 < speed < 3.2) { return :gold }
-  if speeds.all(speed => speed > 4.5) { return :silver }
-  none
-}
-
-test "the grass shows the wind that the grain flies in" {
-  set_time_limit(120s)
-  tab = open_field()
-  var wind = Evening(:wheat, 1).wind, seen = Set<Sheen>()
-  for _ in 0..14 {
-    wait(2s)
-    wind.advance(2.0)
-
-    // The grass at this height in the picture looks about 1.75 times as large as it is.
-    for pixel in [40.0, 400.0, 760.0] {
-      x = (pixel - 480.0) / 133.3 / 1.75
-      expected =
-        expected_sheen([-0.7, 0.0, 0.7].map(offset => wind.speed_at(x + offset))) else continue
-      expect sheen_of(color_near(tab, pixel, 570.0)) == expected
-      seen.add(expected)
-    }
-  }
-
-  expect seen.size == 3
-}
 
 test "grain that's poured in a lull heaps up under the basket" {
   set_time_limit(120s)
   tab = open_field()
   wait(250ms)
-  bare = color_near(tab, 505.0, 435.0)
+  bare = color_near(tab, 0.19, 0.02)
   expect bare.b > bare.r
   hold_space(tab, 2s)
   wait(1s)
-  heaped = color_near(tab, 505.0, 435.0)
+  heaped = color_near(tab, 0.19, 0.02)
   expect heaped.r > heaped.b
-  expect color_near(tab, 450.0, 438.0).b > color_near(tab, 450.0, 438.0).r
+  upwind = color_near(tab, -0.22, 0.0)
+  expect upwind.b > upwind.r
 }
 
 test "for someone who prefers less motion, the field behind the title keeps still" {
   set_time_limit(120s)
-  tab = open_page(address: "/", width: 800, height: 600)
+  tab = open_field(address: "/")
   is_reduced = each(true, false)
   tab.set_reduced_motion(is_reduced)
   wait(250ms)
-  before = color_near(tab, 150.0, 400.0)
+  before = color_near(tab, -2.47, 0.28)
   wait(1s)
-  expect (color_near(tab, 150.0, 400.0) == before) == is_reduced
+  expect (color_near(tab, -2.47, 0.28) == before) == is_reduced
 }
 
 test "painting goes on after the browser says that it has restored the canvas" {
@@ -91,14 +35,12 @@ test "painting goes on after the browser says that it has restored the canvas" {
   tab = open_field()
   tab.fire_event(css("canvas"), "contextrestored")
   wait(500ms)
-  mat = color_near(tab, 505.0, 435.0)
+  mat = color_near(tab, 0.19, 0.02)
   expect mat.b > mat.r
 }
 
 // The ground downwind of the basket is dark, so anything bright there is a grain.
-fn is_grain_at(tab: BrowserTab, x: F64, y: F64) -> Bool {
-  tab.color_at(css("canvas"), 480.0 + x * 133.33, 438.0 - y * 133.33).r > 140
-}
+fn is_grain_at(tab: BrowserTab, x: F64, y: F64) -> Bool { color_at(tab, x, y).r > 140 }
 
 fn count_strays(tab: BrowserTab) -> Int {
   List.filled_by(40, i => is_grain_at(tab, 1.55 + F64(i) * 0.015, 0.0)).count(it => it)
@@ -130,12 +72,8 @@ test "husks are drawn where they're flying, and are paler than the seeds" {
 
   expect husks.size > 5
   for husk in husks {
-    (x, y) = (480.0 + husk.position.x * 133.33, 438.0 - husk.position.y * 133.33)
-    expect List
-      .filled_by(9, i => {
-        tab.color_at(css("canvas"), x + F64(i % 3 - 1), y + F64(i / 3 - 1))
-      })
-      .any(pixel => pixel.b > 120)
+    pixels = colors_around(tab, husk.position.x, husk.position.y, (1.0, 1.0))
+    expect pixels.any(pixel => pixel.b > 120)
   }
 }
 
@@ -144,7 +82,7 @@ test "the mat is painted over just the ground that counts as the mat" {
   tab = open_field()
   wait(250ms)
   is_blue = [-0.42, -0.385, 0.5, 1.385, 1.42].map(x => {
-    pixel = tab.color_at(css("canvas"), 480.0 + x * 133.33, 438.0)
+    pixel = color_at(tab, x, 0.0)
     pixel.b > pixel.r
   })
 
@@ -160,7 +98,7 @@ test "grain that's poured in a breeze heaps up downwind, where it landed" {
   spend(tab, edit twin, 2)
   heap = twin.floor.mat
   expect heap.all(it => it.x > 0.3) and heap.count(it => 0.8 < it.x < 1.0) > 50
-  (bare, heaped) = (color_near(tab, 480.0 + 0.15 * 133.33, 435.0), color_near(tab, 600.0, 435.0))
+  (bare, heaped) = (color_near(tab, 0.15, 0.02), color_near(tab, 0.9, 0.02))
   expect bare.b > bare.r and heaped.r > heaped.b
 }
 

@@ -1,13 +1,10 @@
 // These tests raise and lower the basket, and read where it is from the canvas.
-import test_tabs { BrowserTab, css, wait }
+import test_tabs { BrowserTab, wait }
 import ./rules/evening { Evening }
-import ./support/player {
-  is_lip_at, open_page, pixel_of, pour_out, shown_counts, text_of, true_counts, wheat_77,
-}
+import ./support/picture { color_at, is_lip_at, open_field }
+import ./support/player { pour_out, shown_counts, text_of, true_counts, wheat_77 }
 
 with test_tabs
-
-fn open_field() -> BrowserTab { open_page(address: wheat_77, width: 640, height: 480) }
 
 fn expect_lip_after(tab: BrowserTab, keys: [Str], time: Duration, meters: F64) {
   for key in keys { tab.press(key) }
@@ -17,7 +14,7 @@ fn expect_lip_after(tab: BrowserTab, keys: [Str], time: Duration, meters: F64) {
 
 test "Up and Down move the basket, and neither pours nor starts the sun" {
   set_time_limit(120s)
-  tab = open_field()
+  tab = open_field(address: wheat_77)
   expect_lip_after(tab, [], 500ms, 2.1)
   expect_lip_after(tab, ["up"], 500ms, 2.45)
   expect_lip_after(tab, [], 500ms, 2.8)
@@ -30,7 +27,7 @@ test "Up and Down move the basket, and neither pours nor starts the sun" {
 
 test "a held key counts once" {
   set_time_limit(120s)
-  tab = open_field()
+  tab = open_field(address: wheat_77)
   expect_lip_after(tab, ["down"], 1s, 1.4)
   tab.key_down("up")
   tab.key_repeat("up")
@@ -39,7 +36,7 @@ test "a held key counts once" {
 
 test "a pause holds the basket, the next pass keeps its height, and starting over doesn't" {
   set_time_limit(180s)
-  tab = open_field()
+  tab = open_field(address: wheat_77)
   expect_lip_after(tab, ["up"], 500ms, 2.45)
   expect_lip_after(tab, ["p", "down"], 5s, 2.45)
   tab.click("Carry on")
@@ -61,8 +58,7 @@ test "a pause holds the basket, the next pass keeps its height, and starting ove
 
 // Her skirt is the only thing in the picture that's a dark teal.
 fn is_skirt_at(tab: BrowserTab, x: F64, y: F64) -> Bool {
-  (across, down) = pixel_of(tab, x, y)
-  pixel = tab.color_at(css("canvas"), across, down)
+  pixel = color_at(tab, x, y)
   pixel.r < 40 and pixel.b > pixel.g > 55
 }
 
@@ -70,7 +66,7 @@ test "she climbs to raise the basket, and steps down to lower it" {
   set_time_limit(120s)
   (keys, expected) =
     each(("m", [false, true, false]), ("up", [false, false, true]), ("down", [true, false, false]))
-  tab = open_field()
+  tab = open_field(address: wheat_77)
   tab.press(keys)
   wait(1s)
   expect [(-1.0, 0.4), (-0.75, 1.0), (-0.75, 1.7)].map(((x, y)) => is_skirt_at(tab, x, y))

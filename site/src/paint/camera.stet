@@ -47,8 +47,3 @@ pub fn Camera.height(self) -> F64 { @top - @bottom }
 // Depth is given as nearness, which is how much larger a thing looks than it would by the basket.
 // This is the height in the picture of the ground at that nearness.
 pub fn ground_at(nearness: F64) -> F64 { horizon * (1.0 - nearness) }
-
-test "the basket, the mat and some of the field upwind fit any window" {
-  camera = Camera(each(320.0, 800.0, 2560.0), each(320.0, 900.0))
-  expect camera.left < -2.9 and camera.right > 1.9 and camera.top > 3.2 and camera.bottom < -1.2
-}

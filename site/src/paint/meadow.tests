@@ -1,15 +1,15 @@
-// These tests read the grass from the canvas, as a player does. In a window of 800 by 600, a meter
-// is 133 pixels, and the ground under the basket's lip is at (480, 438).
+// These tests read the grass from the canvas, as a player does.
 import test_tabs { BrowserTab, css }
 import ../rules/evening { Evening }
 import ../rules/plan { Plan }
+import ../support/picture { open_field, point_of }
 import ../support/player { open_page, spend }
 import ./color { Color }
 import ./eye
 
 with test_tabs
 
-// A point in the picture, in pixels.
+// A pixel of the window that `open_field` opens.
 data Spot { x: F64, y: F64 }
 
 // From the back of the field, where a gust is first seen, to the front.
@@ -20,16 +20,12 @@ table Row | y: F64 | across: List<F64> {
   front   | 570.0  | [40.0, 400.0, 760.0]
 }
 
-fn open_field(plan: Plan) -> BrowserTab {
-  open_page(address: "/?crop={plan.name}&wind=1", width: 800, height: 600)
-}
-
 // The wind among the blades that can be seen at a spot. Their tips are about 0.2 m above the
 // ground, which vanishes 1.7 m up the picture, and they stand within 0.6 m of the spot.
-fn speeds_at(spot: Spot, wind: Wind) -> List<F64> {
-  nearness = (1.7 - (438.0 - spot.y) / 133.33) / 1.5
-  place = (spot.x - 480.0) / 133.33 / nearness
-  [-0.6, -0.3, 0.0, 0.3, 0.6].map(offset => wind.speed_at(place + offset))
+fn speeds_at(tab: BrowserTab, spot: Spot, wind: Wind) -> List<F64> {
+  (x, y) = point_of(tab, spot.x, spot.y)
+  nearness = (1.7 - y) / 1.5
+  [-0.6, -0.3, 0.0, 0.3, 0.6].map(offset => wind.speed_at(x / nearness + offset))
 }
 
 fn pixel_at(tab: BrowserTab, x: F64, y: F64) -> Color {
@@ -61,7 +57,7 @@ fn read_field(tab: BrowserTab, wind: Wind, edit seen: Set<(Row, Text)>) {
   for row in Row.all {
     for x in row.across {
       spot = Spot { x, y: row.y }
-      expected = expected_color(speeds_at(spot, wind)) else continue
+      expected = expected_color(speeds_at(tab, spot, wind)) else continue
       expect (spot, wind.seconds, eye.name_of(tip_color(tab, spot)))
         == (spot, wind.seconds, expected)
       seen.add((row, expected))
@@ -71,9 +67,13 @@ fn read_field(tab: BrowserTab, wind: Wind, edit seen: Set<(Row, Text)>) {
 
 test "every row of the field shows the color of the wind where it stands" {
   set_time_limit(120s)
-  (plan, names) =
-    each((Plan.millet, ["green", "lime", "gold"]), (Plan.beans, ["green", "silver", "violet"]))
-  tab = open_field(plan)
+  (plan, names) = each(
+    (Plan.wheat, ["green", "gold", "silver"]),
+    (Plan.millet, ["green", "lime", "gold"]),
+    (Plan.beans, ["green", "silver", "violet"]),
+  )
+
+  tab = open_field(address: "/?crop={plan.name}&wind=1")
   var twin = Evening(plan, 1), seen = Set<(Row, Text)>()
   for _ in 0..15 {
     spend(tab, edit twin, 2)
@@ -117,11 +117,11 @@ fn slant_at(tab: BrowserTab, spot: Spot) -> F64 {
 test "the grass stands in a lull, and leans away from the wind, further in a stronger one" {
   set_time_limit(120s)
   spot = each(Spot { x: 60.0, y: 410.0 }, Spot { x: 400.0, y: 570.0 })
-  tab = open_field(:wheat)
+  tab = open_field()
   var twin = Evening(:wheat, 1), slants = Map<Text, F64>()
   while slants.size < 3 {
     spend(tab, edit twin, 1)
-    name = expected_color(speeds_at(spot, twin.wind)) else continue
+    name = expected_color(speeds_at(tab, spot, twin.wind)) else continue
     if not slants.has(name) { slants[name] = slant_at(tab, spot) }
   }
 

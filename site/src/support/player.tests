@@ -1,10 +1,9 @@
 // What a player does and reads on the page.
-import test_tabs { BoundingBox, BrowserTab, becomes_true, css, open_blank_tab, wait }
-import ../paint/camera { Camera, headroom_in }
+import test_tabs { BrowserTab, becomes_true, css, open_blank_tab, wait }
 import ../paint/color { Color }
 import ../rules/evening { Evening }
-import ../rules/grain { Grain }
 import ../rules/floor { grains_of }
+import ../rules/grain { Grain }
 
 pub const first_wind = "/?crop=wheat&wind=1"
 
@@ -127,29 +126,3 @@ pub fn pour_until_choice(tab: BrowserTab) {
   expect becomes_true(20s, () => tab.count(css(".choice")) == 1)
   tab.key_up("space")
 }
-
-// Where a point of the field is in the window, in pixels.
-pub fn pixel_of(tab: BrowserTab, x: F64, y: F64) -> (F64, F64) {
-  canvas = tab.bounding_box(css("canvas"))
-  headroom =
-    headroom_in(canvas.width.to_int_clamped(1, 9999), canvas.height.to_int_clamped(1, 9999))
-  camera = Camera(canvas.width, canvas.height, headroom: headroom)
-  ((x - camera.left) * camera.pixels_per_meter, (camera.top - y) * camera.pixels_per_meter)
-}
-
-// All that the basket and its load sweep through, at any height or tilt.
-pub fn reach_of_basket(tab: BrowserTab) -> BoundingBox {
-  ((left, top), (right, bottom)) = (pixel_of(tab, -0.68, 3.2), pixel_of(tab, 0.15, 1.18))
-  BoundingBox { x: left, y: top, width: right - left, height: bottom - top }
-}
-
-// Whether the basket's dark rim is painted within a pixel of this point of the field.
-pub fn is_rim_at(tab: BrowserTab, x: F64, y: F64) -> Bool {
-  (across, down) = pixel_of(tab, x, y)
-  [0.0, -1.0, 1.0].any(offset => {
-    pixel = tab.color_at(css("canvas"), across, down + offset)
-    (pixel.r - 0x6b).abs() + (pixel.g - 0x3d).abs() + (pixel.b - 0x1c).abs() < 30
-  })
-}
-
-pub fn is_lip_at(tab: BrowserTab, meters: F64) -> Bool { is_rim_at(tab, -0.02, meters) }

@@ -1,8 +1,9 @@
 import test_tabs { BrowserTab, becomes_true, css, wait }
 import ../rules/evening { Evening }
+import ../support/picture { reach_of_basket }
 import ../support/player {
-  first_wind, open_on_touch_screen, open_page, pour_out, pour_until_choice, reach_of_basket,
-  shown_counts, text_of, wheat_77,
+  first_wind, open_on_touch_screen, open_page, pour_out, pour_until_choice, shown_counts, text_of,
+  wheat_77,
 }
 
 with test_tabs

@@ -1,7 +1,8 @@
 import test_tabs { css, wait }
 import ../rules/evening { Evening }
+import ../support/picture { is_lip_at }
 import ../support/player {
-  asked_height, first_wind, hold_space, in_basket, is_lip_at, open_on_touch_screen, open_page,
+  asked_height, first_wind, hold_space, in_basket, open_on_touch_screen, open_page,
   pour_until_choice, shown_counts, text_of, true_counts,
 }
 

@@ -4,9 +4,10 @@ import ../rules/evening { Evening }
 import ../rules/floor { grains_of }
 import ../rules/grain { Grain, Kind }
 import ../rules/weather { WindKind }
+import ../support/picture { is_rim_at, reach_of_basket }
 import ../support/player {
-  fill_of, full_basket, hold_space, is_rim_at, open_page, pour_out, reach_of_basket, shown_counts,
-  spend, text_of, true_counts, wheat_77,
+  fill_of, full_basket, hold_space, open_page, pour_out, shown_counts, spend, text_of, true_counts,
+  wheat_77,
 }
 
 with test_tabs
