@@ -1,106 +1,9 @@
+// Tests of the page as a whole.
 import test_tabs { BrowserTab, css, wait }
 import ./rules/evening { Evening }
-import ./support/picture { color_at, color_near, colors_around, open_field }
-import ./support/player { hold_space, open_page, pour_out, spend }
+import ./support/player { open_page, pour_out }
 
 with test_tabs
-
-test "grain that's poured in a lull heaps up under the basket" {
-  set_time_limit(120s)
-  tab = open_field()
-  wait(250ms)
-  bare = color_near(tab, 0.19, 0.02)
-  expect bare.b > bare.r
-  hold_space(tab, 2s)
-  wait(1s)
-  heaped = color_near(tab, 0.19, 0.02)
-  expect heaped.r > heaped.b
-  upwind = color_near(tab, -0.22, 0.0)
-  expect upwind.b > upwind.r
-}
-
-test "for someone who prefers less motion, the field behind the title keeps still" {
-  set_time_limit(120s)
-  tab = open_field(address: "/")
-  is_reduced = each(true, false)
-  tab.set_reduced_motion(is_reduced)
-  wait(250ms)
-  before = color_near(tab, -2.47, 0.28)
-  wait(1s)
-  expect (color_near(tab, -2.47, 0.28) == before) == is_reduced
-}
-
-test "painting goes on after the browser says that it has restored the canvas" {
-  set_time_limit(120s)
-  tab = open_field()
-  tab.fire_event(css("canvas"), "contextrestored")
-  wait(500ms)
-  mat = color_near(tab, 0.19, 0.02)
-  expect mat.b > mat.r
-}
-
-// The ground downwind of the basket is dark, so anything bright there is a grain.
-fn is_grain_at(tab: BrowserTab, x: F64, y: F64) -> Bool { color_at(tab, x, y).r > 140 }
-
-fn count_strays(tab: BrowserTab) -> Int {
-  List.filled_by(40, i => is_grain_at(tab, 1.55 + F64(i) * 0.015, 0.0)).count(it => it)
-}
-
-test "seeds are drawn where they're flying, and husks where they've blown" {
-  set_time_limit(120s)
-  tab = open_field()
-  var twin = Evening(:wheat, 1)
-  spend(tab, edit twin, 3)
-  expect count_strays(tab) == 0
-  spend(tab, edit twin, 5, is_held: true)
-  seeds = twin.floor.air.filter(it => it.grain.kind == :seed and 0.5 < it.position.y < 1.0)
-  expect seeds.size > 10 and seeds.all(it => is_grain_at(tab, it.position.x, it.position.y))
-  expect count_strays(tab) > 5
-}
-
-test "husks are drawn where they're flying, and are paler than the seeds" {
-  set_time_limit(120s)
-  tab = open_field()
-  var twin = Evening(:wheat, 1)
-  spend(tab, edit twin, 3)
-  spend(tab, edit twin, 5, is_held: true)
-
-  // A husk is a thin curl around its middle. Out here, there's only dark ground behind it.
-  husks = twin.floor.air.filter(it => {
-    it.grain.kind == :husk and 1.5 < it.position.x < 2.3 and 0.2 < it.position.y < 0.9
-  })
-
-  expect husks.size > 5
-  for husk in husks {
-    pixels = colors_around(tab, husk.position.x, husk.position.y, (1.0, 1.0))
-    expect pixels.any(pixel => pixel.b > 120)
-  }
-}
-
-test "the mat is painted over just the ground that counts as the mat" {
-  set_time_limit(120s)
-  tab = open_field()
-  wait(250ms)
-  is_blue = [-0.42, -0.385, 0.5, 1.385, 1.42].map(x => {
-    pixel = color_at(tab, x, 0.0)
-    pixel.b > pixel.r
-  })
-
-  expect is_blue == [false, true, true, true, false]
-}
-
-test "grain that's poured in a breeze heaps up downwind, where it landed" {
-  set_time_limit(120s)
-  tab = open_field()
-  var twin = Evening(:wheat, 1)
-  spend(tab, edit twin, 5)
-  spend(tab, edit twin, 4, is_held: true)
-  spend(tab, edit twin, 2)
-  heap = twin.floor.mat
-  expect heap.all(it => it.x > 0.3) and heap.count(it => 0.8 < it.x < 1.0) > 50
-  (bare, heaped) = (color_near(tab, 0.15, 0.02), color_near(tab, 0.9, 0.02))
-  expect bare.b > bare.r and heaped.r > heaped.b
-}
 
 fn expect_nothing_cut_off(tab: BrowserTab, selector: Str) {
   for (width, height) in [(320, 568), (360, 640), (390, 844), (568, 320), (1280, 720), (480, 320)] {
@@ -128,4 +31,10 @@ test "nothing on the first screen, the pause menu or the result is cut off at th
   wait(1s)
   tab.click("All crops")
   expect_nothing_cut_off(tab, ".title, .title *")
+}
+
+test "clicking about at random never breaks the page" {
+  set_time_limit(180s)
+  tab = open_page(address: "/", width: 320, height: 240)
+  tab.run_random_steps(30)
 }

@@ -15,12 +15,6 @@ test "a faster screen gives just the same evening" {
   expect shown_counts(tab) == true_counts(twin)
 }
 
-test "clicking about at random never breaks the page" {
-  set_time_limit(180s)
-  tab = open_page(address: "/", width: 320, height: 240)
-  tab.run_random_steps(30)
-}
-
 test "however an evening is left, the address names the one that's being played, or none" {
   set_time_limit(180s)
   (is_weighed, button, is_same_evening) = each(

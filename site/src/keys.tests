@@ -2,7 +2,7 @@
 // no other.
 import test_tabs { BrowserTab, css, wait }
 import ./rules/evening { Evening }
-import ./support/player { open_page, pour_out, pour_until_choice, text_of }
+import ./support/player { is_basket_at, open_page, pour_out, pour_until_choice, text_of }
 
 with test_tabs
 
@@ -53,6 +53,18 @@ test "a key that's still down does nothing to the result" {
   tab.click("Carry on")
   tab.click("Weigh it")
   expect_ignored(tab, key)
+}
+
+test "a held Up counts once" {
+  set_time_limit(120s)
+  tab = open_page()
+  tab.press("down")
+  wait(1s)
+  expect is_basket_at(tab, "Low")
+  tab.key_down("up")
+  tab.key_repeat("up")
+  wait(2s)
+  expect is_basket_at(tab, "Middle")
 }
 
 fn press_for_long(tab: BrowserTab, button: Str, key: Str) {

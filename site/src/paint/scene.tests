@@ -1,4 +1,6 @@
+import test_tabs { css, wait }
 import ../rules/lift { Direction }
+import ../support/picture { color_near, open_field }
 
 type Press = Direction?
 
@@ -42,4 +44,24 @@ test "nor does it jump if the evening is stopped as she gathers, and the heap go
   }
 
   expect evening.phase == :weighed and before == vec2(0.0, 2.1) and progress == 0.0
+}
+
+test "for someone who prefers less motion, the field behind the title keeps still" with test_tabs {
+  set_time_limit(120s)
+  tab = open_field(address: "/")
+  is_reduced = each(true, false)
+  tab.set_reduced_motion(is_reduced)
+  wait(250ms)
+  before = color_near(tab, -2.47, 0.28)
+  wait(1s)
+  expect (color_near(tab, -2.47, 0.28) == before) == is_reduced
+}
+
+test "painting goes on after the browser says that it has restored the canvas" with test_tabs {
+  set_time_limit(120s)
+  tab = open_field()
+  tab.fire_event(css("canvas"), "contextrestored")
+  wait(500ms)
+  mat = color_near(tab, 0.19, 0.02)
+  expect mat.b > mat.r
 }

@@ -55,14 +55,3 @@ pub fn reach_of_basket(tab: BrowserTab) -> BoundingBox {
   ((left, top), (right, bottom)) = (pixel_of(tab, -0.68, 3.2), pixel_of(tab, 0.15, 1.18))
   BoundingBox { x: left, y: top, width: right - left, height: bottom - top }
 }
-
-// Whether the basket's dark rim is painted within a pixel of this point of the field.
-pub fn is_rim_at(tab: BrowserTab, x: F64, y: F64) -> Bool {
-  (across, down) = pixel_of(tab, x, y)
-  [0.0, -1.0, 1.0].any(offset => {
-    pixel = tab.color_at(css("canvas"), across, down + offset)
-    (pixel.r - 0x6b).abs() + (pixel.g - 0x3d).abs() + (pixel.b - 0x1c).abs() < 30
-  })
-}
-
-pub fn is_lip_at(tab: BrowserTab, meters: F64) -> Bool { is_rim_at(tab, -0.02, meters) }

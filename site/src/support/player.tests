@@ -107,6 +107,12 @@ pub fn text_of(tab: BrowserTab, selector: Str) -> Text { tab.texts(css(selector)
 
 pub fn asked_height(tab: BrowserTab) -> Text { text_of(tab, ".breeze[aria-current=true]") }
 
+// The gauge's bracket follows the basket, and is over a height's mark only once it has got there.
+pub fn is_basket_at(tab: BrowserTab, height: Str) -> Bool {
+  mark = tab.attribute(css(".breeze", text: height), "style") else panic("the mark has a place")
+  tab.attribute(css(".bracket"), "style") == mark
+}
+
 // The color of a shape in an SVG.
 pub fn fill_of(tab: BrowserTab, selector: Str) -> Color {
   fill = tab.attribute(css(selector), "fill") else panic("the shape has a fill")

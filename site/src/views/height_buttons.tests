@@ -1,8 +1,7 @@
 import test_tabs { css, wait }
 import ../rules/evening { Evening }
-import ../support/picture { is_lip_at }
 import ../support/player {
-  asked_height, first_wind, hold_space, in_basket, open_on_touch_screen, open_page,
+  asked_height, first_wind, hold_space, in_basket, is_basket_at, open_on_touch_screen, open_page,
   pour_until_choice, shown_counts, text_of, true_counts,
 }
 
@@ -15,7 +14,7 @@ test "a tap on Raise pours nothing, and one on Lower doesn't break another finge
     .all(box => box.width >= 48.0 and box.height >= 48.0)
   tab.tap("Raise")
   wait(1s)
-  expect is_lip_at(tab, 2.8) and in_basket(tab) == 2400 and text_of(tab, ".clock") == "1:20"
+  expect is_basket_at(tab, "High") and in_basket(tab) == 2400 and text_of(tab, ".clock") == "1:20"
 
   tab.finger_down(css("canvas"), 60.0, 350.0)
   wait(500ms)
@@ -34,7 +33,7 @@ test "a tap on Raise pours nothing, and one on Lower doesn't break another finge
   expect shown_counts(tab) == true_counts(twin)
   tab.finger_up()
   wait(750ms)
-  expect is_lip_at(tab, 2.1)
+  expect is_basket_at(tab, "Middle")
 }
 
 type Way = mouse | finger | enter

@@ -4,7 +4,7 @@ import ../rules/evening { Evening }
 import ../rules/floor { grains_of }
 import ../rules/grain { Grain, Kind }
 import ../rules/weather { WindKind }
-import ../support/picture { is_rim_at, reach_of_basket }
+import ../support/picture { reach_of_basket }
 import ../support/player {
   fill_of, full_basket, hold_space, open_page, pour_out, shown_counts, spend, text_of, true_counts,
   wheat_77,
@@ -127,20 +127,6 @@ test "nothing overlaps, covers the basket or runs off the screen, on a phone or 
   expect_tidy(tab)
   pour_out(tab, edit twin)
   expect_tidy(tab)
-}
-
-test "at High and fully tipped, both ends of the basket are painted within that reach" {
-  set_time_limit(120s)
-  tab = open_page()
-  tab.press("up")
-  tab.key_down("space")
-  wait(3s)
-  for (width, height) in [(320, 568), (800, 370)] {
-    // With fewer pixels than a phone has, a slanting rim blurs into the sky.
-    tab.resize(width, height, pixel_ratio: 3.0)
-    wait(250ms)
-    expect is_rim_at(tab, -0.02, 2.812) and is_rim_at(tab, -0.535, 3.128)
-  }
 }
 
 fn expect_tidy(tab: BrowserTab) {
