@@ -2,11 +2,12 @@
 import test_tabs { BrowserTab, css, wait }
 import ./rules/evening { Evening }
 import ./support/player { open_page, pour_out }
+import ./support/windows { windows }
 
 with test_tabs
 
 fn expect_nothing_cut_off(tab: BrowserTab, selector: Str) {
-  for (width, height) in [(320, 568), (360, 640), (390, 844), (568, 320), (1280, 720), (480, 320)] {
+  for (width, height) in windows {
     tab.resize(width, height)
     expect (width, tab.overflows_horizontally(css(selector))) == (width, false)
   }

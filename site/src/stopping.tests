@@ -5,6 +5,7 @@ import ./support/player {
   full_basket, hold_space, open_on_touch_screen, open_page, pour_until_choice, shown_counts, spend,
   text_of, true_counts, wheat_77,
 }
+import ./support/windows { expect_tidy, windows }
 
 with test_tabs
 
@@ -169,14 +170,9 @@ test "W while she's gathering gives the score that the choice showed, and no tab
 }
 
 fn expect_offer_in_view(tab: BrowserTab) {
-  menu = tab.bounding_box(css("dialog"))
   boxes = tab.bounding_boxes(css(".offer p, dialog button"))
   expect boxes.size == 5
-  for index, box in boxes {
-    expect menu.x <= box.x and box.x + box.width <= menu.x + menu.width
-    expect menu.y <= box.y and box.y + box.height <= menu.y + menu.height
-    expect not boxes[..index].any(other => other.overlaps(box))
-  }
+  expect_tidy(boxes, tab.bounding_box(css("dialog")))
 }
 
 test "on a phone, an evening is stopped from the menu, and the result is an ordinary one" {
@@ -209,10 +205,7 @@ test "in any window, the menu's score and buttons are in view, and all its help 
   set_time_limit(180s)
   tab = open_page(address: "/?crop=barley&wind=5&weather=shifting")
   hold_space(tab, 1s)
-  for (width, height) in [
-    (320, 568), (800, 370), (360, 640), (390, 844), (568, 320), (480, 320), (720, 560), (1280, 720),
-    (568, 232), (640, 256),
-  ] {
+  for (width, height) in windows {
     tab.resize(width, height)
     pause_button = tab.bounding_box("Pause and help")
     tab.press("p")

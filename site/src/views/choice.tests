@@ -5,6 +5,7 @@ import ../support/player {
   first_wind, open_on_touch_screen, open_page, pour_out, pour_until_choice, shown_counts, text_of,
   wheat_77,
 }
+import ../support/windows { expect_tidy, low_windows, whole_window }
 
 with test_tabs
 
@@ -68,18 +69,15 @@ test "the choice stays up behind the pause menu, and has no new first second aft
 
 test "on a small phone on its side, the choice and the counts are in view, and a finger pours again" {
   set_time_limit(120s)
-  (width, height) = each((568, 232), (640, 256))
+  (width, height) = each(low_windows)
   tab = open_on_touch_screen(wheat_77, width, height)
   tab.finger_down(css("canvas"), 300.0, 130.0)
   expect becomes_true(20s, () => tab.count(css(".choice")) == 1)
   tab.finger_up()
   expect tab.has_text(css(".choice"), "This heap would score 69.")
   wait(2s)
-  for box in tab.bounding_boxes(css(".choice p, .choice button, .ledger")) {
-    expect box.x >= 0.0 and box.x + box.width <= F64(width)
-    expect box.y >= 0.0 and box.y + box.height <= F64(height)
-    expect not box.overlaps(reach_of_basket(tab))
-  }
+  parts = tab.bounding_boxes(css(".choice p, .choice button, .ledger"))
+  expect_tidy(parts + [reach_of_basket(tab)], whole_window(width, height))
 
   tab.tap("Pour again")
   wait(4s)

@@ -9,6 +9,7 @@ import ../support/player {
   fill_of, full_basket, hold_space, open_page, pour_out, shown_counts, spend, text_of, true_counts,
   wheat_77,
 }
+import ../support/windows { expect_tidy, whole_window, windows }
 
 with test_tabs
 
@@ -119,30 +120,22 @@ test "the gauge's scale has the crop's color inside its bracket, and not at eith
   expect seen[0] == "green" and seen[1] == name and seen[2] != name
 }
 
+fn expect_panels_tidy(tab: BrowserTab) {
+  for (width, height) in windows {
+    tab.resize(width, height)
+    panels = tab.bounding_boxes(css(".hud .panel, .controls, .heights"))
+    expect_tidy(panels + [reach_of_basket(tab)], whole_window(width, height))
+  }
+}
+
 test "nothing overlaps, covers the basket or runs off the screen, on a phone or a desktop" {
   set_time_limit(300s)
   kind = each(WindKind.usual, WindKind.shifting)
   tab = open_page(address: "/?crop=millet&wind=1&weather={kind.name}")
   var twin = Evening(:millet, 1, kind: kind)
-  expect_tidy(tab)
+  expect_panels_tidy(tab)
   pour_out(tab, edit twin)
-  expect_tidy(tab)
-}
-
-fn expect_tidy(tab: BrowserTab) {
-  for (width, height) in [
-    (320, 568), (390, 844), (568, 320), (720, 1024), (720, 560), (1280, 720), (480, 320),
-    (800, 370), (360, 640), (360, 660), (375, 553), (700, 700), (701, 720), (1024, 768),
-    (1151, 501),
-  ] {
-    tab.resize(width, height)
-    boxes = tab.bounding_boxes(css(".hud .panel, .controls, .heights")) + [reach_of_basket(tab)]
-    for index, box in boxes {
-      expect box.x >= 0.0 and box.x + box.width <= F64(width)
-      expect box.y >= 0.0 and box.y + box.height <= F64(height)
-      expect (width, boxes[..index].filter(other => other.overlaps(box))) == (width, [])
-    }
-  }
+  expect_panels_tidy(tab)
 }
 
 test "the advice says when the basket is empty, and a lone seed isn't called seeds" {
