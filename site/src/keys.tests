@@ -2,7 +2,9 @@
 // no other.
 import test_tabs { BrowserTab, css, wait }
 import ./rules/evening { Evening }
-import ./support/player { is_basket_at, open_page, pour_out, pour_until_choice, text_of }
+import ./support/player {
+  hold_space, is_basket_at, open_page, pour_out, pour_until_choice, text_of,
+}
 
 with test_tabs
 
@@ -53,6 +55,19 @@ test "a key that's still down does nothing to the result" {
   tab.click("Carry on")
   tab.click("Weigh it")
   expect_ignored(tab, key)
+}
+
+test "a key that's held on Weigh now does nothing to the result, which has the focus" {
+  set_time_limit(120s)
+  (tab, key) = (open_page(), each("enter", "space", "w"))
+  hold_space(tab, 1s)
+  tab.click("Pause and help")
+  tab.focus("Weigh now")
+  tab.key_down(key)
+  tab.key_repeat(key)
+  tab.key_up(key)
+  wait(1s)
+  expect tab.is_focused(css(".outcome h2"))
 }
 
 test "a held Up counts once" {

@@ -132,3 +132,8 @@ pub fn pour_until_choice(tab: BrowserTab) {
   expect becomes_true(20s, () => tab.count(css(".choice")) == 1)
   tab.key_up("space")
 }
+
+// The result's line about the basket, after an early stop.
+pub fn stopped_with(count: Str) -> Text {
+  "You stopped with {count} still in the basket, and they went into the sack as they were."
+}
