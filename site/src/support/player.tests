@@ -137,3 +137,6 @@ pub fn pour_until_choice(tab: BrowserTab) {
 pub fn stopped_with(count: Str) -> Text {
   "You stopped with {count} still in the basket, and they went into the sack as they were."
 }
+
+// The crop, the kind of wind if it's shifting, and the clock.
+pub fn heading_of(tab: BrowserTab) -> Text { text_of(tab, "h1, .daylight .kind, .clock") }

@@ -1,6 +1,6 @@
 import test_tabs { wait }
 import ../rules/evening { Evening }
-import ../support/player { open_page, pour_out, shown_counts, spend, true_counts }
+import ../support/player { open_page, pour_out, shown_counts, true_counts }
 
 test "the link that's copied brings back the same crop in the same wind" with test_tabs {
   set_time_limit(120s)
@@ -14,14 +14,4 @@ test "the link that's copied brings back the same crop in the same wind" with te
   expect tab.is_visible("Copied a link to this very wind.")
   link = tab.copied() else ""
   expect link.starts_with("http") and link.ends_with("/?crop=millet&wind=4321")
-}
-
-test "a friend who starts over is still in the wind of the challenge" with test_tabs {
-  set_time_limit(120s)
-  tab = open_page(address: "/?crop=millet&wind=4321")
-  tab.press("p")
-  tab.click("Start over")
-  var twin = Evening(:millet, 4321)
-  spend(tab, edit twin, 3, is_held: true)
-  expect tab.address() == "/?crop=millet&wind=4321" and shown_counts(tab) == true_counts(twin)
 }

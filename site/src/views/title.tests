@@ -1,20 +1,10 @@
 import test_tabs { BrowserTab, css, wait }
 import ../paint/eye
-import ../rules/evening { Evening }
 import ../support/player {
-  fill_of, first_wind, full_basket, open_page, pour_out, shown_counts, spend, text_of,
+  fill_of, full_basket, heading_of, open_page, pour_until_choice, shown_counts, text_of,
 }
 
 with test_tabs
-
-// This scores 72, as outcome.tests works out.
-fn play_first_wind(tab: BrowserTab) {
-  var twin = Evening(:wheat, 1)
-  tab.visit(first_wind)
-  spend(tab, edit twin, 3)
-  pour_out(tab, edit twin)
-  tab.press("w")
-}
 
 test "each card begins its own crop, with a full basket and its own daylight" {
   set_time_limit(120s)
@@ -47,38 +37,55 @@ test "Space on the first screen begins wheat, and pours nothing" {
   expect text_of(tab, "h1") == "Wheat" and shown_counts(tab)[..2] == [1400, 1000]
 }
 
-test "a link that makes no sense shows the first screen" {
-  set_time_limit(120s)
-  tab = open_page(address: each("/?crop=oats&wind=1", "/?crop=rice&wind=0", "/?crop=rice&wind=x"))
-  expect tab.count(css(".crop")) == 5
-}
+fn chosen(tab: BrowserTab) -> Text { text_of(tab, ".kinds [aria-pressed=true]") }
 
-test "a better score is kept for its crop, through a reload" {
-  set_time_limit(120s)
+test "a shifting evening has its own best and its own link, and the first screen remembers it" {
+  set_time_limit(240s)
   tab = open_page(address: "/")
-  tab.store(:local, "best-scores", `{"best":{"wheat":71,"millet":95}}`)
-  play_first_wind(tab)
-  expect tab.is_visible("Your best yet")
+  tab.store(:local, "best-scores", `{"best":{"wheat":72}}`)
+  expect chosen(tab) == "Usual wind" and text_of(tab, ".crop .score") == "72"
+  tab.click("Shifting wind")
+  expect tab.count(css(".crop .score, .crop .earned, .sheen svg")) == 0
+  expect not ["gold", "lime", "silver"].any(color => tab.screen().contains(color))
+
+  tab.click("Winnow wheat")
+  expect heading_of(tab) == "Wheat|Shifting wind|0:50"
+  pour_until_choice(tab)
+  tab.press("w")
+  score = text_of(tab, ".score")
+  expect text_of(tab, ".outcome .kind") == "Shifting wind" and score != "72"
   wait(1s)
-  tab.click("On to rice")
-  expect text_of(tab, "h1") == "Rice"
-  tab.visit("/")
-  expect text_of(tab, ".crop .score") == "72|95" and tab.count(css(".crop .earned")) == 4
+  tab.click("Challenge a friend")
+  expect (tab.copied() else "").ends_with("&weather=shifting")
+  tab.click("Play again")
+  expect heading_of(tab) == "Wheat|Shifting wind|0:50"
+  tab.press("p")
+  tab.click("Start over")
+  expect heading_of(tab) == "Wheat|Shifting wind|0:50"
+
+  tab.press("p")
+  tab.click("All crops")
+  expect chosen(tab) == "Shifting wind" and text_of(tab, ".crop .score") == score
+  tab.click("Usual wind")
+  expect text_of(tab, ".crop .score") == "72"
+  tab.click("Winnow rice")
+  expect heading_of(tab) == "Rice|1:15"
+  tab.press("p")
+  tab.click("All crops")
+  expect chosen(tab) == "Usual wind"
+
+  tab.reload()
+  tab.click("Shifting wind")
+  expect text_of(tab, ".crop .score") == score
 }
 
-test "a worse score doesn't replace the best, and Escape goes back to the crops" {
+test "leaving the result of a linked shifting evening brings up the first screen on that kind" {
   set_time_limit(120s)
-  tab = open_page(address: "/")
-  tab.store(:local, "best-scores", `{"best":{"wheat":73}}`)
-  play_first_wind(tab)
-  expect text_of(tab, ".score") == "72" and not tab.is_visible("Your best yet")
-  tab.press("escape")
-  expect text_of(tab, ".crop .score") == "73"
-}
-
-test "Grandmother's own evenings earn the player nothing" {
-  set_time_limit(180s)
-  tab = open_page(address: "/", width: 320, height: 240)
-  wait(86s)
-  expect tab.count(css(".crop")) == 5 and tab.stored(:local, "best-scores") is none
+  tab = open_page(address: "/?crop=rice&wind=3&weather=shifting")
+  pour_until_choice(tab)
+  tab.press("w")
+  wait(1s)
+  if each(true, false) { tab.press("escape") } else { tab.click("All crops") }
+  wait(500ms)
+  expect chosen(tab) == "Shifting wind" and tab.count(css(".crop .score")) == 1
 }

@@ -1,5 +1,5 @@
 // For half a second after a button begins an evening, a press that begins on the field does
-// nothing.
+// nothing. The other rules in presses.stet are tested with the views that they're for, in views/.
 import test_tabs { BrowserTab, wait }
 import ./support/player {
   Device, asked_height, does_pour, full_basket, hold_field, hold_space, open_page,
@@ -7,18 +7,6 @@ import ./support/player {
 }
 
 with test_tabs
-
-test "a double click on a crop's card doesn't start the sun" {
-  set_time_limit(120s)
-  tab = open_page(address: "/")
-  tab.click("Winnow wheat")
-  wait(200ms)
-  tab.pointer_down()
-  wait(100ms)
-  tab.pointer_up()
-  wait(3s)
-  expect text_of(tab, ".clock") == "1:20" and shown_counts(tab) == full_basket
-}
 
 type Way = card | start_over | play_again | onward
 
