@@ -1,6 +1,7 @@
 import test_tabs { BrowserTab, css, wait }
 import ./rules/evening { Evening }
 import ./rules/grandmother
+import ./rules/wind { speed_in }
 import ./support/player {
   first_wind, heading_of, hold_space, open_page, pour_out, pour_until_choice, shown_counts, spend,
   text_of, true_counts, wheat_77,
@@ -38,17 +39,17 @@ test "a link with no weather, or one that isn't known, gives the usual wind" {
 
 // Moves for each gust a second ahead, and pours while it's just right.
 fn play_a_second(tab: BrowserTab, edit twin: Evening) {
-  while twin.lift.asked != :high and 0.8 < twin.wind.speed_in(1.5) < twin.plan.breeze.low {
+  while twin.lift.asked != :high and 0.8 < speed_in(twin.wind, 1.5) < twin.plan.breeze.low {
     tab.press("up")
     twin.move_basket(:up)
   }
 
-  while twin.lift.asked != :low and twin.wind.speed_in(1.5) > twin.plan.breeze.high {
+  while twin.lift.asked != :low and speed_in(twin.wind, 1.5) > twin.plan.breeze.high {
     tab.press("down")
     twin.move_basket(:down)
   }
 
-  spend(tab, edit twin, 1, is_held: twin.plan.judge(twin.lift, twin.wind.speed_in(0.5)) == :good)
+  spend(tab, edit twin, 1, is_held: twin.plan.judge(twin.lift, speed_in(twin.wind, 0.5)) == :good)
 }
 
 test "a shifting link always gives the same evening, and the next crop keeps its kind of wind" {

@@ -2,6 +2,7 @@ import ./paint/eye
 import ./paint/grass
 import ./rules/evening { WindNumber, in_steady_wind }
 import ./rules/plan { breeze_of }
+import ./rules/wind { speed_in }
 
 test "the grass is the color that each crop's card names" {
   plan = Plan.all[each(0..Plan.all.size)]
@@ -23,7 +24,7 @@ test "a wind that's far too weak or too wild for a crop never shows in its color
 fn advice_after(verdict: Verdict, ticks: Int) -> Text {
   var evening = Evening(:wheat, 1)
   while not [0.0, 1.0, F64(ticks) / 60.0].all(
-    ahead => evening.plan.judge(evening.lift, evening.wind.speed_in(ahead)) == verdict
+    ahead => evening.plan.judge(evening.lift, speed_in(evening.wind, ahead)) == verdict
   ) {
     evening.tick(false)
   }
@@ -82,7 +83,7 @@ fn run_around(evening: Evening, height: Height) -> (Int, Int) {
   [before, after] = [-0.05, 0.05].map(step => {
     var count = 0
     while count < 60
-        and breeze_of(evening.plan, height).has(evening.wind.speed_in(step * F64(count))) {
+        and breeze_of(evening.plan, height).has(speed_in(evening.wind, step * F64(count))) {
       count += 1
     }
 
@@ -127,12 +128,12 @@ test "the advice to move comes in a gust that lasts, and never for a passing spe
 // Whether one of these heights is suited for a second of the four around now. A ripple may
 // take a gust out of a breeze and back.
 fn is_lasting(evening: Evening, heights: [Height]) -> Bool {
-  speeds = List.filled_by(41, i => evening.wind.speed_in(F64(i - 20) / 10.0))
+  speeds = List.filled_by(41, i => speed_in(evening.wind, F64(i - 20) / 10.0))
   heights.any(height => speeds.count(speed => breeze_of(evening.plan, height).has(speed)) >= 10)
 }
 
 fn looks_right(evening: Evening, seconds_ahead: F64) -> Bool {
-  color = grass.color_in(evening.wind.speed_in(seconds_ahead))
+  color = grass.color_in(speed_in(evening.wind, seconds_ahead))
   eye.name_of(color) == story_of(evening.plan).sheen
 }
 
@@ -146,7 +147,7 @@ test "the crop's color never lasts a second in a wind that's too weak or too wil
   var tenths_misled = 0
   for tenths in 0..1000 {
     seconds = F64(tenths) / 10.0
-    is_good = plan.judge(evening.lift, evening.wind.speed_in(seconds)) == :good
+    is_good = plan.judge(evening.lift, speed_in(evening.wind, seconds)) == :good
     tenths_misled = if looks_right(evening, seconds) and not is_good {
       tenths_misled + 1
     } else {

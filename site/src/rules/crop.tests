@@ -1,8 +1,13 @@
 import random
 import ./grain { Tally }
 
+// The steady speed, in m/s, that a grain reaches as it falls through still air.
+fn settling_speed(grain: Grain) -> F64 { (F64(grain.weight) / F64(grain.drag)).sqrt() }
+
+expect settling_speed(Grain { kind: :seed, weight: 36_000, drag: 1000 }) == 6.0
+
 fn settling_speeds(grains: [Grain], kind: Kind) -> List<F64> {
-  grains.filter(grain => grain.kind == kind).map(grain => grain.settling_speed())
+  grains.filter(grain => grain.kind == kind).map(grain => settling_speed(grain))
 }
 
 test "every basketful has the same counts, mixed together" (crop: Crop, seed: u16) {

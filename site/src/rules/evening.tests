@@ -229,10 +229,3 @@ test "however it's played, a stop gives the score that was offered, even to some
   expect evening.phase == :weighed and evening.floor.basket.size == unpoured
   if offered is some(score) { expect evening.weighing().score() == score }
 }
-
-// An evening that hasn't begun, or has, in a wind that never changes.
-pub fn in_steady_wind(speed: F64, has_poured: Bool) -> Evening {
-  var evening = Evening { ..Evening(:wheat, 1), wind: Wind.steady(speed) }
-  evening.tick(has_poured)
-  evening
-}

@@ -1,7 +1,7 @@
 import random
 import ./crop { Crop }
 import ./weather { Weather }
-import ./wind { top_speed }
+import ./wind { steady_wind, top_speed }
 
 fn wheat_floor() -> Floor {
   var rng = random.new(7)
@@ -19,7 +19,7 @@ fn pour(edit floor: Floor, wind: Wind, per_tick: Int, lip: LipHeight = 2.1) {
 
 fn heap_after(wind_speed: F64, per_tick: Int, lip: LipHeight = 2.1) -> Tally {
   var floor = wheat_floor()
-  pour(edit floor, Wind.steady(wind_speed), per_tick, lip: lip)
+  pour(edit floor, steady_wind(wind_speed), per_tick, lip: lip)
   Tally.of(grains_of(floor.mat))
 }
 
@@ -43,7 +43,7 @@ test "a thick stream shelters its own husks, at every height" {
 
 test "a second pass holds just what landed on the mat in the first" {
   var floor = wheat_floor()
-  pour(edit floor, Wind.steady(2.4), 5)
+  pour(edit floor, steady_wind(2.4), 5)
   heap = grains_of(floor.mat)
   blown = copy floor.blown
   floor.gather()
@@ -53,9 +53,9 @@ test "a second pass holds just what landed on the mat in the first" {
 
 test "not even the hardest wind moves a grain that has landed" {
   var floor = wheat_floor()
-  pour(edit floor, Wind.steady(2.4), 5)
+  pour(edit floor, steady_wind(2.4), 5)
   settled = copy floor
-  for _ in 0..60 { floor.blow(Wind.steady(top_speed)) }
+  for _ in 0..60 { floor.blow(steady_wind(top_speed)) }
   expect floor == settled and not floor.mat.is_empty() and not floor.blown.is_empty()
 }
 

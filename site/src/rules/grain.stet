@@ -4,12 +4,9 @@ pub type Kind = seed | husk
 
 pub type Micrograms = Int where 1 <= it <= 1_000_000
 
-// One seed or one husk. Its drag is the weight that air moving at 1 m/s would hold up.
+// One seed or one husk. Its drag is the weight that air moving at 1 m/s would hold up. The more
+// drag it has for its weight, the slower it settles, and the further the wind carries it.
 pub data Grain { kind: Kind, weight: Micrograms, drag: Micrograms }
-
-// The steady speed, in m/s, that it reaches as it falls through still air. The slower a grain
-// settles, the further the wind carries it.
-pub fn Grain.settling_speed(self) -> F64 { (F64(@weight) / F64(@drag)).sqrt() }
 
 pub fn Grain.weight_if(self, kind: Kind) -> Int {
   if @kind == kind { @weight } else { 0 }

@@ -7,5 +7,3 @@ test "a tally keeps seeds and husks apart" {
 
   expect Tally.of(grains) == Tally { seeds: 2, husks: 1, seed_weight: 75, husk_weight: 7 }
 }
-
-expect Grain { kind: :seed, weight: 36_000, drag: 1000 }.settling_speed() == 6.0

@@ -1,4 +1,5 @@
 // These tests play whole evenings in different styles, to check that the game rewards skill.
+import ./wind { speed_in }
 
 // Holds the basket down whatever the wind is doing, and pours up to this many times.
 fn careless_score(plan: Plan, number: WindNumber, passes: Int) -> Int {
@@ -18,7 +19,7 @@ fn watchful_score(plan: Plan, number: WindNumber) -> Int {
   while evening.phase != :weighed {
     if evening.phase == :resting { evening.weigh() }
     is_good =
-      [0.0, 0.5].all(ahead => plan.judge(evening.lift, evening.wind.speed_in(ahead)) == :good)
+      [0.0, 0.5].all(ahead => plan.judge(evening.lift, speed_in(evening.wind, ahead)) == :good)
     evening.tick(is_good and evening.basket.tilt < 0.7)
   }
 
@@ -62,7 +63,7 @@ fn stayer_score(plan: Plan, number: WindNumber, height: Height, tilt: F64) -> In
   if evening.lift.way_to(height) is some(direction) { evening.move_basket(direction) }
 
   // The sun waits, so no daylight is spent before this height's first gust.
-  while not [0.0, 1.5].all(ahead => breeze_of(plan, height).has(evening.wind.speed_in(ahead))) {
+  while not [0.0, 1.5].all(ahead => breeze_of(plan, height).has(speed_in(evening.wind, ahead))) {
     evening.tick(false)
   }
 
@@ -80,7 +81,7 @@ fn mover_score(plan: Plan, number: WindNumber, tilt: F64) -> Int {
   while evening.phase != :weighed {
     if evening.phase == :resting { evening.weigh() }
     coming = Height.all.first_where(height => {
-      [1.0, 2.0].all(ahead => breeze_of(plan, height).has(evening.wind.speed_in(ahead)))
+      [1.0, 2.0].all(ahead => breeze_of(plan, height).has(speed_in(evening.wind, ahead)))
     })
 
     if coming is some(height) and evening.lift.way_to(height) is some(direction) {
@@ -88,7 +89,7 @@ fn mover_score(plan: Plan, number: WindNumber, tilt: F64) -> Int {
     }
 
     is_good =
-      [0.0, 0.5].all(ahead => plan.judge(evening.lift, evening.wind.speed_in(ahead)) == :good)
+      [0.0, 0.5].all(ahead => plan.judge(evening.lift, speed_in(evening.wind, ahead)) == :good)
     evening.tick(is_good and evening.basket.tilt < tilt)
   }
 

@@ -4,7 +4,7 @@ import ./evening { Evening, WindNumber }
 import ./floor { Floor, grains_of }
 import ./grain { Tally }
 import ./weighing { Weighing }
-import ./wind { Wind }
+import ./wind { Wind, speed_in, steady_wind }
 
 // A thin stream of a whole basketful, in a steady wind.
 fn poured_in(plan: Plan, wind_speed: F64, lift: Lift = Lift()) -> Weighing {
@@ -12,7 +12,7 @@ fn poured_in(plan: Plan, wind_speed: F64, lift: Lift = Lift()) -> Weighing {
   var floor = Floor(plan.crop.thresh(edit rng))
   while not floor.is_settled() {
     floor.spill(2, lift.lip_height(), edit rng)
-    floor.blow(Wind.steady(wind_speed))
+    floor.blow(steady_wind(wind_speed))
   }
 
   Weighing { kept: Tally.of(grains_of(floor.mat)), lost: Tally.of(grains_of(floor.blown)) }
@@ -63,7 +63,7 @@ test "wheat wants High at 2.0 m/s and Low at 3.8, and no height will do at 0.5" 
 fn heights_suited(plan: Plan, wind: Wind) -> List<Height?> {
   List.filled_by(500, tenth => {
     [earlier, now, later] = [-1.0, 0.0, 1.0].map(offset => {
-      speed = wind.speed_in(F64(tenth) / 10.0 + offset)
+      speed = speed_in(wind, F64(tenth) / 10.0 + offset)
       Height.all.filter(height => breeze_of(plan, height).has(speed))
     }) else panic("there are three")
 
@@ -83,7 +83,7 @@ test "whenever it's begun, a shifting evening suits each height about equally, w
 
   var last_gust: Height? = none
   for tenth, gust in suited {
-    if wind.speed_in(F64(tenth) / 10.0) < 0.8 { last_gust = none }
+    if speed_in(wind, F64(tenth) / 10.0) < 0.8 { last_gust = none }
     if gust is none { continue }
     expect last_gust is none or last_gust == gust
     last_gust = gust
@@ -94,7 +94,7 @@ fn order_of_gusts(number: WindNumber) -> List<Height> {
   wind = Evening(:millet, number, kind: :shifting).wind
   var order = List<Height>(), was_lull = false
   for tenth, gust in heights_suited(:millet, wind) {
-    if wind.speed_in(F64(tenth) / 10.0) < 0.8 { was_lull = true }
+    if speed_in(wind, F64(tenth) / 10.0) < 0.8 { was_lull = true }
     if was_lull and gust is some(height) {
       order.push(height)
       was_lull = false

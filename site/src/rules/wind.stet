@@ -7,7 +7,7 @@ import random { Rng }
 import ./weather { Spell }
 
 // How fast the pattern travels. It's slower than the air, to give people time to see it coming.
-pub const gust_travel = 1.4
+const gust_travel = 1.4
 
 // No weather blows this hard.
 pub const top_speed = 9.5
@@ -34,10 +34,6 @@ pub fn Wind.new(spells: [Spell], edit rng: Rng) -> Wind {
   Wind { pattern: Frozen.of(ruffle(blended, edit rng)), spells: Frozen.of(samples) }
 }
 
-pub fn Wind.steady(speed: F64) -> Wind {
-  Wind { pattern: Frozen.of([speed]), spells: Frozen.of([Spell { speed, seconds: 3600.0 }]) }
-}
-
 pub fn Wind.advance(edit self, seconds: F64) { @seconds += seconds }
 
 // The same gusts, so much later.
@@ -50,9 +46,6 @@ pub fn Wind.speed_at(self, x: F64) -> F64 {
   before = @pattern[index]
   before + (@pattern[(index + 1) % @pattern.size] - before) * (position - whole)
 }
-
-// The speed that will reach the basket after this many seconds.
-pub fn Wind.speed_in(self, seconds: F64) -> F64 { @speed_at(-seconds * gust_travel) }
 
 // The speed that the wind at the basket is keeping to, or is nearest to in a change. It's none in a
 // spell so short that the wind only passes through it.

@@ -8,7 +8,7 @@ fn wind_for(weather: Weather, seed: Int) -> Wind {
 }
 
 // The speed at the basket, every tenth of a second for three minutes.
-fn speeds_of(wind: Wind) -> List<F64> { List.filled_by(1800, i => wind.speed_in(F64(i) / 10.0)) }
+fn speeds_of(wind: Wind) -> List<F64> { List.filled_by(1800, i => speed_in(wind, F64(i) / 10.0)) }
 
 test "a gust that's seen upwind arrives unchanged" (weather: Weather, seed: u16, meters: u8) {
   var wind = wind_for(weather, seed)
@@ -40,4 +40,4 @@ test "a seed always gives the same wind, and another seed gives another" {
   expect speeds_of(wind_for(:gentle, 1)) != speeds_of(wind_for(:gentle, 2))
 }
 
-expect Wind.steady(2.5).speed_at(-7.3) == 2.5
+expect steady_wind(2.5).speed_at(-7.3) == 2.5

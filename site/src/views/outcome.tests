@@ -1,4 +1,5 @@
 import test_tabs { becomes_true, css, wait }
+import ../rules/wind { speed_in }
 import ../support/player {
   full_basket, hold_space, in_basket, open_on_touch_screen, open_page, pour_out, pour_until_choice,
   shown_counts, spend, text_of, true_counts, wheat_77,
@@ -69,7 +70,7 @@ test "someone who watches the wind earns three stars, and is told that they beat
   tab = open_page(width: 320, height: 240)
   var twin = Evening(:wheat, 1), was_held = false
   while twin.phase is :waiting | :pouring {
-    is_good = [0.0, 0.5, 0.8].all(ahead => 2.3 < twin.wind.speed_in(ahead) < 3.3)
+    is_good = [0.0, 0.5, 0.8].all(ahead => 2.3 < speed_in(twin.wind, ahead) < 3.3)
     is_held = is_good and twin.basket.tilt < 0.6
     if is_held and not was_held { tab.key_down("space") }
     if was_held and not is_held { tab.key_up("space") }
