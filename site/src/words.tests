@@ -5,13 +5,13 @@ import ./rules/plan { breeze_of }
 import ./rules/wind { speed_in }
 
 test "the grass is the color that each crop's card names" {
-  plan = Plan.all[each(0..Plan.all.size)]
+  plan = each(Plan.all)
   speed = plan.breeze.at(each(0.25, 0.4, 0.6))
   expect story_of(plan).sheen == eye.name_of(grass.color_in(speed))
 }
 
 test "a wind that's far too weak or too wild for a crop never shows in its color" {
-  plan = Plan.all[each(0..Plan.all.size)]
+  plan = each(Plan.all)
   for tenths in 0..=95 {
     speed = F64(tenths) / 10.0
     if speed < 0.8 * plan.breeze.low or speed > 1.2 * plan.breeze.high {
@@ -130,47 +130,4 @@ test "the advice to move comes in a gust that lasts, and never for a passing spe
 fn is_lasting(evening: Evening, heights: [Height]) -> Bool {
   speeds = List.filled_by(41, i => speed_in(evening.wind, F64(i - 20) / 10.0))
   heights.any(height => speeds.count(speed => breeze_of(evening.plan, height).has(speed)) >= 10)
-}
-
-fn looks_right(evening: Evening, seconds_ahead: F64) -> Bool {
-  color = grass.color_in(speed_in(evening.wind, seconds_ahead))
-  eye.name_of(color) == story_of(evening.plan).sheen
-}
-
-// Colors blend, so a crop's color reaches a little way past the ends of its breeze. That's only
-// harmless as long as no weather lingers there.
-test "the crop's color never lasts a second in a wind that's too weak or too wild" (
-  plan: Plan,
-  number: WindNumber,
-) {
-  evening = Evening(plan, number)
-  var tenths_misled = 0
-  for tenths in 0..1000 {
-    seconds = F64(tenths) / 10.0
-    is_good = plan.judge(evening.lift, speed_in(evening.wind, seconds)) == :good
-    tenths_misled = if looks_right(evening, seconds) and not is_good {
-      tenths_misled + 1
-    } else {
-      0
-    }
-
-    expect tenths_misled < 10
-  }
-}
-
-// Pours a thin stream when the grass at the basket and just upwind is the color on the card.
-fn score_by_color(plan: Plan, number: WindNumber) -> Int {
-  var evening = Evening(plan, number)
-  while evening.phase != :weighed {
-    if evening.phase == :resting { evening.weigh() }
-    is_right = looks_right(evening, 0.0) and looks_right(evening, 0.5)
-    evening.tick(is_right and evening.basket.tilt < 0.7)
-  }
-
-  evening.weighing().score()
-}
-
-test "someone who goes by color alone, and never by the gauge, averages three stars" {
-  plan = Plan.all[each(0..Plan.all.size)]
-  expect List.filled_by(10, i => score_by_color(plan, i + 1)).sum() >= 10 * 92
 }

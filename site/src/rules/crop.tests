@@ -20,7 +20,7 @@ test "every basketful has the same counts, mixed together" (crop: Crop, seed: u1
 
 test "the smallest seeds settle only a little faster than the heaviest husks" {
   var rng = random.new(1)
-  grains = Crop.all[each(0..Crop.all.size)].thresh(edit rng)
+  grains = each(Crop.all).thresh(edit rng)
   smallest_seed = settling_speeds(grains, :seed).min() else panic("there are seeds")
   heaviest_husk = settling_speeds(grains, :husk).max() else panic("there are husks")
   expect heaviest_husk < smallest_seed < heaviest_husk * 1.25

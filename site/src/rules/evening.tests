@@ -1,4 +1,5 @@
 import ./grain { Grain }
+import ./grandmother
 import ./newton { landing_by_forces }
 
 fn run(edit evening: Evening, is_held: Bool, seconds: Int) {
@@ -228,4 +229,31 @@ test "however it's played, a stop gives the score that was offered, even to some
   run(edit evening, true, 6)
   expect evening.phase == :weighed and evening.floor.basket.size == unpoured
   if offered is some(score) { expect evening.weighing().score() == score }
+}
+
+fn figures_of(weighing: Weighing) -> (Int, Int, Int) {
+  (weighing.kept.seeds, weighing.kept.husks, weighing.score())
+}
+
+// These figures were taken before the basket had heights, and a friend's old link relies on them.
+test "in the usual wind, with the height untouched, an evening goes as it always has" {
+  (plan, mine, total_drift, hers) = each(
+    (Plan.wheat, (1068, 143, 57), 3710.435855, (1396, 50, 93)),
+    (Plan.rice, (1232, 332, 51), 3082.850933, (1381, 46, 92)),
+    (Plan.millet, (839, 75, 48), 4469.918559, (1380, 48, 92)),
+    (Plan.beans, (1003, 213, 44), 3974.290469, (1357, 60, 89)),
+    (Plan.barley, (1060, 98, 63), 4278.757275, (1364, 28, 94)),
+  )
+
+  var evening = Evening(plan, 77), ticks = 0
+  while evening.phase != :weighed {
+    if evening.earlier_passes.is_empty() { evening.pour_again() }
+    if evening.phase == :resting { evening.weigh() }
+    evening.tick(ticks % 300 < 200)
+    ticks += 1
+  }
+
+  expect figures_of(evening.weighing()) == mine
+  expect figures_of(grandmother.play_through(plan, 77)) == hers
+  expect (evening.floor.mat + evening.floor.blown).sum(it => it.x).is_near(total_drift, 1e-6)
 }

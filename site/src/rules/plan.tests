@@ -19,7 +19,7 @@ fn poured_in(plan: Plan, wind_speed: F64, lift: Lift = Lift()) -> Weighing {
 }
 
 test "a good wind cleans the crop, a weak one leaves husks, and a wild one takes seed" {
-  plan = Plan.all[each(0..Plan.all.size)]
+  plan = each(Plan.all)
   (weak, good, wild) = (plan.breeze.low * 0.85, plan.breeze.at(0.45), plan.breeze.high * 1.1)
   expect [weak, good, wild].map(speed => plan.judge(Lift(), speed)) == [Verdict.weak, :good, :wild]
   expect poured_in(plan, good).score() >= 95
@@ -42,7 +42,7 @@ test "each height is judged by its own breeze, and lulls suit none" (plan: Plan,
 }
 
 test "the middle of the breeze scores at least 95, at each height and on the way between them" {
-  (plan, lift) = (Plan.all[each(0..Plan.all.size)], lifted(each(-60, -30, 0, 30, 60)))
+  (plan, lift) = (each(Plan.all), lifted(each(-60, -30, 0, 30, 60)))
   breeze = plan.breeze_for(lift)
   expect poured_in(plan, breeze.at(0.5), lift: lift).score() >= 95
   expect poured_in(plan, breeze.low * 0.8, lift: lift).purity() < 930
