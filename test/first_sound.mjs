@@ -3,6 +3,7 @@
 import assert from "node:assert/strict"
 import { setTimeout as sleep } from "node:timers/promises"
 import { with_page } from "./support/page.mjs"
+import { wheat_77 } from "./support/player.mjs"
 
 // This runs in the page, and keeps the loudest sample that has been sent to the speakers.
 function listen() {
@@ -22,10 +23,10 @@ function listen() {
 }
 
 async function open_link(page, is_on) {
-  await page.visit("/?crop=wheat&wind=77")
+  await page.visit(wheat_77)
   if (!is_on) {
     await page.click("[aria-label=Sound]")
-    await page.visit("/?crop=wheat&wind=77")
+    await page.visit(wheat_77)
   }
   await page.shows(`[aria-label=Sound][aria-pressed=${is_on}]`)
   await page.run(listen)
@@ -41,10 +42,9 @@ const ways_to_pour = {
   "while the mouse is held": async page => page.mouse("mousePressed", await page.middle_of("canvas")),
   "while Space is held": page => page.key("keyDown", " "),
   "once a finger has lifted": async page => {
-    const touchPoints = [await page.middle_of("canvas")]
-    await page.send("Input.dispatchTouchEvent", { type: "touchStart", touchPoints })
+    await page.touch("touchStart", [await page.middle_of("canvas")])
     await sleep(1000)
-    await page.send("Input.dispatchTouchEvent", { type: "touchEnd", touchPoints: [] })
+    await page.touch("touchEnd")
   },
 }
 

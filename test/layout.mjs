@@ -3,6 +3,7 @@
 // with nothing over anything else or over the basket. A page test can't set the browser's text size.
 import assert from "node:assert/strict"
 import { with_page } from "./support/page.mjs"
+import { button, phone, pour_until_choice, tap, wheat_77 } from "./support/player.mjs"
 
 // This runs in the page, and says what's wrong with the field, and how large each thing's text is.
 function survey() {
@@ -73,29 +74,23 @@ async function faults_at(page, width, height, larger_sizes) {
 
 const height_of = page => page.texts(".breeze[aria-current=true]")
 
-async function tap(page, selector) {
-  await page.touch("touchStart", [await page.middle_of(selector)])
-  await page.touch("touchEnd")
-}
-
 async function expect_phones_tidy(page) {
-  assert.deepEqual([...await faults_at(page, 390, 750, [20, 24]), ...await faults_at(page, 360, 700, [20, 24])], [])
+  assert.deepEqual([...await faults_at(page, ...phone, [20, 24]), ...await faults_at(page, 360, 700, [20, 24])], [])
 }
 
 await with_page(async page => {
   await page.add_touch_screen()
-  await page.visit("/?crop=wheat&wind=77")
+  await page.visit(wheat_77)
   await page.skip_painting()
-  await tap(page, ".heights button:first-child")
+  await tap(page, button("Raise"))
   await page.key("keyDown", " ")
   await page.shows("meter:not([value='0'])")
   await page.key("keyUp", " ")
   await expect_phones_tidy(page)
   assert.deepEqual(await height_of(page), ["High"])
-  await tap(page, ".heights button:last-child")
+  await tap(page, button("Lower"))
   assert.deepEqual(await height_of(page), ["Middle"])
-  await page.key("keyDown", " ")
-  await page.shows(".choice :not(.dimmed) > button")
+  await pour_until_choice(page)
   await expect_phones_tidy(page)
 })
 
@@ -145,10 +140,6 @@ await Promise.all([true, false].flatMap(is_touch => [true, false].map(is_choosin
   if (is_touch) await page.add_touch_screen()
   await page.visit("/?crop=barley&wind=5&weather=shifting")
   await page.skip_painting()
-  if (is_choosing) {
-    await page.key("keyDown", " ")
-    await page.shows(".choice :not(.dimmed) > button")
-  }
-
+  if (is_choosing) await pour_until_choice(page)
   await expect_all_tidy(page)
 }))))

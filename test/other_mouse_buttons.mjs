@@ -2,11 +2,12 @@
 // A click pauses while another of the mouse's buttons is down, which a page test can't hold.
 import assert from "node:assert/strict"
 import { with_page } from "./support/page.mjs"
+import { pause_button, wheat_77 } from "./support/player.mjs"
 
 await with_page(async page => {
   for (const [held, bit] of [["right", 2], ["middle", 4]]) {
-    await page.visit("/?crop=wheat&wind=77")
-    const [field, pause] = [await page.middle_of("canvas"), await page.middle_of("[aria-label='Pause and help']")]
+    await page.visit(wheat_77)
+    const [field, pause] = [await page.middle_of("canvas"), await page.middle_of(pause_button)]
     for (const [type, point, button, buttons] of [
       ["mousePressed", field, held, bit],
       ["mouseMoved", pause, held, bit],

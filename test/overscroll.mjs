@@ -3,9 +3,9 @@
 // zoomed page, or scrolling a menu, means neither.
 import assert from "node:assert/strict"
 import { setTimeout as sleep } from "node:timers/promises"
-import { drag, on_phone, pour, press, set_zoom, slide, visit_of } from "./support/player.mjs"
+import { drag, on_phone, pour, press, set_zoom, slide, visit_of, wheat_77 } from "./support/player.mjs"
 
-await on_phone("/?crop=wheat&wind=77", async page => {
+await on_phone(wheat_77, async page => {
   await pour(page)
   await set_zoom(page, 2)
   const visit = await visit_of(page)
@@ -27,7 +27,7 @@ async function expect_to_stay(page, surface, scale) {
 
 await on_phone("/", page => expect_to_stay(page, ".title", 2))
 
-await on_phone("/?crop=wheat&wind=77", async page => {
+await on_phone(wheat_77, async page => {
   await pour(page)
   await expect_to_stay(page, "canvas", 2)
   await press(page, "p")

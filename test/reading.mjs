@@ -3,9 +3,10 @@
 // result, their buttons' included. Looking around changes nothing.
 import assert from "node:assert/strict"
 import { with_page } from "./support/page.mjs"
-import { drag, on_phone, press, reach, scroll, set_zoom, slide, view_of, visit_of } from "./support/player.mjs"
-
-const evening = "/?crop=wheat&wind=77"
+import {
+  button, drag, low_window, on_phone, phone, pour_until_choice, press, reach, scroll, set_zoom, slide, view_of,
+  visit_of, wheat_77,
+} from "./support/player.mjs"
 
 // This runs in the page. It notes each letter that shows now, and gives the texts that have one that
 // hasn't yet, and the sides on which there's more of the dialog.
@@ -71,25 +72,18 @@ async function expect_readable(page, move, scale) {
 async function expect_nothing_pressed(page) {
   await set_zoom(page, 2)
   const before = await state_of(page)
-  const buttons = await page.run(() => [...document.querySelectorAll("dialog button")].map((button, index) => {
-    button.dataset.index = index
-    return `dialog [data-index='${index}']`
-  }))
-
-  for (const button of buttons) {
+  for (const name of await page.texts("dialog button")) {
     for (const path_of of [(on, off) => [[on], [off]], (on, off) => [[off], [on]], (on, off) => [[on, off], [off, { ...off, y: 2 * off.y - on.y }]]]) {
-      const [on, { height }] = [await reach(page, button), await view_of(page)]
+      const [on, { height }] = [await reach(page, button(name)), await view_of(page)]
       await slide(page, ...path_of(on, { x: on.x, y: on.y + (on.y < height / 2 ? 40 : -40) }))
-      assert.deepEqual([button, await state_of(page)], [button, before])
+      assert.deepEqual([name, await state_of(page)], [name, before])
     }
   }
 }
 
 // A second pass and an early stop give the result all of its parts.
 async function in_both_dialogs(page, steps) {
-  await page.key("keyDown", " ")
-  await page.shows(".choice")
-  await page.key("keyUp", " ")
+  await pour_until_choice(page)
   await press(page, "a")
   await page.until("the heap is gathered", () => document.querySelector(".pass").textContent === "Pass 2")
   await press(page, "p")
@@ -100,15 +94,15 @@ async function in_both_dialogs(page, steps) {
   await steps()
 }
 
-const by_finger = (size, steps) => on_phone(evening, page => in_both_dialogs(page, () => steps(page)), size)
+const by_finger = (size, steps) => on_phone(wheat_77, page => in_both_dialogs(page, () => steps(page)), size)
 
 await Promise.all([
-  by_finger([390, 750], page => expect_readable(page, drag, 3)),
-  by_finger([568, 232], page => expect_readable(page, drag, 2)),
+  by_finger(phone, page => expect_readable(page, drag, 3)),
+  by_finger(low_window, page => expect_readable(page, drag, 2)),
   by_finger([320, 480], async page => { for (const scale of [1, 1.1, 1.7]) await expect_readable(page, drag, scale) }),
-  by_finger([390, 750], expect_nothing_pressed),
+  by_finger(phone, expect_nothing_pressed),
   with_page(async page => {
-    await page.visit(evening)
+    await page.visit(wheat_77)
     await page.skip_painting()
     await in_both_dialogs(page, async () => {
       for (const [width, height, scale] of [[1280, 720, 2], [1280, 720, 3], [640, 300, 1], [640, 300, 2.5]]) {

@@ -2,6 +2,7 @@
 // If the browser refuses the clipboard, Challenge a friend shows the address to send.
 import assert from "node:assert/strict"
 import { with_page } from "./support/page.mjs"
+import { pour_until_choice, weigh } from "./support/player.mjs"
 
 const apology = "Couldn't copy. Send them this address:"
 
@@ -27,12 +28,8 @@ async function expect_sendable(page, address) {
 await with_page(async page => {
   await page.visit("/?crop=millet&wind=4321")
   await page.send("Browser.setPermission", { permission: { name: "clipboard-write" }, setting: "denied" })
-  await page.key("keyDown", " ")
-  await page.shows(".choice")
-  await page.key("keyUp", " ")
-  await page.key("keyDown", "w")
-  await page.key("keyUp", "w")
-  await page.shows(":not(.dimmed) > .outcome")
+  await pour_until_choice(page)
+  await weigh(page)
 
   await page.click(".challenge button")
   await page.shows(".challenge [role=status] *")

@@ -4,7 +4,8 @@
 import assert from "node:assert/strict"
 import { setTimeout as sleep } from "node:timers/promises"
 import {
-  basket_of, carry_on, full_basket, on_phone, pause_button, pour, reach, set_zoom, slide, tap, view_of, zoom_in, zoom_out,
+  basket_of, button, full_basket, on_phone, pause_button, pour, pour_until_choice, reach, set_zoom, slide, tap, view_of,
+  weigh, wheat_77, zoom_in, zoom_out,
 } from "./support/player.mjs"
 
 // What a finger on the field could change.
@@ -49,13 +50,13 @@ async function expect_way_back(page) {
   }
 }
 
-await on_phone("/?crop=wheat&wind=77", async page => {
+await on_phone(wheat_77, async page => {
   await pour(page)
   await tap(page, pause_button)
   await page.shows("dialog")
   const at_pause = await basket_of(page)
   await zoom_in(page)
-  await tap(page, carry_on)
+  await tap(page, button("Carry on"))
   await page.shows("main:not(:has(dialog))")
   await zoom_out(page)
   assert.deepEqual(await basket_of(page), at_pause)
@@ -64,7 +65,7 @@ await on_phone("/?crop=wheat&wind=77", async page => {
 
 await on_phone("/", async page => {
   await zoom_in(page)
-  await tap(page, "[aria-label='Winnow wheat']")
+  await tap(page, button("Winnow wheat"))
   await page.shows(".hud")
   await sleep(1000)
   await zoom_out(page)
@@ -82,13 +83,13 @@ await on_phone("/", async page => {
 
   // While it's zoomed, each button can be dragged to, and takes a tap once.
   await set_zoom(page, 2.5)
-  await tap(page, ".heights button:last-child")
-  await tap(page, ".heights button:first-child")
-  await tap(page, "[aria-label=Sound]")
+  await tap(page, button("Lower"))
+  await tap(page, button("Raise"))
+  await tap(page, button("Sound"))
   await tap(page, pause_button)
   await page.shows("dialog")
   assert.deepEqual(await state_of(page), { basket: `In the basket${full_basket.join("")}`, height: "Middle", sound: "false", panels: 1 })
-  await tap(page, carry_on)
+  await tap(page, button("Carry on"))
 
   // The pause button takes one while another finger rests on the field, or has just dragged it.
   for (const dragged of [0, 30]) {
@@ -100,13 +101,11 @@ await on_phone("/", async page => {
     await page.touch("touchStart", [resting, await reach(page, pause_button)])
     await page.touch("touchEnd")
     await page.shows("dialog")
-    await tap(page, carry_on)
+    await tap(page, button("Carry on"))
   }
 
   // The keyboard pours at any zoom.
-  await page.key("keyDown", " ")
-  await page.shows(".choice :not(.dimmed) > button")
-  await page.key("keyUp", " ")
+  await pour_until_choice(page)
   await expect_way_back(page)
 
   // With no zoom, no part of the field gives any, and trying neither pauses nor chooses.
@@ -115,11 +114,9 @@ await on_phone("/", async page => {
     assert.deepEqual([part, (await view_of(page)).scale, (await state_of(page)).panels], [part, 1, 1])
   }
 
-  await page.key("keyDown", "w")
-  await page.key("keyUp", "w")
-  await page.shows(":not(.dimmed) > .outcome")
+  await weigh(page)
   await zoom_in(page)
-  await tap(page, ".outcome footer button:nth-child(2)")
+  await tap(page, button("Play again"))
   await page.shows(".hud")
   await sleep(1000)
   await zoom_out(page)

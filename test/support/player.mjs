@@ -3,9 +3,20 @@ import assert from "node:assert/strict"
 import { setTimeout as sleep } from "node:timers/promises"
 import { with_page } from "./page.mjs"
 
+export const wheat_77 = "/?crop=wheat&wind=77"
 export const full_basket = ["1,400 seeds", "1,000 husks"]
+
+export const phone = [390, 750]
+
+// A small phone on its side, less the browser's bars.
+export const low_window = [568, 232]
+
+// A target is a selector, for that element's middle, or else one of these: the middle of the button
+// with this name, or the end of an element's text.
+export const button = name => ({ button: name })
+export const end_of = selector => ({ end_of: selector })
+
 export const pause_button = "[aria-label='Pause and help']"
-export const carry_on = "dialog .primary"
 
 export const view_of = page => page.run(() => {
   const { scale, offsetLeft, offsetTop, width, height } = visualViewport
@@ -65,12 +76,11 @@ export async function scroll(page, surface, { x = 0, y = 0 }) {
   await page.frames(6)
 }
 
-// A target is a selector, for that element's middle, or else this, for the end of its text.
-export const end_of = selector => ({ end_of: selector })
-
 // Where a target is, from the view's corner, and whether it shows there.
 export const locate = (page, target) => page.run(it => {
-  const element = document.querySelector(it.end_of ?? it)
+  const element = it.button
+    ? [...document.querySelectorAll("button")].find(each => (each.ariaLabel ?? each.textContent) === it.button)
+    : document.querySelector(it.end_of ?? it)
   const text = new Range()
   text.selectNodeContents(element)
   const box = it.end_of ? [...text.getClientRects()].at(-1) : element.getBoundingClientRect()
@@ -95,8 +105,8 @@ export async function reach(page, target, move = drag) {
   assert.fail(`No ${move.name} reaches ${JSON.stringify(target)}.`)
 }
 
-export async function tap(page, selector) {
-  await page.touch("touchStart", [await reach(page, selector)])
+export async function tap(page, target) {
+  await page.touch("touchStart", [await reach(page, target)])
   await page.touch("touchEnd")
   await page.frames(2)
 }
@@ -139,13 +149,26 @@ export async function pour(page) {
   await page.frames(2)
 }
 
+// Holds Space until the choice has come up, and its first second is over.
+export async function pour_until_choice(page) {
+  await page.key("keyDown", " ")
+  await page.shows(".choice :not(.dimmed) > button")
+  await page.key("keyUp", " ")
+}
+
+// Presses W, and waits out the result's first second.
+export async function weigh(page) {
+  await press(page, "w")
+  await page.shows(":not(.dimmed) > .outcome")
+}
+
 export async function set_zoom(page, pageScaleFactor) {
   await page.send("Emulation.setPageScaleFactor", { pageScaleFactor })
   await page.frames(3)
 }
 
 // After a pinch, Chromium sends no emulated touches to the tab's next page, so each visit has a browser.
-export const on_phone = (address, steps, [width, height] = [390, 750]) => with_page(async page => {
+export const on_phone = (address, steps, [width, height] = phone) => with_page(async page => {
   await page.add_touch_screen()
   await page.resize(width, height)
   await page.visit(address)
