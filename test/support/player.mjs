@@ -14,9 +14,10 @@ export const low_window = [568, 232]
 // A target is a selector, for that element's middle, or else one of these: the middle of the button
 // with this name, or the end of an element's text.
 export const button = name => ({ button: name })
-export const end_of = selector => ({ end_of: selector })
+const end_of = selector => ({ end_of: selector })
 
 export const pause_button = "[aria-label='Pause and help']"
+export const end_of_help = end_of("dialog > ul > li:last-child")
 
 export const view_of = page => page.run(() => {
   const { scale, offsetLeft, offsetTop, width, height } = visualViewport
@@ -154,6 +155,15 @@ export async function pour_until_choice(page) {
   await page.key("keyDown", " ")
   await page.shows(".choice :not(.dimmed) > button")
   await page.key("keyUp", " ")
+}
+
+// Pours a little, lets it land, and taps the pause button.
+export async function pour_and_pause(page) {
+  await pour(page)
+  await sleep(2000)
+  await tap(page, pause_button)
+  await page.shows("dialog")
+  await sleep(300)
 }
 
 // Presses W, and waits out the result's first second.

@@ -1,11 +1,13 @@
 #!/usr/bin/env node
-// Whatever the window and the zoom, dragging or scrolling shows every letter of the pause menu and the
-// result, their buttons' included. Looking around changes nothing.
+// Whatever the window and the zoom, dragging or scrolling reaches every letter and button of the pause
+// menu and the result. Looking around changes nothing.
 import assert from "node:assert/strict"
+import { describe, test } from "node:test"
+import { setTimeout as sleep } from "node:timers/promises"
 import { with_page } from "./support/page.mjs"
 import {
-  button, drag, low_window, on_phone, phone, pour_until_choice, press, reach, scroll, set_zoom, slide, view_of,
-  visit_of, wheat_77,
+  basket_of, button, drag, end_of_help, full_basket, locate, low_window, on_phone, phone, pour, pour_and_pause,
+  pour_until_choice, press, reach, scroll, set_zoom, slide, tap, view_of, visit_of, weigh, wheat_77, zoom_in, zoom_out,
 } from "./support/player.mjs"
 
 // This runs in the page. It notes each letter that shows now, and gives the texts that have one that
@@ -96,12 +98,16 @@ async function in_both_dialogs(page, steps) {
 
 const by_finger = (size, steps) => on_phone(wheat_77, page => in_both_dialogs(page, () => steps(page)), size)
 
-await Promise.all([
-  by_finger(phone, page => expect_readable(page, drag, 3)),
-  by_finger(low_window, page => expect_readable(page, drag, 2)),
-  by_finger([320, 480], async page => { for (const scale of [1, 1.1, 1.7]) await expect_readable(page, drag, scale) }),
-  by_finger(phone, expect_nothing_pressed),
-  with_page(async page => {
+describe("zoom in the pause menu and the result", { concurrency: 5 }, () => {
+  test("dragging shows every letter on a phone", () => by_finger(phone, page => expect_readable(page, drag, 3)))
+
+  test("dragging shows every letter in a low window", () => by_finger(low_window, page => expect_readable(page, drag, 2)))
+
+  test("dragging shows every letter in the narrowest window, with little or no zoom", () => by_finger([320, 480], async page => {
+    for (const scale of [1, 1.1, 1.7]) await expect_readable(page, drag, scale)
+  }))
+
+  test("scrolling shows every letter", () => with_page(async page => {
     await page.visit(wheat_77)
     await page.skip_painting()
     await in_both_dialogs(page, async () => {
@@ -110,5 +116,49 @@ await Promise.all([
         await expect_readable(page, scroll, scale)
       }
     })
-  }),
-])
+  }))
+
+  test("a drag presses no button", () => by_finger(phone, expect_nothing_pressed))
+
+  test("two fingers zoom the menu, and one or two then move it, even from a button", () => on_phone(wheat_77, async page => {
+    await pour_and_pause(page)
+    const at_pause = await state_of(page)
+    await zoom_in(page, 2)
+    for (const target of ["dialog h2", button("Weigh now"), button("All crops"), button("Carry on")]) await reach(page, target)
+    for (const name of ["Weigh now", "Start over"]) {
+      await drag(page, "dialog", { x: 60 })
+      const [point, view] = [await reach(page, button(name)), await view_of(page)]
+      await slide(page, [point], [{ x: point.x + 60, y: point.y }])
+      assert.ok((await view_of(page)).x < view.x - 30, `A drag from ${name} doesn't move the view.`)
+    }
+
+    const view = await view_of(page)
+    await slide(page, [{ x: 40, y: 100 }, { x: 120, y: 100 }], [{ x: 40, y: 160 }, { x: 120, y: 160 }])
+    assert.ok((await view_of(page)).y < view.y - 30, "Two fingers don't move the view.")
+    assert.deepEqual(await state_of(page), at_pause)
+  }))
+
+  test("where the help scrolls too, dragging goes down to its end and back up", () => on_phone(wheat_77, async page => {
+    await pour_and_pause(page)
+    await zoom_in(page, 2)
+    for (const target of [end_of_help, button("Carry on"), "dialog h2"]) {
+      assert.equal((await locate(page, target)).shows, false)
+      await reach(page, target)
+    }
+  }, low_window))
+
+  test("two fingers zoom the result, and Play again can be reached and leaves a zoom that's undone", () => on_phone(wheat_77, async page => {
+    await pour(page)
+    await sleep(2000)
+    await weigh(page)
+    const weighed = await state_of(page)
+    await zoom_in(page)
+    for (const target of [".score", ".loss .cost", button("Play again")]) await reach(page, target)
+    assert.deepEqual(await state_of(page), weighed)
+    await tap(page, button("Play again"))
+    await page.shows(".hud")
+    await sleep(1000)
+    await zoom_out(page)
+    assert.deepEqual([await page.texts(".clock"), await basket_of(page)], [["1:20"], full_basket])
+  }))
+})
