@@ -76,7 +76,7 @@ pub fn advice(evening: Evening, is_held: Bool) -> Text {
     :gathering(_) if height_advice(evening) is some(move) => "Gathering the heap… {move}"
     :gathering(_) => "Gathering the heap…"
     :dusk => "The sun has set."
-    :resting | :stopping(_) | :weighed => ""
+    :resting | :putting_back(_) | :letting_fall | :weighed => ""
   }
 }
 

@@ -81,20 +81,21 @@ fn paint_winnowing(pen: Pen, kernels: Kernels, evening: Evening, outfit: Outfit)
 
 fn gathering_progress(evening: Evening) -> F64 {
   match evening.phase {
-    :gathering(done) | :stopping(done) => F64(done) / F64(gathering_ticks)
+    :gathering(done) => F64(done) / F64(gathering_ticks)
+    :putting_back(gathered) => F64(gathered) / F64(gathering_ticks)
     else => 0.0
   }
 }
 
 // Whenever grain can leave it, the basket's lip is drawn just where the rules have it.
 spec fn shows_lip(evening: Evening, pose: Pose) -> Bool {
-  evening.phase is :gathering(_) | :stopping(1..)
+  evening.phase is :gathering(_) | :putting_back(_)
     or identical(pose.lip, vec2(0.0, evening.lift.lip_height()))
 }
 
 fn pose_of(evening: Evening) -> Pose {
   (height, angle) = (evening.lift.lip_height(), 0.55 * evening.basket.tilt.sqrt())
-  if evening.phase is not :gathering(_) | :stopping(1..) {
+  if evening.phase is not :gathering(_) | :putting_back(_) {
     return Pose { lip: vec2(0.0, height), angle }
   }
 

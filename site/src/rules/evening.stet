@@ -13,16 +13,24 @@ import ./wind { Wind }
 
 pub const gathering_ticks = 3 * ticks_per_second
 
-// The sun waits until the first tip of the basket. At dusk, the last grains are still falling. So
-// they are after an early stop, or else she's putting back as much of the heap as she had gathered.
+// How far she has got with a heap that she has begun to gather.
+pub type GatheredTicks = Size where it > 0
+
 pub type Phase =
+  // The sun waits until the first tip of the basket.
   | waiting
   | pouring
   | resting
   | gathering(ticks_done: Size)
+  // The sun has set, and the last grains are still falling.
   | dusk
-  | stopping(ticks_gathered: Size)
+  // After an early stop, she puts back any of the heap that she had gathered.
+  | putting_back(ticks_gathered: GatheredTicks)
+  // Then she lets any grain in the air come down.
+  | letting_fall
   | weighed
+
+pub spec fn Phase.is_stopping(self) -> Bool { self is :putting_back(_) | :letting_fall }
 
 // The number picks the order of the gusts and the sizes of the grains.
 pub type WindNumber = Int where 1 <= it <= 999_999
@@ -41,7 +49,7 @@ pub type Evening {
   pub readonly earlier_passes: List<Weighing> = [],
   rng: Rng,
 }
-  claim if @phase is :resting | :gathering(_) | :stopping(1..) { @floor.is_settled() }
+  claim if @phase is :resting | :gathering(_) | :putting_back(_) { @floor.is_settled() }
   // The sun never sets on a heap that's half gathered.
   claim if @phase is :gathering(done) { done <= gathering_ticks < done + @ticks_left - 1 }
   // Nothing is weighed while it's still in the air.
@@ -59,7 +67,7 @@ pub type Evening {
   }
   // An evening is stopped early only by asking to weigh, and one that's over never starts again.
   claim every method except [weigh] {
-    if @phase is :stopping(_) { old @phase is :stopping(_) }
+    if @phase.is_stopping() { (old @phase).is_stopping() }
   }
   claim every method {
     if old @is_over() { @is_over() }
@@ -99,7 +107,7 @@ pub fn Evening.tick(edit self, is_held: Bool) {
   claim if not is_held or old @ticks_left == 0 { @floor.basket.size >= old @floor.basket.size }
 
   // Nor does any leave once the evening has been stopped.
-  claim if old @phase is :stopping(_) { @floor.basket == old @floor.basket }
+  claim if (old @phase).is_stopping() { @floor.basket == old @floor.basket }
 
   // And while it's held by day, some always does.
   claim if is_held and old @phase is :waiting | :pouring and not (old @floor.basket).is_empty() {
@@ -110,8 +118,9 @@ pub fn Evening.tick(edit self, is_held: Bool) {
   claim (@phase == :waiting) == (old @phase == :waiting and not is_held)
 
   // Once the first grain is poured, every tick takes daylight until the evening ends.
-  spec is_sun_still =
-    old @phase is :dusk | :stopping(_) | :weighed or (old @phase == :waiting and not is_held)
+  spec is_sun_still = old @phase is :dusk | :weighed
+    or (old @phase).is_stopping()
+    or (old @phase == :waiting and not is_held)
   claim @ticks_left == old @ticks_left - if is_sun_still { 0 } else { 1 }
 
   // A gathering always moves on, and ends in another pass. Only then is a pass recorded.
@@ -133,7 +142,7 @@ pub fn Evening.tick(edit self, is_held: Bool) {
 
   claim if old @phase == :resting and @ticks_left > 0 { @phase == :resting }
   claim if old @phase != :weighed {
-    (@phase == :weighed) == (old @phase is :dusk | :stopping(0) and @floor.air.is_empty())
+    (@phase == :weighed) == (old @phase is :dusk | :letting_fall and @floor.air.is_empty())
   }
 
   // The basket is only ever refilled with the heap, and with all of it.
@@ -169,33 +178,37 @@ pub fn Evening.tick(edit self, is_held: Bool) {
   @lift.tick()
   if @phase == :waiting and is_held { @phase = :pouring }
   due = @basket.tick(is_held and @phase == :pouring and not @floor.basket.is_empty())
+
+  // The sun stands still before the first pour, after a stop, and once it has set.
+  is_sun_moving = @phase is :pouring | :resting | :gathering(_)
   match @phase {
-    :waiting | :weighed => return
+    :waiting | :resting | :weighed => {}
     :pouring => {
       @floor.spill(due, @lift.lip_height(), edit @rng)
       @floor.blow(@wind)
       if @floor.is_settled() { @phase = :resting }
     }
-    :resting => {}
     :gathering(done) if done < gathering_ticks => @phase = :gathering(done + 1)
     :gathering(_) => {
       @earlier_passes.push(@weighing())
       @floor.gather()
       @phase = :pouring
     }
-    :stopping(gathered) if gathered > 0 => {
-      @phase = :stopping(gathered - 1)
-      return
-    }
-    :dusk | :stopping(_) => {
+    :putting_back(gathered) => @phase = stopping_with(gathered - 1)
+    :dusk | :letting_fall => {
       @floor.blow(@wind)
       if @floor.air.is_empty() { @phase = :weighed }
-      return
     }
   }
 
-  @ticks_left -= 1
-  if @ticks_left == 0 { @phase = :dusk }
+  if is_sun_moving {
+    @ticks_left -= 1
+    if @ticks_left == 0 { @phase = :dusk }
+  }
+}
+
+fn stopping_with(ticks_gathered: Size) -> Phase {
+  if ticks_gathered > 0 { :putting_back(ticks_gathered) } else { :letting_fall }
 }
 
 pub fn Evening.move_basket(edit self, direction: Direction) {
@@ -244,15 +257,15 @@ pub fn Evening.weigh(edit self) {
   }
 
   match @phase {
-    :pouring => @phase = :stopping(0)
-    :gathering(done) => @phase = :stopping(done)
+    :pouring => @phase = :letting_fall
+    :gathering(done) => @phase = stopping_with(done)
     :resting => @phase = :weighed
-    :waiting | :dusk | :stopping(_) | :weighed => {}
+    :waiting | :dusk | :putting_back(_) | :letting_fall | :weighed => {}
   }
 }
 
 // Whether it's time for the result, which doesn't wait for the grain after an early stop.
-pub fn Evening.is_over(self) -> Bool { @phase is :stopping(_) | :weighed }
+pub fn Evening.is_over(self) -> Bool { @phase is :putting_back(_) | :letting_fall | :weighed }
 
 // How an evening that's over will stand once its last grains have come down.
 pub fn Evening.at_the_scales(self) -> Evening {
@@ -266,7 +279,7 @@ pub fn Evening.at_the_scales(self) -> Evening {
   claim if @floor.air.is_empty() { identical(result.floor, @floor) }
 
   var evening = self
-  while evening.phase is :stopping(_) { evening.tick(false) }
+  while evening.phase is :putting_back(_) | :letting_fall { evening.tick(false) }
   evening
 }
 

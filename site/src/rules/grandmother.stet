@@ -20,7 +20,7 @@ pub fn take_turn(edit evening: Evening) {
 
   // She never stops early. Her evening ends at the choice between passes, or at dusk.
   claim if old evening.phase is :waiting | :pouring | :gathering(_) { not evening.is_over() }
-  claim if evening.phase is :stopping(_) { old evening.phase is :stopping(_) }
+  claim if evening.phase.is_stopping() { (old evening.phase).is_stopping() }
 
   if evening.phase == :resting {
     if wants_another_pass(evening) { evening.pour_again() } else { evening.weigh() }
