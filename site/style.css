@@ -18,11 +18,12 @@
 /* The field has a --rem of its own, in hud.css. */
 :root, .hud { --edge: clamp(0.5 * var(--rem), 1.6vmin, 1.2 * var(--rem)) }
 
+/* The window is very narrow, or narrow and short. src/layout.stet has these limits, and this size. */
 @media (max-width: 359px), (max-width: 700px) and (max-height: 659px) {
   :root { font-size: 14px; --font-size: 1rem }
 }
 
-/* A phone on its side has little height to spare. */
+/* The window is low, or narrow and on its side, and has little height to spare. */
 @media (max-height: 500px), (max-width: 700px) and (orientation: landscape) {
   :root { font-size: 12px; --font-size: 1rem }
 }

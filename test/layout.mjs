@@ -96,7 +96,7 @@ await with_page(async page => {
 
 const fits = ([width, height]) => [[320, 480], [480, 320], [568, 232]].some(least => width >= least[0] && height >= least[1])
 
-// The styles change between each of these pairs, and are tightest beside them.
+// The styles change between each of these pairs, and are tightest beside them. layout.stet has the limits.
 const widths = [320, 359, 360, 480, 568, 700, 701, 1150, 1151, 1920]
 const heights = [232, 289, 290, 320, 480, 500, 501, 659, 660, 1080]
 

@@ -1,3 +1,5 @@
+import ../layout { headroom_in }
+
 test "the basket, the mat and some of the field upwind fit any window" {
   camera = Camera(each(320.0, 800.0, 2560.0), each(320.0, 900.0))
   expect camera.left < -2.9 and camera.right > 1.9 and camera.top > 3.2 and camera.bottom < -1.2

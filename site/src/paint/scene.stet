@@ -1,11 +1,12 @@
 // Paints the whole picture of an evening, from the back to the front.
 import browser
 import vectors { vec2 }
+import ../layout { headroom_in }
 import ../rules/evening { Evening, gathering_ticks }
 import ../rules/floor { grains_of }
 import ../rules/span { span }
 import ./brush { Pen }
-import ./camera { Camera, headroom_in }
+import ./camera { Camera }
 import ./color { hex }
 import ./grains
 import ./kernels { Kernels }

@@ -1,6 +1,7 @@
 // Reads the picture on the canvas. A point of the field is in meters, as camera.stet has it.
 import test_tabs { BoundingBox, BrowserTab, TestColor, css }
-import ../paint/camera { Camera, headroom_in }
+import ../layout { headroom_in }
+import ../paint/camera { Camera }
 import ./player { first_wind, open_page }
 
 // This window is large enough to tell one blade or grain from the next.

@@ -8,7 +8,7 @@ strong { color: var(--gold) }
 
 .answer { flex: 1; min-height: calc(2.8 * var(--rem)); padding-inline: calc(0.5 * var(--rem)) }
 
-/* On a small screen, this has to fit above the basket, or below the gauge. */
+/* In a window that layout.stet calls narrow, this has to fit above the basket, or below the gauge. */
 @media (max-width: 700px) {
   .choice { gap: calc(0.4 * var(--rem)); padding: calc(0.55 * var(--rem)) calc(0.7 * var(--rem)) }
   p { font-size: calc(0.95 * var(--rem)) }

@@ -46,6 +46,7 @@ meter.thick { --fill: var(--ember) }
 meter::-webkit-meter-optimum-value { background: var(--fill); transition: none }
 meter::-moz-meter-bar { background: var(--fill) }
 
+/* The window is narrow and upright, or very low, by the limits in layout.stet. */
 @media (max-width: 700px) and (orientation: portrait), (max-height: 289px) {
   .gauge { grid-template-columns: calc(10 * var(--rem)) 1fr; column-gap: var(--rem) }
   .scale, .breezes { grid-column: 1 / -1 }

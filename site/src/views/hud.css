@@ -1,3 +1,5 @@
+/* The variables that place the basket, and the limits of the media queries, are in layout.stet. */
+
 /* A press goes through all of this to the picture, so that anywhere tips the basket. */
 .hud {
   /* Nothing here can scroll, so it's all measured in --rem and never in rem. Past 16 px, that follows
@@ -23,16 +25,16 @@ h1, p, dl, dd { margin: 0 }
 
 dt, .pass, .kind { color: var(--faded); font-size: calc(0.8 * var(--rem)); font-weight: 400; white-space: nowrap }
 
-/* At High, the basket reaches the top of the window, so these stop short of it. Its lip is 60% of
-   the way across, and a meter is as long as camera.stet makes it. */
+/* At High, the basket reaches the top of the window, so these stop 0.9 m short of its lip. */
 .upwind {
+  --meter: min(100vw / var(--least-width), 100dvh / var(--least-height));
   grid-area: upwind;
   display: flex;
   flex-wrap: wrap;
   gap: calc(0.6 * var(--rem));
   align-items: start;
   justify-content: space-between;
-  width: calc(60vw - 0.9 * min(100vw / 4.9, 100dvh / 4.5) - var(--edge));
+  width: calc(var(--lip-across) * 100vw - 0.9 * var(--meter) - var(--edge));
 }
 
 .upwind > :global(.gauge) { flex: 1 calc(15 * var(--rem)); max-width: calc(22 * var(--rem)) }
@@ -89,11 +91,11 @@ h1 { font-size: calc(1.4 * var(--rem)); line-height: 1.3 }
   .controls { place-self: start end }
 }
 
-/* Here the panels span the window, and the camera leaves them room above the basket. */
+/* In a narrow, upright window the panels span the top, and the camera leaves them room above the basket. */
 @media (max-width: 700px) and (orientation: portrait) {
   .hud {
-    /* The panels are 17.5 rem deep. The basket reaches 3.2 m above the ground, which is 73% of the way down. */
-    --most-rem: min(100vw / 22.5, (73dvh - 3.2 * 100vw / 4.9) / 17.5);
+    --above-basket: calc(var(--ground-down) * 100dvh - var(--highest-reach) * 100vw / var(--least-width));
+    --most-rem: min(100vw / 22.5, var(--above-basket) / var(--panels-depth));
     grid-template:
       "daylight figures" auto
       "gauge gauge" auto
@@ -118,7 +120,7 @@ h1 { font-size: calc(1.4 * var(--rem)); line-height: 1.3 }
   dt, .pass, .kind { font-size: calc(0.75 * var(--rem)) }
 }
 
-/* A small phone on its side has only 232 px left between the browser's bars. */
+/* This is a very low window. A small phone on its side has only 232 px left between the browser's bars. */
 @media (max-height: 289px) {
   .hud, .upwind { gap: calc(0.4 * var(--rem)) }
   .hud :global(.panel) { padding-block: calc(0.35 * var(--rem)) }

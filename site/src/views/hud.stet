@@ -2,6 +2,7 @@
 import icons { Icon }
 import ../game
 import ../grip
+import ../layout
 import ../rules/grain { Tally }
 import ../rules/ledger { Ledger }
 import ../sound
@@ -20,7 +21,15 @@ pub view Hud() {
     words.advice(game.evening, grip.is_held)
   }
 
-  <div class="hud">
+  <div
+    class="hud"
+    style.--lip-across={layout.lip_across}
+    style.--ground-down={layout.ground_down}
+    style.--least-width={layout.least_width}
+    style.--least-height={layout.least_height}
+    style.--highest-reach={layout.highest_reach}
+    style.--panels-depth={layout.panels_depth}
+  >
     <div class="upwind">
       <Daylight/>
       <Gauge

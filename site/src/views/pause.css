@@ -20,6 +20,7 @@ footer {
 .offer p { margin: 0 }
 .offer button { flex: none }
 
+/* There's no keyboard, or the window is low by the limits in layout.stet. */
 @media (hover: none), (max-height: 500px) {
   .keys { display: none }
 }

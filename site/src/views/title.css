@@ -50,6 +50,7 @@ strong :global(svg) { color: var(--gold); fill: currentColor }
 .sheen { color: var(--faded) }
 .sheen svg { flex: none; width: 0.7rem; height: 0.7rem }
 
+/* The window is narrow and upright, by the limits in layout.stet. */
 @media (max-width: 700px) and (orientation: portrait) {
   .title { background: linear-gradient(rgb(31 26 46 / 0.6), transparent 40%) }
   hgroup { color: var(--cream) }
@@ -61,6 +62,7 @@ strong :global(svg) { color: var(--gold); fill: currentColor }
   strong { font-size: 1.1rem }
 }
 
+/* The window is low. */
 @media (max-height: 500px) {
   .blurb { display: none }
 }
