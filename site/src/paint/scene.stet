@@ -4,6 +4,7 @@ import vectors { vec2 }
 import ../layout { headroom_in }
 import ../rules/evening { Evening, gathering_ticks }
 import ../rules/floor { grains_of }
+import ../rules/lift { below_middle }
 import ../rules/span { span }
 import ./brush { Pen }
 import ./camera { Camera }
@@ -103,7 +104,8 @@ fn pose_of(evening: Evening) -> Pose {
   // She dips the basket to take in the heap, as far as the height below, and then lifts it again.
   progress = gathering_progress(evening)
   dip = span(0.0, 0.2).ease(progress) - span(0.8, 1.0).ease(progress)
-  Pose { lip: vec2(0.12 * dip, height - 0.7 * span(1.4, 2.1).share(height) * dip), angle }
+  depth = min(height, below_middle.high) - below_middle.low
+  Pose { lip: vec2(0.12 * dip, height - depth * dip), angle }
 }
 
 fn Scene.fit_window(edit self) {

@@ -1,7 +1,7 @@
 // How she stands for each height of the basket. She climbs her ladder to raise it, and steps back
 // off it and stoops to lower it.
 import vectors { Vec2, vec2 }
-import ../rules/lift { LipHeight }
+import ../rules/lift { LipHeight, above_middle, below_middle }
 import ../rules/span { span }
 
 // She's drawn standing on the first rung, and then moved from there.
@@ -20,7 +20,7 @@ pub data Stance {
 }
 
 pub fn Stance.new(lip: LipHeight) -> Stance {
-  (climb, stoop) = (span(2.1, 2.8).share(lip), 1.0 - span(1.4, 2.1).share(lip))
+  (climb, stoop) = (above_middle.share(lip), 1.0 - below_middle.share(lip))
   level = 2.0 * climb - stoop
   moved = foothold(level) - foothold(0.0)
 

@@ -1,5 +1,6 @@
 // How high the basket is held. It's counted in whole steps of one tick's travel, so that it comes
 // to rest exactly at each height.
+import ./span { span }
 
 pub type Step = Int where -60 <= it <= 60
 
@@ -55,5 +56,9 @@ pub fn meters_at(step: Step) -> LipHeight {
 
   F64(1260 + 7 * step) / 600.0
 }
+
+// The heights that the lip passes through on either side of Middle, in meters.
+pub const below_middle = span(meters_at(Height.low.step), meters_at(Height.middle.step))
+pub const above_middle = span(meters_at(Height.middle.step), meters_at(Height.high.step))
 
 expect Height.all.map(height => meters_at(height.step)) == [1.4, 2.1, 2.8]
