@@ -1,7 +1,7 @@
 // The evening that's on the screen, who's playing it, and the passing of its time.
 import browser
-import router
 import ./grip
+import ./link { forget_link, linked_evening }
 import ./presses
 import ./records
 import ./rules/evening { Evening, WindNumber }
@@ -29,17 +29,6 @@ pub var chosen_kind = WindKind.usual
 
 // Time that has passed, and doesn't yet make up a whole tick.
 var spare_seconds = 0.0
-
-// An address such as ?crop=rice&wind=123&weather=shifting goes straight to that evening.
-fn linked_evening() -> Evening? {
-  plan = try Plan.from_name(try router.query("crop"))
-  number = try WindNumber.of(try (try router.query("wind")).to_int())
-  kind = WindKind.from_name(router.query("weather") else "usual") else :usual
-  Evening(plan, number, kind: kind)
-}
-
-// The address mustn't go on naming an evening that has been left.
-fn forget_link() { router.replace("/") }
 
 fn any_wind() -> WindNumber { 1 + Random.below(999_999) }
 

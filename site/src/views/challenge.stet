@@ -1,6 +1,6 @@
 // A link that gives a friend the same crop in the same wind.
-import browser
 import icons { Icon }
+import ../link
 import ../rules/evening { WindNumber }
 import ../rules/plan { Plan }
 import ../rules/weather { WindKind }
@@ -10,9 +10,7 @@ pub view Challenge(plan: Plan, number: WindNumber, kind: WindKind) {
   var was_copied: Bool? = none
 
   fn copy_link() {
-    page = "{window.location.origin}{window.location.pathname}"
-    weather = if kind == :usual { "" } else { "&weather={kind.name}" }
-    @address = "{page}?crop={plan.name}&wind={number}{weather}"
+    @address = link.address_of(plan, number, kind)
     @was_copied = await Clipboard.write(@address)
   }
 
