@@ -5,7 +5,7 @@ import ./evening { Evening, WindNumber }
 import ./lift { Height }
 import ./plan { Plan, breeze_of }
 import ./weather { WindKind }
-import ./weighing { Weighing }
+import ./weighing { Score, Weighing }
 
 // She keeps the basket at about this tilt.
 const usual_tilt = 0.85
@@ -49,6 +49,11 @@ pub fn play_through(plan: Plan, number: WindNumber, kind: WindKind = :usual) -> 
   var evening = Evening(plan, number, kind: kind)
   while evening.phase != :weighed { take_turn(edit evening) }
   evening.weighing()
+}
+
+// She plays the same crop in the same wind, from the start.
+pub fn score_to_beat(evening: Evening) -> Score {
+  play_through(evening.plan, evening.number, kind: evening.kind).score()
 }
 
 fn wants_another_pass(evening: Evening) -> Bool {

@@ -20,6 +20,7 @@ pub view Outcome(is_best: Bool) {
   var evening = game.evening.at_the_scales()
   live weighing = @evening.weighing()
   live score = @weighing.score()
+  live score_to_beat = grandmother.score_to_beat(@evening)
 
   <Grace>
     <dialog.AlertDialog
@@ -39,12 +40,7 @@ pub view Outcome(is_best: Bool) {
             if is_best { <span class="record">"Your best yet"</span> }
           </p>
           <h2 tabindex="-1" autofocus>{words.praise(stars_for(@score))}</h2>
-          <Rival
-            score={@score}
-            hers={
-              grandmother.play_through(@evening.plan, @evening.number, kind: @evening.kind).score()
-            }
-          />
+          <Rival score={@score} hers={@score_to_beat}/>
         </div>
       </header>
       <Scales weighing={@weighing}/>
