@@ -18,12 +18,11 @@ pub table story_of(plan: Plan) -> Story {
 
 // A crop's own blurb may be about its usual weather.
 pub table blurb_of(plan: Plan, kind: WindKind) -> Text {
-  _       | :usual    => story_of(plan).blurb
-  :wheat  | :shifting => "Plump grain. Start here."
-  :rice   | :shifting => "A little lighter than wheat."
-  :millet | :shifting => "Tiny seed, for the lightest air."
-  :beans  | :shifting => "Heavy pods need a hard wind."
-  :barley | :shifting => "A little heavier than wheat."
+  _                 | :usual    => story_of(plan).blurb
+  :millet or :beans | :shifting => story_of(plan).blurb
+  :wheat            | :shifting => "Plump grain. Start here."
+  :rice             | :shifting => "A little lighter than wheat."
+  :barley           | :shifting => "A little heavier than wheat."
 }
 
 pub table name_of_kind(kind: WindKind) -> Str {

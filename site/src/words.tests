@@ -20,6 +20,16 @@ test "a wind that's far too weak or too wild for a crop never shows in its color
   }
 }
 
+test "in a shifting wind, no crop's blurb is about its usual weather" {
+  expect Plan.all.map(plan => blurb_of(plan, :shifting)) == [
+    "Plump grain. Start here.",
+    "A little lighter than wheat.",
+    "Tiny seed, for the lightest air.",
+    "Heavy pods need a hard wind.",
+    "A little heavier than wheat.",
+  ]
+}
+
 // The advice to someone who waits for this kind of wind, and then holds for this many ticks.
 fn advice_after(verdict: Verdict, ticks: Int) -> Text {
   var evening = Evening(:wheat, 1)
