@@ -32,9 +32,10 @@ const short_height = 659
 const usual_rem = 16.0
 const small_rem = 14.0
 
-// In a low window the text is smaller still, and in a very low one the panels close up.
-const low_height = 500
-const very_low_height = 289
+// In a low window the text is smaller still, and in a very low one the panels close up. The picture
+// doesn't go by these two, but several sheets share them.
+pub const low_height = 500
+pub const very_low_height = 289
 
 // The pixels that the panels take above the basket.
 pub fn headroom_in(width: Int, height: Int) -> F64 {
