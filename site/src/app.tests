@@ -1,10 +1,24 @@
 // Tests of the page as a whole.
 import test_tabs { BrowserTab, css, wait }
 import ./rules/evening { Evening }
-import ./support/player { open_page, pour_out }
+import ./support/player {
+  full_basket, open_page, pour_out, pour_until_choice, shown_counts, text_of, wheat_77,
+}
 import ./support/windows { windows }
 
 with test_tabs
+
+test "the first evening goes as README.md says, however long the player waits" {
+  set_time_limit(180s)
+  tab = open_page(address: wheat_77, width: 320, height: 240)
+  wait(each(0s, 7s, 18s, 30s))
+  expect shown_counts(tab) == full_basket and text_of(tab, ".clock") == "1:20"
+  pour_until_choice(tab)
+  expect text_of(tab, ".clock") is "1:09" | "1:10" | "1:11"
+  expect tab.is_visible("Pour again") and tab.is_visible("Weigh it")
+  tab.press("w")
+  expect tab.has_text(css(".rival"), "scored 93 in this wind")
+}
 
 fn expect_nothing_cut_off(tab: BrowserTab, selector: Str) {
   for (width, height) in windows {
