@@ -207,7 +207,7 @@ true place.
 
 **Stopping early gives the very score that was offered.** There's one to offer for as long as you can stop,
 and with nothing in the air, it's the score of the grain as it lies. Asking to weigh works just when
-"Pausing and stopping early" says, and nothing else stops an evening early, including Grandmother's. A stop
+"Pausing and stopping early" says. Nothing else stops an evening early, and Grandmother never does. A stop
 is for good, and after it no grain is poured, no pass added and no daylight spent. The basket is weighed
 with the heap, and no grain is left uncounted in the air.
 
